@@ -1,0 +1,101 @@
+// The berg's cells, on a grid that turns with it. This module can take cells away, and has no way
+// to put one back.
+
+pub const side = 44
+pub const cell_count = side * side
+
+// A place on the grid, counted along its rows from the bottom left.
+pub type Cell = Int where 0 <= it < cell_count
+
+pub type Ice { solid: [Bool; cell_count] }
+  // Ice is only ever lost.
+  claim every method { @is_within(old self) }
+
+pub fn Ice.new(is_solid: fn(Cell) -> Bool) -> Ice {
+  var solid = [false; cell_count]
+  for cell in 0..cell_count { solid[cell] = is_solid(cell) }
+  Ice { solid }
+}
+
+pub fn Ice.has(self, cell: Cell) -> Bool { @solid[cell] }
+
+pub spec fn Ice.is_within(self, other: Ice) -> Bool {
+  every cell in 0..cell_count { not @has(cell) or other.has(cell) }
+}
+
+pub fn Ice.cells(self) -> List<Cell> {
+  var cells = List<Cell>()
+  for cell in 0..cell_count {
+    if @solid[cell] { cells.push(cell) }
+  }
+
+  cells
+}
+
+pub fn Ice.size(self) -> Size { @solid.count(is_solid => is_solid) }
+
+pub fn Ice.remove(edit self, lost: [Cell]) {
+  claim every cell in 0..cell_count { @has(cell) == ((old self).has(cell) and not lost.has(cell)) }
+
+  for cell in lost { @solid[cell] = false }
+}
+
+pub fn cell_at(column: Int, row: Int) -> Cell? {
+  if 0 <= column < side and 0 <= row < side { row * side + column } else { none }
+}
+
+// The cells that share an edge with this one. Ice that meets only at a corner doesn't hold.
+pub fn neighbors(cell: Cell) -> [Cell?; 4] {
+  (column, row) = (cell % side, cell / side)
+  [
+    cell_at(column - 1, row),
+    cell_at(column + 1, row),
+    cell_at(column, row - 1),
+    cell_at(column, row + 1),
+  ]
+}
+
+// How many of a cell's four faces have no ice against them.
+pub fn Ice.open_faces(self, cell: Cell) -> Size {
+  neighbors(cell).count(next => not (next is some(other) and @has(other)))
+}
+
+// Returns all the ice that's joined to `start`.
+pub fn Ice.piece_at(self, start: Cell) -> Ice {
+  require @has(start)
+
+  var solid = [false; cell_count], reached: List<Cell> = [start], done = 0
+  solid[start] = true
+  while done < reached.size {
+    for neighbor in neighbors(reached[done]) {
+      if neighbor is some(next) and @has(next) and not solid[next] {
+        solid[next] = true
+        reached.push(next)
+      }
+    }
+
+    done += 1
+  }
+
+  Ice { solid }
+}
+
+// Returns a cell of the largest piece that has any of these cells, or none if they're all gone.
+pub fn Ice.in_largest_piece(self, candidates: [Cell]) -> Cell? {
+  var unseen = copy self, best: Cell? = none, best_size = 0
+  for cell in candidates {
+    if not unseen.has(cell) { continue }
+    piece = @piece_at(cell).cells()
+    unseen.remove(piece)
+    if piece.size > best_size { (best, best_size) = (cell, piece.size) }
+  }
+
+  best
+}
+
+// Keeps just the piece that the fox's `footing` is part of. If its paws span several pieces it gets
+// the largest of those, and if there's no ice beneath it, the largest of all.
+pub fn Ice.keep_piece(edit self, footing: [Cell]) {
+  anchor = @in_largest_piece(footing) else @in_largest_piece(@cells()) else return
+  self = @piece_at(anchor)
+}

@@ -7,3 +7,10 @@ pub fn drawn(rows: [Str]) -> Ice {
     cell => cell / side < rows.size and rows[rows.size - 1 - cell / side].get(cell % side) == '#'
   )
 }
+
+// A rectangle in the middle of the grid. Its sides have to be even.
+pub fn block(width: Int, height: Int) -> Ice {
+  Ice.new(cell => {
+    (2 * (cell % side) + 1 - side).abs() < width and (2 * (cell / side) + 1 - side).abs() < height
+  })
+}

@@ -1,0 +1,103 @@
+// How a piece of ice floats, and which way it wants to turn. The sums are exact, so the same ice
+// always gives the same answer.
+import math { tau }
+import ./ice { Cell, side }
+
+// How far the berg has turned to the left, in steps of two degrees.
+pub const steps_per_turn = 180
+pub type Attitude = Int where 0 <= it < steps_per_turn
+
+// The side that goes down.
+pub table Direction | sign: Int {
+  left              | -1
+  right             | 1
+}
+
+// Real ice floats far lower, and would leave the fox little to stand on.
+const submerged_percent = 62
+
+// Lengths in this module are in 2048ths of a cell.
+const cell_width = 2048
+
+const sines: List<Int> = List.filled_by(steps_per_turn, step => {
+  (radians(step).sin() * F64(cell_width / 2)).round().to_int_clamped()
+})
+
+pub fn radians(steps: Int) -> F64 { F64(steps) * tau / F64(steps_per_turn) }
+
+pub fn turned(attitude: Attitude, direction: Direction) -> Attitude {
+  (attitude - direction.sign).floor_mod(steps_per_turn)
+}
+
+// Where a cell's middle is, from the middle of the grid, once the berg has turned.
+data Spot { x: Int, y: Int }
+
+fn spots_of(cells: [Cell], attitude: Attitude) -> List<Spot> {
+  sine = sines[attitude]
+  cosine = sines[(attitude + steps_per_turn / 4) % steps_per_turn]
+  cells.map(cell => {
+    across = 2 * (cell % side) + 1 - side
+    up = 2 * (cell / side) + 1 - side
+    Spot { x: across * cosine - up * sine, y: across * sine + up * cosine }
+  })
+}
+
+// How much of a cell's height is under the water. Counting parts of cells keeps the balance from
+// jittering as whole rows cross the surface.
+fn wetness(spot: Spot, waterline: Int) -> Int {
+  (waterline - spot.y + cell_width / 2).clamp(0, cell_width)
+}
+
+// The lowest level at which the water holds the ice up.
+fn waterline_of(spots: [Spot]) -> Int {
+  needed = spots.size * cell_width * submerged_percent / 100
+  var low = -side * cell_width, high = side * cell_width
+  while high - low > 1 {
+    middle = (low + high) / 2
+    var displaced = 0
+    for spot in spots { displaced += wetness(spot, middle) }
+    if displaced < needed { low = middle } else { high = middle }
+  }
+
+  high
+}
+
+// How many cells above the middle of the grid the sea's surface is.
+pub fn water_level(cells: [Cell], attitude: Attitude) -> F64 {
+  F64(waterline_of(spots_of(cells, attitude))) / F64(cell_width)
+}
+
+// Compares the center of all the ice with the center of its submerged part. The side where the
+// weight hangs beyond the support goes down.
+fn heavy_side(spots: [Spot], waterline: Int) -> Direction? {
+  weight_moment = spots.sum(spot => spot.x)
+  support = spots.sum(spot => wetness(spot, waterline))
+  support_moment = spots.sum(spot => spot.x * wetness(spot, waterline))
+  overhang = weight_moment * support - support_moment * spots.size
+  if overhang > 0 { :right } else if overhang < 0 { :left } else { none }
+}
+
+// Which way the ice is pushed at this attitude, or none if it's in perfect balance.
+pub fn push(cells: [Cell], attitude: Attitude) -> Direction? {
+  spots = spots_of(cells, attitude)
+  heavy_side(spots, waterline_of(spots))
+}
+
+// The way that the ice wants to turn, and how many steps it would take to come to rest.
+pub data Lean { direction: Direction, steps: Size }
+
+pub fn lean(cells: [Cell], attitude: Attitude) -> Lean? {
+  direction = try push(cells, attitude)
+  var steps = 1, ahead = turned(attitude, direction)
+  while steps < steps_per_turn and push(cells, ahead) == direction {
+    ahead = turned(ahead, direction)
+    steps += 1
+  }
+
+  Lean { direction, steps }
+}
+
+pub fn resting_attitude(cells: [Cell], attitude: Attitude) -> Attitude {
+  Lean { direction, steps } = lean(cells, attitude) else return attitude
+  (attitude - direction.sign * steps).floor_mod(steps_per_turn)
+}

@@ -1,0 +1,56 @@
+import random
+import ./ice { Ice }
+import ./samples { block, drawn }
+import ./shape
+
+test "a block floats with 62% of it under the water" {
+  expect water_level(block(20, 10).cells(), 0).is_near(1.2, 0.001)
+}
+
+test "a raft rights itself, and a pillar falls the way that it's tipped" {
+  expect lean(block(20, 6).cells(), 0) is none
+  expect lean(block(20, 6).cells(), 5) == Lean { direction: :right, steps: 5 }
+  expect lean(block(6, 20).cells(), 1) == Lean { direction: :left, steps: 44 }
+  expect lean(block(6, 20).cells(), 179) == Lean { direction: :right, steps: 44 }
+  expect resting_attitude(block(6, 20).cells(), 179) == 135
+}
+
+test "the side with more ice above the water goes down" {
+  expect push(drawn(["###.......", "##########", "##########"]).cells(), 0) == :left
+  expect push(drawn([".......###", "##########", "##########"]).cells(), 0) == :right
+}
+
+test "the side with more ice below the water goes up" {
+  expect push(drawn(["##########", "##########", "###......."]).cells(), 0) == :right
+}
+
+test "no ice leans no way" { expect lean([], 0) is none }
+
+// The textbook version. It cuts each cell into nine specks, sinks the lowest 62% of them, and
+// returns how far the center of all of them is to the right of the center of those.
+fn overhang_of(ice: Ice, degrees: F64) -> F64 {
+  (sine, cosine) = (degrees.to_radians().sin(), degrees.to_radians().cos())
+  var specks = List<(F64, F64)>()
+  for cell in ice.cells() {
+    for speck in 0..9 {
+      x = F64(cell % side) + F64(speck % 3) / 3.0
+      y = F64(cell / side) + F64(speck / 3) / 3.0
+      specks.push((x * cosine - y * sine, x * sine + y * cosine))
+    }
+  }
+
+  specks.sort_by(speck => speck.1)
+  sunk = specks[..specks.size * 62 / 100]
+  specks.sum(speck => speck.0) / F64(specks.size) - sunk.sum(speck => speck.0) / F64(sunk.size)
+}
+
+test "the push agrees with the textbook" (seed: u32, attitude: Attitude) {
+  var rng = random.new(seed)
+  ice = shape.carve(edit rng)
+  overhang = overhang_of(ice, F64(attitude) * 2.0)
+
+  // Within a twentieth of a cell, the answer depends on which specks happened to sink.
+  if overhang.abs() > 0.05 {
+    expect push(ice.cells(), attitude) == if overhang > 0.0 { Direction.right } else { :left }
+  }
+}

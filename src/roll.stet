@@ -1,0 +1,68 @@
+// When the berg turns. It holds still under a small lean, warns once the lean is large, and then
+// rolls until the ice stops pushing that way.
+import ./balance { Attitude, Direction, Lean, turned }
+
+// A lean of this many steps starts a warning, and the warning is called off below the second.
+pub const tipping_steps = 12
+const recovery_steps = 4
+
+// Two and a half seconds.
+pub const warning_ticks = 50
+
+pub type Phase = steady | warning(Direction, ticks_shown: Size) | rolling(Direction)
+
+pub type Roll { pub readonly attitude: Attitude, pub readonly phase: Phase = :steady }
+
+pub fn Roll.new(attitude: Attitude) -> Roll { Roll { attitude } }
+
+// What one tick may do: the berg turns only in a roll, a roll only follows a whole warning of the
+// same direction, and a warning counts each tick that it's been up.
+pub spec fn is_fairly_warned(before: Roll, after: Roll) -> Bool {
+  (after.attitude == before.attitude
+      or (before.phase is :rolling(way) and after.attitude == turned(before.attitude, way)))
+    and match after.phase {
+      :steady => true
+      :warning(way, shown) => shown == 1
+        or (before.phase is :warning(was, earlier) and was == way and shown == earlier + 1)
+      :rolling(way) => before.phase == :rolling(way)
+        or (before.phase is :warning(was, shown) and was == way and shown >= 50)
+    }
+}
+
+pub fn Roll.advance(edit self, lean: Lean?) {
+  claim is_fairly_warned(old self, self)
+
+  // It never turns against the ice.
+  claim @attitude == old @attitude
+    or (lean is some(pushed) and @attitude == turned(old @attitude, pushed.direction))
+
+  match @phase {
+    :steady => @phase = phase_from_rest(lean)
+    :warning(way, shown) => {
+      if not leans(lean, way, recovery_steps) {
+        @phase = phase_from_rest(lean)
+      } else if shown < warning_ticks {
+        @phase = :warning(way, shown + 1)
+      } else {
+        @phase = :rolling(way)
+      }
+    }
+    :rolling(way) => if leans(lean, way, 0) {
+      @attitude = turned(@attitude, way)
+    } else {
+      @phase = :steady
+    }
+  }
+}
+
+fn phase_from_rest(lean: Lean?) -> Phase {
+  if lean is some(found) and found.steps >= tipping_steps {
+    :warning(found.direction, 1)
+  } else {
+    :steady
+  }
+}
+
+fn leans(lean: Lean?, way: Direction, min_steps: Size) -> Bool {
+  lean is some(found) and found.direction == way and found.steps >= min_steps
+}

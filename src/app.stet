@@ -1,7 +1,15 @@
 // The state of the whole program. It knows nothing about the screen.
+import ./effects { Effects }
+import ./voyage { Voyage }
 
-pub type App { pub readonly ticks: Size = 0 }
+pub type App { pub readonly voyage: Voyage, pub readonly effects: Effects }
 
-pub fn App.new() -> App { App {} }
+pub fn App.new(seed: u32) -> App {
+  voyage = Voyage.new(seed)
+  App { effects: Effects.new(voyage.berg), voyage }
+}
 
-pub fn App.tick(edit self) { @ticks += 1 }
+pub fn App.tick(edit self) {
+  @voyage.tick()
+  @effects.tick(@voyage)
+}

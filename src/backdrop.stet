@@ -1,7 +1,8 @@
 // Paints the polar night and the sea.
 import shading
-import ./camera { Camera, Point, whole }
+import ./camera { Camera }
 import ./picture { Color, Picture, mix }
+import ./pose { Point, whole }
 
 const zenith = 0x0a1030
 const horizon = 0x4a3d72

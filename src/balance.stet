@@ -86,10 +86,11 @@ pub fn push(cells: [Cell], attitude: Attitude) -> Direction? {
 // The way that the ice wants to turn, and how many steps it would take to come to rest.
 pub data Lean { direction: Direction, steps: Size }
 
-pub fn lean(cells: [Cell], attitude: Attitude) -> Lean? {
+// Stops counting at `max_steps`.
+pub fn lean(cells: [Cell], attitude: Attitude, max_steps: Size = steps_per_turn) -> Lean? {
   direction = try push(cells, attitude)
   var steps = 1, ahead = turned(attitude, direction)
-  while steps < steps_per_turn and push(cells, ahead) == direction {
+  while steps < max_steps and push(cells, ahead) == direction {
     ahead = turned(ahead, direction)
     steps += 1
   }

@@ -1,10 +1,8 @@
-// Maps the world to a picture. In the world a cell of ice is one unit wide, y points up, and the
-// sea's surface is at y = 0.
+// Maps the world to a picture.
 import vectors { vec2 }
 import extra/tui
 import ./picture { Picture }
-
-pub type Point = vectors.Vec2<F64>
+import ./pose { Point, whole }
 
 // How much of the world is in view, from top to bottom. It's one unit to a pixel at 80 by 24.
 const view_height = 44.0
@@ -13,10 +11,10 @@ const min_view_width = 60.0
 // `zoom` is in pixels to a unit, and `origin` is where in the picture the world's (0, 0) is.
 pub type Camera { pub readonly zoom: F64, origin: Point }
 
-pub fn Camera.new(picture: Picture, center_x: F64) -> Camera {
+pub fn Camera.new(picture: Picture) -> Camera {
   (width, height) = (F64(picture.width), F64(picture.height))
   zoom = min(height / view_height, width / min_view_width)
-  Camera { zoom, origin: vec2((width / 2.0 - center_x * zoom).round(), (height / 2.0).round()) }
+  Camera { zoom, origin: vec2((width / 2.0).round(), (height / 2.0).round()) }
 }
 
 // Returns the point at the middle of this pixel.
@@ -28,9 +26,7 @@ pub fn Camera.pixel_at(self, point: Point) -> (Int, Int) {
   (whole(@origin.x + point.x * @zoom), whole(@origin.y - point.y * @zoom))
 }
 
-pub fn whole(number: F64) -> Int { number.floor().to_int_clamped(-1_000_000, 1_000_000) }
-
 test "a pixel's point is in that pixel" {
-  camera = Camera.new(Picture.to_fill(tui.Frame.new(each((80, 22), (200, 57), (31, 9)))), 3.7)
+  camera = Camera.new(Picture.to_fill(tui.Frame.new(each((80, 22), (200, 57), (31, 9)))))
   expect camera.pixel_at(camera.point_at(12, 5)) == (12, 5)
 }

@@ -10,7 +10,11 @@ import ./app { App }
 import ./view
 
 // Stay on the Iceberg: kick ledges off a melting berg, and roll its frozen fish out of the water.
-data Options is cli.Cli {}
+data Options {
+  seed: u32?,  // sail berg number N, in place of a random one
+}
+
+Options is cli.Cli { seed as "--seed N" }
 
 // How long the program has to finish after a signal such as SIGTERM.
 const time_to_stop = 5s
@@ -31,8 +35,8 @@ fn run_on_screen(edit app: App) -> ui.Ending {
 }
 
 fn main() -> u8 {
-  _ = cli.read<Options>("iceberg") catch e { return cli.report(e) }
-  var app = App.new()
+  options = cli.read<Options>("iceberg") catch e { return cli.report(e) }
+  var app = App.new(options.seed else u32(Random.below(100_000)))
   ending = run_on_screen(edit app) catch e {
     return io.report(1, "iceberg: can't use the terminal: {e}")
   }

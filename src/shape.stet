@@ -2,17 +2,12 @@
 import math { tau }
 import random { Rng }
 import vectors { vec2 }
-import ./camera { Point }
-import ./ice { Cell, Ice, side }
+import ./ice { Ice }
+import ./pose { Point, middle_of }
 
 const corner_count = 13
-const half_width = 19.0
-const half_height = 16.5
-
-// Where a cell's middle is, from the middle of the grid.
-pub fn middle_of(cell: Cell) -> Point {
-  vec2(F64(cell % side - side / 2) + 0.5, F64(cell / side - side / 2) + 0.5)
-}
+const half_width = 18.0
+const half_height = 17.5
 
 // The berg is a jagged polygon. It's nearly as tall as it's wide, so it rolls readily.
 pub fn carve(edit rng: Rng) -> Ice {

@@ -1,0 +1,105 @@
+// The ice, afloat.
+import math { pi, tau }
+import vectors { vec2 }
+import ./balance { Lean }
+import ./ice { Cell, Ice }
+import ./pose { Point, Pose, center_of, rotated, unit }
+import ./roll { Roll, tipping_steps, warning_ticks }
+
+// How far the berg tilts by the end of a warning, in radians.
+const warning_tilt = 0.07
+
+// `pose` glides after the attitude and the water level, which move in steps.
+pub type Berg {
+  pub readonly ice: Ice,
+  pub readonly roll: Roll,
+  pub readonly lean: Lean?,
+  pub readonly pose: Pose,
+  floating_height: F64,
+}
+  // The lean always comes from the ice as it is now.
+  claim @lean == lean_of(@ice, @roll.attitude)
+
+pub fn lean_of(ice: Ice, attitude: balance.Attitude) -> Lean? {
+  balance.lean(ice.cells(), attitude, tipping_steps)
+}
+
+// How far above the sea the ice's center floats.
+fn floating_height_of(ice: Ice, attitude: balance.Attitude) -> F64 {
+  cells = ice.cells()
+  rotated(center_of(cells), unit(balance.radians(attitude))).y
+    - balance.water_level(cells, attitude)
+}
+
+// A new berg has already come to rest.
+pub fn Berg.new(ice: Ice) -> Berg {
+  attitude = balance.resting_attitude(ice.cells(), 0)
+  floating_height = floating_height_of(ice, attitude)
+  pose = Pose {
+    pivot: center_of(ice.cells()),
+    position: vec2(0.0, floating_height),
+    rotation: unit(balance.radians(attitude)),
+  }
+
+  Berg { ice, roll: Roll.new(attitude), lean: lean_of(ice, attitude), pose, floating_height }
+}
+
+pub fn Berg.ice_at(self, point: Point) -> Cell? {
+  cell = try @pose.cell_under(point)
+  if @ice.has(cell) { cell } else { none }
+}
+
+pub fn Berg.is_solid(self, point: Point) -> Bool { @ice_at(point) is not none }
+
+pub fn Berg.is_dry(self, cell: Cell) -> Bool { @pose.place_of(cell).y > 0.0 }
+
+// Takes these cells away, and if that splits the berg, every piece but the one at `footing`.
+pub fn Berg.lose(edit self, cells: [Cell], footing: [Cell]) {
+  claim @ice.is_within(old @ice) and @roll == old @roll
+
+  if cells.is_empty() { return }
+  @ice.remove(cells)
+  @ice.keep_piece(footing)
+  @lean = lean_of(@ice, @roll.attitude)
+  @floating_height = floating_height_of(@ice, @roll.attitude)
+
+  pivot = center_of(@ice.cells())
+  @pose = Pose { ..@pose, pivot, position: @pose.to_world(pivot) }
+}
+
+pub fn Berg.tick(edit self) {
+  claim @ice == old @ice
+  claim roll.is_fairly_warned(old @roll, @roll)
+
+  attitude = @roll.attitude
+  @roll.advance(@lean)
+  if @roll.attitude != attitude {
+    @lean = lean_of(@ice, @roll.attitude)
+    @floating_height = floating_height_of(@ice, @roll.attitude)
+  }
+
+  @pose = glided(@pose, balance.radians(@roll.attitude) + tilt(@roll.phase), @floating_height)
+}
+
+// The berg dips toward the roll that's coming, and rocks a little as it does.
+fn tilt(phase: roll.Phase) -> F64 {
+  :warning(way, shown) = phase else return 0.0
+  progress = F64(shown) / F64(warning_ticks)
+  -F64(way.sign) * warning_tilt * progress * (0.75 + 0.25 * (progress * 4.0 * tau).cos())
+}
+
+// Moves a pose one tick toward this angle and height, and back to the middle of the world.
+fn glided(pose: Pose, angle: F64, height: F64) -> Pose {
+  current = pose.rotation.y.atan2(pose.rotation.x)
+  gap = (angle - current + pi).floor_mod(tau) - pi
+  Pose {
+    ..pose,
+    position: vec2(approach(pose.position.x, 0.0, 0.03), approach(pose.position.y, height, 0.2)),
+    rotation: unit(angle - approach(gap, 0.0, 0.25)),
+  }
+}
+
+// Closes this share of the gap, and the last of it at once, so that the picture comes to rest.
+fn approach(from: F64, to: F64, share: F64) -> F64 {
+  if (to - from).abs() * share < 0.002 { to } else { from + (to - from) * share }
+}

@@ -1,0 +1,34 @@
+import ./samples { block }
+
+// Cuts this many columns off a block's right end, or its left if it's negative.
+fn end_of(berg: Berg, columns: Int) -> List<Cell> {
+  berg.ice.cells()
+    .filter(cell => pose.middle_of(cell).x * F64(columns.sign()) > F64(12 - columns.abs()))
+}
+
+test "a new berg is at rest" {
+  var berg = Berg.new(block(24, 10))
+  for _ in 0..100 { berg.tick() }
+  expect berg.roll == Roll.new(0)
+  expect berg.is_solid(vec2(0.0, 3.7)) and not berg.is_solid(vec2(0.0, 3.9))
+}
+
+test "losing ice doesn't move what's left" {
+  var berg = Berg.new(block(24, 10))
+  cell = berg.ice.cells()[0]
+  before = berg.pose.place_of(cell)
+  berg.lose(end_of(berg, 5), [])
+  expect berg.ice.size() == 190 and (berg.pose.place_of(cell) - before).length() < 0.001
+}
+
+test "a berg that's cut too narrow tilts, rolls and comes to rest on its side" {
+  var berg = Berg.new(block(24, 10))
+  top_left = ice.cell_at(10, 26) else panic("it's on the grid")
+  berg.lose(end_of(berg, 18) + [top_left], [])
+  for _ in 0..warning_ticks { berg.tick() }
+  expect berg.roll.phase == :warning(:right, warning_ticks) and berg.roll.attitude == 0
+  expect -warning_tilt < berg.pose.rotation.y < -0.03
+
+  for _ in 0..100 { berg.tick() }
+  expect berg.roll.phase == :steady and berg.pose.rotation.y < -0.99
+}

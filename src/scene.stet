@@ -1,0 +1,52 @@
+// Paints the voyage.
+import shading
+import vectors { vec2 }
+import ./backdrop
+import ./berg { Berg }
+import ./camera { Camera }
+import ./effects { Effects }
+import ./ice { Cell, side }
+import ./picture { Color, Picture, mix }
+import ./pose { Point }
+import ./voyage { Voyage }
+
+const snow = 0xffffff
+const white_ice = 0xdcecf8
+const blue_ice = 0x4cc4f5
+const ice_shadow = 0x3a78c0
+const sunken_ice = 0x3a9cc8
+
+pub fn paint(edit picture: Picture, voyage: Voyage, effects: Effects) {
+  camera = Camera.new(picture)
+  backdrop.paint(edit picture, camera, voyage.seconds())
+  paint_berg(edit picture, camera, voyage.berg, effects, voyage.seconds())
+}
+
+fn paint_berg(edit picture: Picture, camera: Camera, berg: Berg, effects: Effects, seconds: F64) {
+  for y in 0..picture.height {
+    for x in 0..picture.width {
+      point = camera.point_at(x, y)
+      cell = berg.ice_at(point) else continue
+      color = if backdrop.is_under_waves(point, seconds) {
+        mix(sunken_ice, backdrop.sea(point, seconds), 0.2 + shade(cell) - point.y / 70.0)
+      } else {
+        dry_ice(berg, point, effects.frost_on(cell), shade(cell))
+      }
+
+      picture.set(x, y, color)
+    }
+  }
+}
+
+// The light comes from the upper left.
+fn dry_ice(berg: Berg, point: Point, frost: F64, shade: F64) -> Color {
+  face = mix(blue_ice, white_ice, frost)
+  if not berg.is_solid(point + vec2(0.0, 1.0)) { return mix(face, snow, 0.5 + frost / 2.0) }
+  mix(face, ice_shadow, if berg.is_solid(point + vec2(2.0, 0.0)) { shade } else { shade + 0.2 })
+}
+
+// Old layers of snow run through the ice, and show how far it has turned.
+fn shade(cell: Cell) -> F64 {
+  grain = shading.noise(shading.vec2(F32(cell % side) / 9.0, F32(cell / side) / 2.5))
+  (F64(grain) * 3.0).floor() * 0.11
+}

@@ -1,6 +1,6 @@
 // The state of the whole program. It knows nothing about the screen.
 import ./effects { Effects }
-import ./voyage { Voyage }
+import ./voyage { Move, Voyage }
 
 pub type App { pub readonly voyage: Voyage, pub readonly effects: Effects }
 
@@ -8,6 +8,8 @@ pub fn App.new(seed: u32) -> App {
   voyage = Voyage.new(seed)
   App { effects: Effects.new(voyage.berg), voyage }
 }
+
+pub fn App.play(edit self, move: Move) { @voyage.play(move) }
 
 pub fn App.tick(edit self) {
   @voyage.tick()

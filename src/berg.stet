@@ -9,6 +9,11 @@ import ./roll { Roll, tipping_steps, warning_ticks }
 // How far the berg tilts by the end of a warning, in radians.
 const warning_tilt = 0.07
 
+// The fox stands on three points, which are this far to the side of its middle. In water that's any
+// deeper than `wading_depth`, it swims.
+const paw_offsets = [-1.0, 0.0, 1.0]
+pub const wading_depth = 1.0
+
 // `pose` glides after the attitude and the water level, which move in steps.
 pub type Berg {
   pub readonly ice: Ice,
@@ -53,13 +58,38 @@ pub fn Berg.is_solid(self, point: Point) -> Bool { @ice_at(point) is not none }
 
 pub fn Berg.is_dry(self, cell: Cell) -> Bool { @pose.place_of(cell).y > 0.0 }
 
-// Takes these cells away, and if that splits the berg, every piece but the one at `footing`.
-pub fn Berg.lose(edit self, cells: [Cell], footing: [Cell]) {
+pub fn Berg.meets_paws(self, paws: Point) -> Bool {
+  paw_offsets.any(offset => @is_solid(paws + vec2(offset, 0.0)))
+}
+
+// The first ice that's straight down from the fox's paws, if any is within wading depth.
+fn footing(ice: Ice, pose: Pose, paws: Point) -> List<Cell> {
+  var level = paws
+  while level.y >= -wading_depth - 0.5 {
+    under = paw_offsets.filter_map(offset => pose.cell_under(level + vec2(offset, 0.0)))
+    solid = under.filter(cell => ice.has(cell))
+    if not solid.is_empty() { return solid }
+    level.y -= 0.25
+  }
+
+  []
+}
+
+// What would be left without these cells: the piece that's beneath the fox's paws.
+pub fn Berg.remains(self, lost: [Cell], paws: Point) -> Ice {
+  claim result.is_within(@ice)
+
+  var ice = @ice
+  ice.remove(lost)
+  ice.keep_piece(footing(ice, @pose, paws))
+  ice
+}
+
+pub fn Berg.lose(edit self, cells: [Cell], paws: Point) {
   claim @ice.is_within(old @ice) and @roll == old @roll
 
   if cells.is_empty() { return }
-  @ice.remove(cells)
-  @ice.keep_piece(footing)
+  @ice = @remains(cells, paws)
   @lean = lean_of(@ice, @roll.attitude)
   @floating_height = floating_height_of(@ice, @roll.attitude)
 

@@ -5,9 +5,11 @@ import ./backdrop
 import ./berg { Berg }
 import ./camera { Camera }
 import ./effects { Effects }
+import ./fox { Fox }
 import ./ice { Cell, side }
 import ./picture { Color, Picture, mix }
 import ./pose { Point }
+import ./sprites
 import ./voyage { Voyage }
 
 const snow = 0xffffff
@@ -17,9 +19,22 @@ const ice_shadow = 0x3a78c0
 const sunken_ice = 0x3a9cc8
 
 pub fn paint(edit picture: Picture, voyage: Voyage, effects: Effects) {
-  camera = Camera.new(picture)
+  camera = Camera.new(picture, voyage.fox.paws.y + sprites.fox_height)
   backdrop.paint(edit picture, camera, voyage.seconds())
   paint_berg(edit picture, camera, voyage.berg, effects, voyage.seconds())
+
+  fox = voyage.fox
+  sprites.stamp(edit picture, camera, fox_sprite(fox, voyage.ticks), fox.paws, fox.facing)
+}
+
+fn fox_sprite(fox: Fox, ticks: Size) -> Str {
+  is_mid_stride = fox.is_running() and ticks / 2 % 2 == 0
+  match fox.stance {
+    :standing => if is_mid_stride { sprites.fox_running } else { sprites.fox_standing }
+    :climbing => if is_mid_stride { sprites.fox_running } else { sprites.fox_leaping }
+    :airborne => sprites.fox_leaping
+    :swimming => sprites.fox_swimming
+  }
 }
 
 fn paint_berg(edit picture: Picture, camera: Camera, berg: Berg, effects: Effects, seconds: F64) {

@@ -1,7 +1,9 @@
 // One game, from setting off to its end. It advances in ticks, and the same seed and moves always
 // give the same voyage.
 import random { Rng }
+import ./balance { Direction }
 import ./berg { Berg }
+import ./fox { Fox }
 import ./melt
 import ./shape
 
@@ -9,9 +11,12 @@ pub const ticks_per_second = 20
 pub const ticks_to_shore = 120 * ticks_per_second
 const ticks_per_melt = 5
 
+pub type Move = run(Direction) | jump
+
 pub type Voyage {
   pub readonly seed: u32,
   pub readonly berg: Berg,
+  pub readonly fox: Fox,
   pub readonly ticks: Size = 0,
   rng: Rng,
 }
@@ -19,7 +24,7 @@ pub type Voyage {
 pub fn Voyage.new(seed: u32) -> Voyage {
   var rng = random.new(seed)
   berg = Berg.new(shape.carve(edit rng))
-  Voyage { seed, berg, rng }
+  Voyage { seed, fox: Fox.new(berg, 0.0), berg, rng }
 }
 
 pub fn Voyage.seconds(self) -> F64 { F64(@ticks) / F64(ticks_per_second) }
@@ -33,12 +38,21 @@ fn Voyage.warmth(self) -> F64 { 0.5 + 0.4 * @progress() }
 // The current swings from one side to the other every 45 seconds or so.
 fn Voyage.current(self) -> F64 { 0.6 * (@seconds() / 15.0 + F64(@seed % 1000)).sin() }
 
+pub fn Voyage.play(edit self, move: Move) {
+  match move {
+    :run(way) => @fox.run(way)
+    :jump => @fox.jump()
+  }
+}
+
 pub fn Voyage.tick(edit self) {
   @ticks += 1
   if @ticks % ticks_per_melt == 0 {
     melted = melt.choose(@berg, @warmth(), @current(), edit @rng)
-    @berg.lose(melted, [])
+    @berg.lose(melted, @fox.paws)
   }
 
+  was = @berg.pose
   @berg.tick()
+  @fox.tick(@berg, was)
 }

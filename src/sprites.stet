@@ -1,0 +1,63 @@
+// The small pictures. Each faces right, and each letter is a color.
+import ./balance { Direction }
+import ./camera { Camera }
+import ./picture { Color, Picture }
+import ./pose { Point, whole }
+
+table ink(letter: u8) -> Color? {
+  'o'  => 0xff8a2a
+  'd'  => 0xb8501c
+  'w'  => 0xffe9c8
+  'k'  => 0x2a1410
+  else => none
+}
+
+pub const fox_height = 5.0
+
+pub const fox_standing = """
+  .....d.d.
+  wo...ooo.
+  .oooooowk
+  ..ooow...
+  ..d..d...
+  """
+
+pub const fox_running = """
+  .....d.d.
+  .....ooo.
+  woooooowk
+  ..ooow...
+  .d....d..
+  """
+
+pub const fox_leaping = """
+  w....d.d.
+  oo...ooo.
+  .oooooowk
+  .dooowd..
+  d........
+  """
+
+pub const fox_swimming = """
+  .....d.d.
+  w....ooo.
+  .o...oowk
+  ..dddd...
+  """
+
+// Stands a sprite on `base`, which is the middle of its bottom edge.
+pub fn stamp(edit picture: Picture, camera: Camera, sprite: Str, base: Point, facing: Direction) {
+  scale = max(whole(camera.zoom + 0.5), 1)
+  rows = sprite.lines()
+  (middle, bottom) = camera.pixel_at(base)
+  for row, letters in rows {
+    for column, letter in letters.bytes {
+      color = ink(letter) else continue
+      left = middle + facing.sign * (column - letters.size / 2) * scale - scale / 2
+      top = bottom + 1 - (rows.size - row) * scale
+      for y in top..top + scale {
+        for x in left..left + scale { picture.set(x, y, color) }
+      }
+    }
+  }
+}

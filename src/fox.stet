@@ -16,6 +16,9 @@ const gravity = 0.18
 const ticks_per_press = 4
 const ticks_per_leap = 14
 
+// The fox rests this long after a kick or a stomp, so that a held key doesn't shred the berg.
+const ticks_per_strike = 10
+
 // Heights are searched in quarters of a cell. The fox takes a step of ten in its stride.
 const quarter = 0.25
 const stride_quarters = 10
@@ -27,6 +30,7 @@ pub type Fox {
   pub readonly facing: Direction = :right,
   pub readonly stance: Stance = :standing,
   run_ticks: Size = 0,
+  strike_ticks: Size = 0,
   rise: F64 = 0.0,
 }
 
@@ -57,11 +61,19 @@ pub fn Fox.jump(edit self) {
   if @is_running() { @run_ticks = ticks_per_leap }
 }
 
+pub fn Fox.can_strike(self) -> Bool { @stance is :standing | :climbing and @strike_ticks == 0 }
+
+pub fn Fox.is_striking(self) -> Bool { @strike_ticks > ticks_per_strike / 2 }
+
+// The fox stops short, so that it doesn't run off the new edge.
+pub fn Fox.strike(edit self) { (@strike_ticks, @run_ticks) = (ticks_per_strike, 0) }
+
 // `was` is the berg's pose a tick ago.
 pub fn Fox.tick(edit self, berg: Berg, was: Pose) {
   if @stance is :standing | :climbing { @paws = berg.pose.to_world(was.to_grid(@paws)) }
   if @scramble_out(berg) and not @move_sideways(berg) { @rise_or_fall(berg) }
   if @run_ticks > 0 { @run_ticks -= 1 }
+  if @strike_ticks > 0 { @strike_ticks -= 1 }
 
   if @paws.y <= -wading_depth {
     @paws.y = -wading_depth

@@ -17,17 +17,20 @@ const white_ice = 0xdcecf8
 const blue_ice = 0x4cc4f5
 const ice_shadow = 0x3a78c0
 const sunken_ice = 0x3a9cc8
+const ledge_tint = 0xffd870
 
 pub fn paint(edit picture: Picture, voyage: Voyage, effects: Effects) {
   camera = Camera.new(picture, voyage.fox.paws.y + sprites.fox_height)
   backdrop.paint(edit picture, camera, voyage.seconds())
-  paint_berg(edit picture, camera, voyage.berg, effects, voyage.seconds())
+  paint_berg(edit picture, camera, voyage, effects)
 
   fox = voyage.fox
   sprites.stamp(edit picture, camera, fox_sprite(fox, voyage.ticks), fox.paws, fox.facing)
 }
 
 fn fox_sprite(fox: Fox, ticks: Size) -> Str {
+  if fox.is_striking() { return sprites.fox_striking }
+
   is_mid_stride = fox.is_running() and ticks / 2 % 2 == 0
   match fox.stance {
     :standing => if is_mid_stride { sprites.fox_running } else { sprites.fox_standing }
@@ -37,7 +40,8 @@ fn fox_sprite(fox: Fox, ticks: Size) -> Str {
   }
 }
 
-fn paint_berg(edit picture: Picture, camera: Camera, berg: Berg, effects: Effects, seconds: F64) {
+fn paint_berg(edit picture: Picture, camera: Camera, voyage: Voyage, effects: Effects) {
+  (berg, seconds, ledge) = (voyage.berg, voyage.seconds(), Set.of(voyage.ledge()))
   for y in 0..picture.height {
     for x in 0..picture.width {
       point = camera.point_at(x, y)
@@ -48,7 +52,7 @@ fn paint_berg(edit picture: Picture, camera: Camera, berg: Berg, effects: Effect
         dry_ice(berg, point, effects.frost_on(cell), shade(cell))
       }
 
-      picture.set(x, y, color)
+      picture.set(x, y, if ledge.has(cell) { mix(color, ledge_tint, 0.45) } else { color })
     }
   }
 }

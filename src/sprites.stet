@@ -38,6 +38,14 @@ pub const fox_leaping = """
   d........
   """
 
+pub const fox_striking = """
+  w........
+  oo...d.d.
+  .ooooooo.
+  ..ooooowk
+  .d....dd.
+  """
+
 pub const fox_swimming = """
   .....d.d.
   w....ooo.

@@ -14,6 +14,10 @@ const move_keys: List<(Key, Move)> = [
   (:up, :jump),
   (:char('w'), :jump),
   (:char(' '), :jump),
+  (:char('x'), :kick),
+  (:char('k'), :kick),
+  (:down, :stomp),
+  (:char('s'), :stomp),
 ]
 
 // This runs again after every key or timer, so it changes the state only inside a handler.

@@ -29,3 +29,9 @@ test "the arrows and the letters move the fox" {
   expect after_typing(each("\x1b[D\x1b[D", "aa")).voyage.fox.paws.x < -2.0
   expect after_typing(each("\x1b[A", "w", " ")).voyage.fox.stance == :airborne
 }
+
+test "x kicks, and down stomps" {
+  untouched = after_typing("").voyage.berg.ice.size()
+  expect after_typing(each("x", "k")).voyage.berg.ice.size() < untouched - 15
+  expect untouched - 15 < after_typing(each("\x1b[B", "s")).voyage.berg.ice.size() < untouched - 5
+}

@@ -4,6 +4,8 @@ import random { Rng }
 import ./balance { Direction }
 import ./berg { Berg }
 import ./fox { Fox }
+import ./ice { Cell }
+import ./kick
 import ./melt
 import ./shape
 
@@ -11,7 +13,7 @@ pub const ticks_per_second = 20
 pub const ticks_to_shore = 120 * ticks_per_second
 const ticks_per_melt = 5
 
-pub type Move = run(Direction) | jump
+pub type Move = run(Direction) | jump | kick | stomp
 
 pub type Voyage {
   pub readonly seed: u32,
@@ -42,7 +44,20 @@ pub fn Voyage.play(edit self, move: Move) {
   match move {
     :run(way) => @fox.run(way)
     :jump => @fox.jump()
+    :kick => @strike(@ledge())
+    :stomp => @strike(kick.stomp_crack(@berg, @fox))
   }
+}
+
+// The ice that a kick would break off now.
+pub fn Voyage.ledge(self) -> List<Cell> {
+  if @fox.can_strike() { kick.ledge(@berg, @fox) } else { [] }
+}
+
+fn Voyage.strike(edit self, broken: [Cell]) {
+  if not @fox.can_strike() { return }
+  @fox.strike()
+  @berg.lose(broken, @fox.paws)
 }
 
 pub fn Voyage.tick(edit self) {

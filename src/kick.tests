@@ -1,0 +1,50 @@
+import random
+import ./balance { Direction }
+import ./samples { block }
+import ./shape
+
+fn fox_on(berg: Berg, x: F64, facing: Direction) -> Fox {
+  var fox = Fox.new(berg, x)
+  if facing != fox.facing { fox.run(facing) }
+  fox
+}
+
+test "a kick takes the ledge ahead, and that side rises" {
+  way = each(Direction.all)
+  var berg = Berg.new(block(24, 16))
+  fox = fox_on(berg, 2.0 * F64(way.sign), way)
+  broken = ledge(berg, fox)
+  expect 25 < broken.size <= 46
+  expect broken.all(cell => berg.pose.place_of(cell).x * F64(way.sign) > 4.0)
+
+  berg.lose(broken, fox.paws)
+  expect berg.lean is some(lean) and lean.direction != way
+}
+
+test "a kick at thin air breaks nothing" {
+  berg = Berg.new(block(24, 10))
+  expect ledge(berg, fox_on(berg, 12.0, :right)).is_empty()
+}
+
+test "a kick takes just what was shown, and leaves the fox its footing" (
+  seed: u32,
+  x: u8,
+  way: Direction,
+) {
+  var rng = random.new(seed)
+  var berg = Berg.new(shape.carve(edit rng))
+  fox = fox_on(berg, F64(x % 21) - 10.0, way)
+  (before, shown) = (berg.ice.size(), ledge(berg, fox))
+  berg.lose(shown, fox.paws)
+  expect berg.ice.size() == before - shown.size and shown.size * 8 < before
+  expect berg.meets_paws(fox.paws - vec2(0.0, 0.25))
+}
+
+test "stomps deepen a crack until the berg splits, and the fox keeps its own side" {
+  var berg = Berg.new(block(24, 16))
+  fox = fox_on(berg, 8.0, :left)
+  berg.lose(stomp_crack(berg, fox), fox.paws)
+  expect berg.ice.size() == 24 * 16 - 9
+  berg.lose(stomp_crack(berg, fox), fox.paws)
+  expect berg.ice.size() == 6 * 16
+}

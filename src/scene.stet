@@ -23,6 +23,11 @@ pub fn paint(edit picture: Picture, voyage: Voyage, effects: Effects) {
   camera = Camera.new(picture, voyage.fox.paws.y + sprites.fox_height)
   backdrop.paint(edit picture, camera, voyage.seconds())
   paint_berg(edit picture, camera, voyage, effects)
+  for fish in voyage.fishes {
+    if fish.fate is not :frozen { continue }
+    base = voyage.berg.pose.place_of(fish.cell) - vec2(0.0, 1.0)
+    sprites.stamp(edit picture, camera, sprites.fish(fish.kind), base, :right)
+  }
 
   fox = voyage.fox
   sprites.stamp(edit picture, camera, fox_sprite(fox, voyage.ticks), fox.paws, fox.facing)

@@ -1,6 +1,7 @@
 // The small pictures. Each faces right, and each letter is a color.
 import ./balance { Direction }
 import ./camera { Camera }
+import ./fish { Kind }
 import ./picture { Color, Picture }
 import ./pose { Point, whole }
 
@@ -9,6 +10,9 @@ table ink(letter: u8) -> Color? {
   'd'  => 0xb8501c
   'w'  => 0xffe9c8
   'k'  => 0x2a1410
+  'h'  => 0x52e070
+  's'  => 0xff5d78
+  'g'  => 0xffc400
   else => none
 }
 
@@ -52,6 +56,12 @@ pub const fox_swimming = """
   .o...oowk
   ..dddd...
   """
+
+pub table fish(kind: Kind) -> Str {
+  :herring    => "h.hk\n.hhh"
+  :salmon     => "s.ss.\n.ssks\ns.ss."
+  :golden_cod => "g.gg.\n.ggkg\ng.gg."
+}
 
 // Stands a sprite on `base`, which is the middle of its bottom edge.
 pub fn stamp(edit picture: Picture, camera: Camera, sprite: Str, base: Point, facing: Direction) {

@@ -3,6 +3,7 @@
 import random { Rng }
 import ./balance { Direction }
 import ./berg { Berg }
+import ./fish { Fish }
 import ./fox { Fox }
 import ./ice { Cell }
 import ./kick
@@ -19,6 +20,7 @@ pub type Voyage {
   pub readonly seed: u32,
   pub readonly berg: Berg,
   pub readonly fox: Fox,
+  pub readonly fishes: List<Fish>,
   pub readonly ticks: Size = 0,
   rng: Rng,
 }
@@ -26,7 +28,8 @@ pub type Voyage {
 pub fn Voyage.new(seed: u32) -> Voyage {
   var rng = random.new(seed)
   berg = Berg.new(shape.carve(edit rng))
-  Voyage { seed, fox: Fox.new(berg, 0.0), berg, rng }
+  fishes = fish.freeze_into(berg, edit rng)
+  Voyage { seed, fox: Fox.new(berg, 0.0), berg, fishes, rng }
 }
 
 pub fn Voyage.seconds(self) -> F64 { F64(@ticks) / F64(ticks_per_second) }
@@ -58,6 +61,11 @@ fn Voyage.strike(edit self, broken: [Cell]) {
   if not @fox.can_strike() { return }
   @fox.strike()
   @berg.lose(broken, @fox.paws)
+  @settle_fishes(broken)
+}
+
+fn Voyage.settle_fishes(edit self, knocked_loose: [Cell]) {
+  @fishes = @fishes.map(each => each.settled(@berg, @fox.paws, knocked_loose))
 }
 
 pub fn Voyage.tick(edit self) {
@@ -70,4 +78,5 @@ pub fn Voyage.tick(edit self) {
   was = @berg.pose
   @berg.tick()
   @fox.tick(@berg, was)
+  @settle_fishes([])
 }

@@ -1,0 +1,70 @@
+// The frozen fish, and what becomes of them.
+import random { Rng }
+import ./berg { Berg }
+import ./ice { Cell }
+import ./pose { Point }
+
+pub table Kind | points: Int | title: Str {
+  herring      | 1           | "herring"
+  salmon       | 3           | "salmon"
+  golden_cod   | 5           | "golden cod"
+}
+
+// From one end of the underside to the other. The best are the hardest to bring up.
+const stock: List<Kind> = [:herring, :herring, :salmon, :golden_cod, :salmon, :herring, :herring]
+
+pub type Fate = frozen | caught | lost
+
+pub data Fish { kind: Kind, cell: Cell, fate: Fate = :frozen }
+
+// A fish is frozen this far inside the ice, and the fox digs it out from this far away.
+const depth = 4.0
+const reach = 5.0
+
+// Spreads the fish in an arc around the berg's underside.
+pub fn freeze_into(berg: Berg, edit rng: Rng) -> List<Fish> {
+  var fishes = List<Fish>()
+  for index, kind in stock {
+    degrees = -90.0 + 24.0 * (F64(index - stock.size / 2) + 0.4 * (rng.float() - 0.5))
+    along = pose.unit(degrees.to_radians())
+    var edge = berg.pose.position
+    while berg.is_solid(edge) { edge += along.scale(0.25) }
+
+    cell = berg.ice_at(edge - along.scale(depth)) else panic("a new berg is thick all around")
+    fishes.push(Fish { kind, cell })
+  }
+
+  fishes
+}
+
+// What one tick or move may do to a fish: a frozen one can be lost, or caught if it's above the
+// water, and after that nothing happens to it.
+pub spec fn is_fair_fate(before: Fish, after: Fish, berg: Berg) -> Bool {
+  after == before
+    or (before.fate is :frozen
+      and after.kind == before.kind
+      and after.cell == before.cell
+      and (after.fate is :lost or berg.is_dry(after.cell)))
+}
+
+// `knocked_loose` is the ice that the fox has just kicked off, whose fish it snaps up as they fall.
+pub fn Fish.settled(self, berg: Berg, paws: Point, knocked_loose: [Cell]) -> Fish {
+  claim is_fair_fate(self, result, berg)
+
+  if @fate is not :frozen { return self }
+
+  is_near = (berg.pose.place_of(@cell) - paws).length() <= reach
+  if berg.is_dry(@cell) and (is_near or knocked_loose.has(@cell)) {
+    Fish { ..self, fate: :caught }
+  } else if not berg.ice.has(@cell) {
+    Fish { ..self, fate: :lost }
+  } else {
+    self
+  }
+}
+
+pub fn count(fishes: [Fish], fate: Fate) -> Size { fishes.count(fish => fish.fate == fate) }
+
+pub fn score(fishes: [Fish]) -> Int {
+  fishes.sum(fish => if fish.fate is :caught { fish.kind.points } else { 0 })
+}

@@ -8,11 +8,21 @@ import ./fox { Fox }
 import ./ice { Cell }
 import ./kick
 import ./melt
+import ./roll
 import ./shape
 
 pub const ticks_per_second = 20
 pub const ticks_to_shore = 120 * ticks_per_second
 const ticks_per_melt = 5
+
+// The fox can swim for six seconds in all, and takes five times as long to warm up again.
+const chill_per_swim_tick = 5
+pub const max_chill = 6 * ticks_per_second * chill_per_swim_tick
+
+// A berg with fewer cells than this can't carry the fox.
+pub const min_cells = 60
+
+pub type Ending = shore | too_cold | too_little_ice
 
 pub type Move = run(Direction) | jump | kick | stomp
 
@@ -22,7 +32,23 @@ pub type Voyage {
   pub readonly fox: Fox,
   pub readonly fishes: List<Fish>,
   pub readonly ticks: Size = 0,
+  pub readonly chill: Size = 0,
+  pub readonly ending: Ending? = none,
   rng: Rng,
+}
+  // Every voyage is over by the time that it would reach the shore.
+  claim @ticks < ticks_to_shore or @ending is not none
+  claim every method { is_fair_change(old self, self) }
+
+// What any tick or move may do. These are the rules in NOTES.md.
+spec fn is_fair_change(before: Voyage, after: Voyage) -> Bool {
+  after.berg.ice.is_within(before.berg.ice)
+    and (after.berg.roll == before.berg.roll
+      or roll.is_fairly_warned(before.berg.roll, after.berg.roll))
+    and after.fishes.size == before.fishes.size
+    and every at in 0..before.fishes.size {
+      fish.is_fair_fate(before.fishes[at], after.fishes[at], after.berg)
+    }
 }
 
 pub fn Voyage.new(seed: u32) -> Voyage {
@@ -44,6 +70,9 @@ fn Voyage.warmth(self) -> F64 { 0.5 + 0.4 * @progress() }
 fn Voyage.current(self) -> F64 { 0.6 * (@seconds() / 15.0 + F64(@seed % 1000)).sin() }
 
 pub fn Voyage.play(edit self, move: Move) {
+  claim if old @ending is not none { identical(self, old self) }
+
+  if @ending is not none { return }
   match move {
     :run(way) => @fox.run(way)
     :jump => @fox.jump()
@@ -61,14 +90,17 @@ fn Voyage.strike(edit self, broken: [Cell]) {
   if not @fox.can_strike() { return }
   @fox.strike()
   @berg.lose(broken, @fox.paws)
-  @settle_fishes(broken)
+  @fishes = settled(@fishes, @berg, @fox, broken)
 }
 
-fn Voyage.settle_fishes(edit self, knocked_loose: [Cell]) {
-  @fishes = @fishes.map(each => each.settled(@berg, @fox.paws, knocked_loose))
+fn settled(fishes: [Fish], berg: Berg, fox: Fox, knocked_loose: [Cell]) -> List<Fish> {
+  fishes.map(each => each.settled(berg, fox.paws, knocked_loose))
 }
 
 pub fn Voyage.tick(edit self) {
+  claim if old @ending is none { @ticks == old @ticks + 1 } else { identical(self, old self) }
+
+  if @ending is not none { return }
   @ticks += 1
   if @ticks % ticks_per_melt == 0 {
     melted = melt.choose(@berg, @warmth(), @current(), edit @rng)
@@ -78,5 +110,19 @@ pub fn Voyage.tick(edit self) {
   was = @berg.pose
   @berg.tick()
   @fox.tick(@berg, was)
-  @settle_fishes([])
+  @fishes = settled(@fishes, @berg, @fox, [])
+  @chill = if @fox.stance is :swimming { @chill + chill_per_swim_tick } else { max(@chill - 1, 0) }
+  @ending = ending_for(@ticks, @chill, @berg.ice.size())
+}
+
+fn ending_for(ticks: Size, chill: Size, cells: Size) -> Ending? {
+  if ticks >= ticks_to_shore {
+    :shore
+  } else if cells < min_cells {
+    :too_little_ice
+  } else if chill >= max_chill {
+    :too_cold
+  } else {
+    none
+  }
 }

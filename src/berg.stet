@@ -62,8 +62,11 @@ pub fn Berg.meets_paws(self, paws: Point) -> Bool {
   paw_offsets.any(offset => @is_solid(paws + vec2(offset, 0.0)))
 }
 
-// The first ice that's straight down from the fox's paws, if any is within wading depth.
+// The first ice that's straight down from the fox's paws, if any is within wading depth. A
+// swimming fox has no footing, or a crumb that melted off under it would become the berg.
 fn footing(ice: Ice, pose: Pose, paws: Point) -> List<Cell> {
+  if paws.y <= -wading_depth { return [] }
+
   var level = paws
   while level.y >= -wading_depth - 0.5 {
     under = paw_offsets.filter_map(offset => pose.cell_under(level + vec2(offset, 0.0)))

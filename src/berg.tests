@@ -41,3 +41,10 @@ test "a split keeps the piece that the fox is on or over, and the larger if it's
   expect berg.remains(crack, vec2(-3.0, 3.9)).size() == 180
   expect berg.remains(crack, vec2(14.0, -wading_depth)).size() == 180
 }
+
+test "a crumb that melts off under a swimming fox doesn't become the berg" {
+  berg = Berg.new(block(24, 10))
+  crumb = berg.ice_at(vec2(11.5, -1.1)) else panic("there's ice there")
+  around = ice.neighbors(crumb).filter_map(cell => cell)
+  expect berg.remains(around, vec2(12.5, -wading_depth)).size() == 236
+}

@@ -18,8 +18,8 @@ pub type Fate = frozen | caught | lost
 pub data Fish { kind: Kind, cell: Cell, fate: Fate = :frozen }
 
 // A fish is frozen this far inside the ice, and the fox digs it out from this far away.
-const depth = 4.0
-const reach = 5.0
+const depth = 5.0
+const reach = 6.0
 
 // Spreads the fish in an arc around the berg's underside.
 pub fn freeze_into(berg: Berg, edit rng: Rng) -> List<Fish> {

@@ -12,8 +12,12 @@ import ./roll
 import ./shape
 
 pub const ticks_per_second = 20
-pub const ticks_to_shore = 120 * ticks_per_second
 const ticks_per_melt = 5
+
+// The berg drifts one length in a tick, so a voyage takes two minutes at most. Once there are no
+// fish left to play for, a fair wind hurries it along.
+const distance_to_shore = 120 * ticks_per_second
+const fair_wind_speed = 4
 
 // The fox can swim for six seconds in all, and takes five times as long to warm up again.
 const chill_per_swim_tick = 5
@@ -32,12 +36,13 @@ pub type Voyage {
   pub readonly fox: Fox,
   pub readonly fishes: List<Fish>,
   pub readonly ticks: Size = 0,
+  pub readonly distance: Size = 0,
   pub readonly chill: Size = 0,
   pub readonly ending: Ending? = none,
   rng: Rng,
 }
-  // Every voyage is over by the time that it would reach the shore.
-  claim @ticks < ticks_to_shore or @ending is not none
+  // Every voyage is over within two minutes.
+  claim @ticks <= @distance and (@distance < 2400 or @ending is not none)
   claim every method { is_fair_change(old self, self) }
 
 // What any tick or move may do. These are the rules in NOTES.md.
@@ -61,7 +66,9 @@ pub fn Voyage.new(seed: u32) -> Voyage {
 pub fn Voyage.seconds(self) -> F64 { F64(@ticks) / F64(ticks_per_second) }
 
 // From 0 at the start to 1 at the shore.
-pub fn Voyage.progress(self) -> F64 { F64(@ticks) / F64(ticks_to_shore) }
+pub fn Voyage.progress(self) -> F64 { F64(@distance) / F64(distance_to_shore) }
+
+pub fn Voyage.has_fair_wind(self) -> Bool { fish.count(@fishes, :frozen) == 0 }
 
 // The water warms toward the shore.
 fn Voyage.warmth(self) -> F64 { 0.5 + 0.4 * @progress() }
@@ -102,6 +109,7 @@ pub fn Voyage.tick(edit self) {
 
   if @ending is not none { return }
   @ticks += 1
+  @distance = min(@distance + if @has_fair_wind() { fair_wind_speed } else { 1 }, distance_to_shore)
   if @ticks % ticks_per_melt == 0 {
     melted = melt.choose(@berg, @warmth(), @current(), edit @rng)
     @berg.lose(melted, @fox.paws)
@@ -112,11 +120,11 @@ pub fn Voyage.tick(edit self) {
   @fox.tick(@berg, was)
   @fishes = settled(@fishes, @berg, @fox, [])
   @chill = if @fox.stance is :swimming { @chill + chill_per_swim_tick } else { max(@chill - 1, 0) }
-  @ending = ending_for(@ticks, @chill, @berg.ice.size())
+  @ending = ending_for(@distance, @chill, @berg.ice.size())
 }
 
-fn ending_for(ticks: Size, chill: Size, cells: Size) -> Ending? {
-  if ticks >= ticks_to_shore {
+fn ending_for(distance: Size, chill: Size, cells: Size) -> Ending? {
+  if distance >= distance_to_shore {
     :shore
   } else if cells < min_cells {
     :too_little_ice

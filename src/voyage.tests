@@ -1,3 +1,5 @@
+import ./players { Planner }
+
 test "melting alone rolls the berg, sooner or later" {
   var voyage = Voyage.new(each(u32(1), 2, 3))
   while voyage.berg.roll.phase is not :rolling(_) {
@@ -57,4 +59,59 @@ test ending_for {
   2400, 600, 59 => :shore
   2399, 600, 60 => :too_cold
   2399, 0, 59   => :too_little_ice
+}
+
+// Sails to the end, and checks at each tick what the player can see for themselves.
+fn sail(seed: u32, choose: fn(Voyage) -> Move?) -> Voyage {
+  var voyage = Voyage.new(seed), warned = 0
+  while voyage.ending is none {
+    (before, score) = (voyage.berg, fish.score(voyage.fishes))
+    if choose(voyage) is some(move) { voyage.play(move) }
+    voyage.tick()
+    expect fish.score(voyage.fishes) >= score
+    expect voyage.fox.paws.y >= -1.0 and voyage.fox.paws.y < 45.0
+
+    if voyage.berg.roll.attitude != before.roll.attitude { expect warned >= 50 }
+    match voyage.berg.roll.phase {
+      :steady => warned = 0
+      :warning(_, _) => warned += 1
+      :rolling(_) => {}
+    }
+
+    if voyage.berg.ice != before.ice and voyage.berg.ice.cells().first() is some(cell) {
+      expect voyage.berg.ice.piece_at(cell) == voyage.berg.ice
+    }
+  }
+
+  voyage
+}
+
+test "a patient player reaches the shore, and one who plans kicks gets there with far more fish" {
+  set_time_limit(120s)
+  var patient_score = 0, planned_score = 0
+  for seed in [u32(0), 2, 7] {
+    var planner = Planner.new()
+    (patient, planned) = (sail(seed, players.patient_move), sail(seed, now => planner.move(now)))
+    expect patient.ending == :shore and planned.ending == :shore
+    patient_score += fish.score(patient.fishes)
+    planned_score += fish.score(planned.fishes)
+  }
+
+  expect planned_score >= 30 and planned_score >= patient_score + 10
+}
+
+test "the rules hold whatever keys are pressed" (seed: u32) {
+  set_time_limit(120s)
+  moves: List<Move> = [:run(:left), :run(:right), :run(:left), :run(:right), :jump, :kick, :stomp]
+  var keys = random.stream(seed, 1)
+  ended = sail(seed, _ => if keys.chance(0.5) { keys.choice(moves) } else { none })
+  expect ended.ticks <= 2400
+}
+
+test "a fair wind blows once no fish are left in the ice" {
+  var voyage = Voyage.new(1)
+  voyage.tick()
+  for edit each in voyage.fishes { each.fate = :lost }
+  voyage.tick()
+  expect voyage.distance == 5
 }

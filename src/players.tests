@@ -1,0 +1,75 @@
+// Players of different skill, for tests that sail whole voyages.
+import ./balance { Direction }
+import ./fox { Fox }
+import ./ice { Ice }
+import ./kick
+import ./pose
+import ./voyage { Move, Voyage }
+
+fn run_toward(voyage: Voyage, x: F64) -> Move? {
+  gap = x - voyage.fox.paws.x
+  if gap.abs() < 1.3 { none } else if gap > 0.0 { :run(:right) } else { :run(:left) }
+}
+
+// Stays in the middle, and fetches any fish that comes up.
+pub fn patient_move(voyage: Voyage) -> Move? {
+  is_calm = voyage.berg.roll.phase is :steady and voyage.fox.stance is not :swimming
+  dry = voyage.fishes.first_where(each => each.fate is :frozen and voyage.berg.is_dry(each.cell))
+  if is_calm and dry is some(target) {
+    return run_toward(voyage, voyage.berg.pose.place_of(target.cell).x)
+  }
+
+  run_toward(voyage, 0.0)
+}
+
+// How high the frozen fish would end up if this ice were all that's left.
+fn promise(voyage: Voyage, left: Ice) -> F64 {
+  attitude = balance.resting_attitude(left.cells(), voyage.berg.roll.attitude)
+  level = balance.water_level(left.cells(), attitude)
+  voyage.fishes.filter(each => each.fate is :frozen and left.has(each.cell)).sum(each => {
+    height = pose.rotated(pose.middle_of(each.cell), pose.unit(balance.radians(attitude))).y - level
+    F64(each.kind.points) * (25.0 + min(height, 4.0))
+  })
+}
+
+data Aim { x: F64, way: Direction }
+
+fn best_kick(voyage: Voyage) -> Aim? {
+  var best = promise(voyage, voyage.berg.ice), found: Aim? = none
+  for x in -12..=12 by 4 {
+    for way in Direction.all {
+      var fox = Fox.new(voyage.berg, F64(x))
+      if fox.paws.y < 0.5 { continue }
+      fox.run(way)
+      worth = promise(voyage, voyage.berg.remains(kick.ledge(voyage.berg, fox), fox.paws))
+      if worth > best { (best, found) = (worth, Aim { x: F64(x), way }) }
+    }
+  }
+
+  found
+}
+
+// Every five seconds, looks for the kick that lifts the fish the most.
+pub type Planner { aim: Aim? = none }
+
+pub fn Planner.new() -> Planner { Planner {} }
+
+pub fn Planner.move(edit self, voyage: Voyage) -> Move? {
+  if voyage.berg.roll.phase is not :steady or voyage.fox.stance is :swimming {
+    @aim = none
+  } else if voyage.ticks % 100 == 0
+      and voyage.berg.ice.size() > 220
+      and not voyage.has_fair_wind() {
+    is_fish_up = voyage.fishes.any(
+      each => each.fate is :frozen and voyage.berg.pose.place_of(each.cell).y > 3.0
+    )
+    @aim = if is_fish_up { none } else { best_kick(voyage) }
+  }
+
+  Aim { x, way } = @aim else return patient_move(voyage)
+  if voyage.fox.is_running() { return none }
+  if run_toward(voyage, x) is some(step) { return step }
+  if voyage.fox.facing != way { return :run(way) }
+  @aim = none
+  :kick
+}

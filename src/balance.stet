@@ -13,6 +13,10 @@ pub table Direction | sign: Int {
   right             | 1
 }
 
+pub fn Direction.opposite(self) -> Direction {
+  if self is :left { :right } else { :left }
+}
+
 // Real ice floats far lower, and would leave the fox little to stand on.
 const submerged_percent = 62
 

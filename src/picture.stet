@@ -50,3 +50,12 @@ pub fn Picture.draw(self, edit frame: Frame) {
     }
   }
 }
+
+// Writes over a frame that this picture has been drawn on, and keeps its colors behind the letters.
+pub fn Picture.write(self, edit frame: Frame, column: Int, row: Int, text: Str, color: Color) {
+  for offset, letter in text.char_list() {
+    behind = @get(column + offset, 2 * row) else continue
+    style = Style { color: terminal_color(color), background: terminal_color(behind) }
+    frame.put(column + offset, row, "{letter}", style)
+  }
+}

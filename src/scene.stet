@@ -9,6 +9,7 @@ import ./fox { Fox }
 import ./ice { Cell, side }
 import ./picture { Color, Picture, mix }
 import ./pose { Point }
+import ./roll
 import ./sprites
 import ./voyage { Voyage }
 
@@ -29,8 +30,17 @@ pub fn paint(edit picture: Picture, voyage: Voyage, effects: Effects) {
     sprites.stamp(edit picture, camera, sprites.fish(fish.kind), base, :right)
   }
 
+  paint_warning(edit picture, camera, voyage.berg.roll.phase)
   fox = voyage.fox
   sprites.stamp(edit picture, camera, fox_sprite(fox, voyage.ticks), fox.paws, fox.facing)
+}
+
+// An arrow sinks beside the side that's about to go down, and another rises across from it.
+fn paint_warning(edit picture: Picture, camera: Camera, phase: roll.Phase) {
+  :warning(way, shown) = phase else return
+  (x, travel) = (25.0 * F64(way.sign), F64(shown / 3 % 4))
+  sprites.stamp(edit picture, camera, sprites.arrow_down, vec2(x, 5.0 - travel), :right)
+  sprites.stamp(edit picture, camera, sprites.arrow_up, vec2(-x, 2.0 + travel), :right)
 }
 
 fn fox_sprite(fox: Fox, ticks: Size) -> Str {

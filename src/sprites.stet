@@ -5,14 +5,21 @@ import ./fish { Kind }
 import ./picture { Color, Picture }
 import ./pose { Point, whole }
 
+pub table color_of(kind: Kind) -> Color {
+  :herring    => 0x52e070
+  :salmon     => 0xff5d78
+  :golden_cod => 0xffc400
+}
+
 table ink(letter: u8) -> Color? {
   'o'  => 0xff8a2a
   'd'  => 0xb8501c
   'w'  => 0xffe9c8
   'k'  => 0x2a1410
-  'h'  => 0x52e070
-  's'  => 0xff5d78
-  'g'  => 0xffc400
+  'h'  => color_of(:herring)
+  's'  => color_of(:salmon)
+  'g'  => color_of(:golden_cod)
+  'a'  => 0xffc94a
   else => none
 }
 
@@ -62,6 +69,26 @@ pub table fish(kind: Kind) -> Str {
   :salmon     => "s.ss.\n.ssks\ns.ss."
   :golden_cod => "g.gg.\n.ggkg\ng.gg."
 }
+
+pub const arrow_up = """
+  ...a...
+  ..aaa..
+  .aaaaa.
+  aaaaaaa
+  ..aaa..
+  ..aaa..
+  ..aaa..
+  """
+
+pub const arrow_down = """
+  ..aaa..
+  ..aaa..
+  ..aaa..
+  aaaaaaa
+  .aaaaa.
+  ..aaa..
+  ...a...
+  """
 
 // Stands a sprite on `base`, which is the middle of its bottom edge.
 pub fn stamp(edit picture: Picture, camera: Camera, sprite: Str, base: Point, facing: Direction) {

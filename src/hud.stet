@@ -1,0 +1,138 @@
+// The words and gauges around the picture.
+import extra/tui { Frame, Run, Style }
+import ./balance { Direction, Lean }
+import ./berg
+import ./fish { Fish }
+import ./picture { Color, Picture, terminal_color }
+import ./roll { tipping_steps, warning_ticks }
+import ./sprites
+import ./voyage { Voyage, max_chill, min_cells, ticks_per_second }
+
+pub const panel = 0x060a1e
+pub const bright = 0xf0f6ff
+pub const faint = 0x7f92b8
+pub const amber = 0xffc94a
+const red = 0xff6a5a
+
+pub fn on_panel(color: Color) -> Style {
+  Style { color: terminal_color(color), background: terminal_color(panel) }
+}
+
+fn run(text: Str, color: Color) -> Run { Run { text, style: on_panel(color) } }
+
+// Fills a frame of one row.
+pub fn draw_bar(edit frame: Frame, runs: [Run]) {
+  frame.put(0, 0, " ".repeat(frame.columns), on_panel(faint))
+  frame.put_row(1, 0, runs)
+}
+
+pub fn status(voyage: Voyage, columns: Size) -> List<Run> {
+  var runs: List<Run> = [
+    run("Score ", faint),
+    run("{fish.score(voyage.fishes)}".pad_end(3), bright),
+  ]
+  runs.extend(voyage.fishes.map(fish_mark))
+
+  warmth = 1.0 - F64(voyage.chill) / F64(max_chill)
+  runs.push(run("  Warmth ", faint))
+  runs.extend(meter(warmth, 10, if warmth < 0.5 { red } else { amber }))
+
+  runs.push(run(if voyage.has_fair_wind() { "  Fair wind " } else { "  To shore  " }, faint))
+  runs.extend(meter(voyage.progress(), max(columns - 49, 4), bright))
+  runs
+}
+
+fn fish_mark(fish: Fish) -> Run {
+  match fish.fate {
+    :frozen => run("○", sprites.color_of(fish.kind))
+    :caught => run("●", sprites.color_of(fish.kind))
+    :lost => run("·", faint)
+  }
+}
+
+fn meter(share: F64, width: Size, color: Color) -> List<Run> {
+  filled = (share * F64(width)).round().to_int_clamped(0, width)
+  [run("━".repeat(filled), color), run("─".repeat(width - filled), 0x3a4668)]
+}
+
+// Each is a key and what it does.
+pub fn key_list(keys: [(Str, Str)]) -> List<Run> {
+  keys.flat_map(((key, action)) => [run(key, bright), run(" {action}   ", faint)])
+}
+
+// The balance and the kick's forecast go in the sea's bottom corners, and alarms at the top.
+pub fn draw_notices(edit frame: Frame, picture: Picture, voyage: Voyage) {
+  bottom = frame.rows - 1
+  picture.write(edit frame, 1, bottom - 1, "    Balance", faint)
+  picture.write(edit frame, 1, bottom, balance_gauge(voyage.berg.lean), bright)
+  for row, line in kick_forecast(voyage) {
+    picture.write(edit frame, frame.columns - 1 - line.char_count(), bottom - row, line, amber)
+  }
+
+  if alarm(voyage) is some(text) {
+    style = Style { ..on_panel(amber), bold: true, reverse: true }
+    frame.put((frame.columns - text.char_count()) / 2 - 1, 0, " {text} ", style)
+  }
+}
+
+// The bar reaches an arrow at the lean that starts a warning.
+fn balance_gauge(lean: Lean?) -> Text {
+  width = 6
+  var left = 0, right = 0
+  if lean is some(Lean { direction, steps }) {
+    length = min(steps, tipping_steps) * width / tipping_steps
+    if direction is :left { left = length } else { right = length }
+  }
+
+  "◄"
+    + "·".repeat(width - left)
+    + "■".repeat(left)
+    + "│"
+    + "■".repeat(right)
+    + "·".repeat(width - right)
+    + "►"
+}
+
+// What a kick would do, from the bottom line up.
+fn kick_forecast(voyage: Voyage) -> List<Text> {
+  ledge = voyage.ledge()
+  if ledge.is_empty() or voyage.berg.roll.phase is :rolling(_) { return [] }
+
+  left = voyage.berg.remains(ledge, voyage.fox.paws)
+  var lines: List<Text> = [
+    match berg.lean_of(left, voyage.berg.roll.attitude) {
+      some(lean) if lean.steps >= tipping_steps =>
+        "Kick: rolls {lean.direction.name} {arrow(lean.direction)}"
+      else => "Kick: no roll yet"
+    },
+  ]
+
+  sunk = voyage.fishes.count(
+    each => each.fate is :frozen and not left.has(each.cell) and not voyage.berg.is_dry(each.cell)
+  )
+  if sunk > 0 { lines.push("Sinks {sunk} fish!") }
+  lines
+}
+
+fn alarm(voyage: Voyage) -> Text? {
+  match voyage.berg.roll.phase {
+    :warning(way, shown) => {
+      seconds = (warning_ticks - shown) / ticks_per_second + 1
+      between_arrows(way, "TILTING {way.name.upper_ascii()}! It rolls in {seconds}")
+    }
+    :rolling(way) => between_arrows(way, "ROLLING! Run {way.opposite().name}")
+    :steady if voyage.fox.stance is :swimming => "Brrr! Swim back to the ice"
+    :steady if voyage.berg.ice.size() < 2 * min_cells => "There isn't much ice left"
+    :steady => none
+  }
+}
+
+fn between_arrows(way: Direction, text: Str) -> Text {
+  arrows = arrow(way).repeat(3)
+  "{arrows} {text} {arrows}"
+}
+
+table arrow(way: Direction) -> Str {
+  :left  => "◄"
+  :right => "►"
+}

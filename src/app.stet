@@ -6,10 +6,13 @@ pub type App { pub readonly voyage: Voyage, pub readonly effects: Effects }
 
 pub fn App.new(seed: u32) -> App {
   voyage = Voyage.new(seed)
-  App { effects: Effects.new(voyage.berg), voyage }
+  App { effects: Effects.new(voyage), voyage }
 }
 
-pub fn App.play(edit self, move: Move) { @voyage.play(move) }
+pub fn App.play(edit self, move: Move) {
+  @voyage.play(move)
+  @effects.watch(@voyage)
+}
 
 pub fn App.tick(edit self) {
   @voyage.tick()

@@ -11,11 +11,16 @@ const min_view_width = 60.0
 // `zoom` is in pixels to a unit, and `origin` is where in the picture the world's (0, 0) is.
 pub type Camera { pub readonly zoom: F64, origin: Point }
 
-// The sea is halfway up, unless the camera has to rise to keep `top` in view.
-pub fn Camera.new(picture: Picture, top: F64) -> Camera {
+// The world's origin is in the middle, unless the camera has to move to keep `subject` in view.
+pub fn Camera.new(picture: Picture, subject: Point) -> Camera {
   (width, height) = (F64(picture.width), F64(picture.height))
   zoom = min(height / view_height, width / min_view_width)
-  Camera { zoom, origin: vec2((width / 2.0).round(), max(height / 2.0, top * zoom).round()) }
+  slack = width * 0.28
+  pan = subject.x * zoom - (subject.x * zoom).clamp(-slack, slack)
+  Camera {
+    zoom,
+    origin: vec2(width / 2.0 - pan, max(height / 2.0, subject.y * zoom)).map(at => at.round()),
+  }
 }
 
 // Returns the point at the middle of this pixel.
@@ -28,6 +33,7 @@ pub fn Camera.pixel_at(self, point: Point) -> (Int, Int) {
 }
 
 test "a pixel's point is in that pixel" {
-  camera = Camera.new(Picture.to_fill(tui.Frame.new(each((80, 22), (200, 57), (31, 9)))), 25.0)
+  camera =
+    Camera.new(Picture.to_fill(tui.Frame.new(each((80, 22), (200, 57), (31, 9)))), vec2(50.0, 25.0))
   expect camera.pixel_at(camera.point_at(12, 5)) == (12, 5)
 }

@@ -2,9 +2,11 @@
 import extra/tui { Frame, Run, Style }
 import ./balance { Direction, Lean }
 import ./berg
+import ./effects { Effects }
 import ./fish { Fish }
 import ./picture { Color, Picture, terminal_color }
 import ./roll { tipping_steps, warning_ticks }
+import ./scene
 import ./sprites
 import ./voyage { Voyage, max_chill, min_cells, ticks_per_second }
 
@@ -61,7 +63,20 @@ pub fn key_list(keys: [(Str, Str)]) -> List<Run> {
 }
 
 // The balance and the kick's forecast go in the sea's bottom corners, and alarms at the top.
-pub fn draw_notices(edit frame: Frame, picture: Picture, voyage: Voyage) {
+pub fn draw_notices(edit frame: Frame, picture: Picture, voyage: Voyage, effects: Effects) {
+  camera = scene.camera_for(picture, voyage)
+  for notice in effects.notices {
+    kind = notice.fish.kind
+    (x, y) = camera.pixel_at(notice.place)
+    (text, color) = if notice.fish.fate is :caught {
+      ("+{kind.points} {kind.title}", sprites.color_of(kind))
+    } else {
+      ("{kind.title} lost", faint)
+    }
+
+    frame.put(x - text.size / 2, y / 2, text, on_panel(color))
+  }
+
   bottom = frame.rows - 1
   picture.write(edit frame, 1, bottom - 1, "    Balance", faint)
   picture.write(edit frame, 1, bottom, balance_gauge(voyage.berg.lean), bright)

@@ -36,6 +36,10 @@ pub fn Picture.set(edit self, x: Int, y: Int, color: Color) {
   if 0 <= x < @width and 0 <= y < @height { @pixels[y * @width + x] = color }
 }
 
+pub fn Picture.blend(edit self, x: Int, y: Int, color: Color, opacity: F64) {
+  if @get(x, y) is some(behind) { @set(x, y, mix(behind, color, opacity)) }
+}
+
 pub fn Picture.draw(self, edit frame: Frame) {
   for row in 0..@height / 2 {
     for x in 0..@width {

@@ -2,13 +2,12 @@
 import shading
 import vectors { vec2 }
 import ./backdrop
-import ./berg { Berg }
 import ./camera { Camera }
-import ./effects { Effects }
+import ./effects { Effects, floe_ticks }
 import ./fox { Fox }
-import ./ice { Cell, side }
+import ./ice { Cell, Ice, cell_at, side }
 import ./picture { Color, Picture, mix }
-import ./pose { Point }
+import ./pose { Point, Pose, whole }
 import ./roll
 import ./sprites
 import ./voyage { Voyage }
@@ -20,10 +19,19 @@ const ice_shadow = 0x3a78c0
 const sunken_ice = 0x3a9cc8
 const ledge_tint = 0xffd870
 
+pub fn camera_for(picture: Picture, voyage: Voyage) -> Camera {
+  Camera.new(picture, voyage.fox.paws + vec2(0.0, sprites.fox_height))
+}
+
 pub fn paint(edit picture: Picture, voyage: Voyage, effects: Effects) {
-  camera = Camera.new(picture, voyage.fox.paws.y + sprites.fox_height)
-  backdrop.paint(edit picture, camera, voyage.seconds())
-  paint_berg(edit picture, camera, voyage, effects)
+  camera = camera_for(picture, voyage)
+  backdrop.paint(edit picture, camera, effects.seconds())
+  for floe in effects.floes {
+    fading = 1.0 - (F64(floe.age) / F64(floe_ticks)).powi(2)
+    paint_ice(edit picture, camera, effects, floe.ice, floe.pose, opacity: fading)
+  }
+
+  paint_ice(edit picture, camera, effects, voyage.berg.ice, voyage.berg.pose, ledge: voyage.ledge())
   for fish in voyage.fishes {
     if fish.fate is not :frozen { continue }
     base = voyage.berg.pose.place_of(fish.cell) - vec2(0.0, 1.0)
@@ -33,6 +41,11 @@ pub fn paint(edit picture: Picture, voyage: Voyage, effects: Effects) {
   paint_warning(edit picture, camera, voyage.berg.roll.phase)
   fox = voyage.fox
   sprites.stamp(edit picture, camera, fox_sprite(fox, voyage.ticks), fox.paws, fox.facing)
+
+  for speck in effects.specks {
+    (x, y) = camera.pixel_at(speck.place)
+    picture.blend(x, y, snow, if speck.is_bubble { 0.35 } else { 0.8 })
+  }
 }
 
 // An arrow sinks beside the side that's about to go down, and another rises across from it.
@@ -55,28 +68,62 @@ fn fox_sprite(fox: Fox, ticks: Size) -> Str {
   }
 }
 
-fn paint_berg(edit picture: Picture, camera: Camera, voyage: Voyage, effects: Effects) {
-  (berg, seconds, ledge) = (voyage.berg, voyage.seconds(), Set.of(voyage.ledge()))
+fn paint_ice(
+  edit picture: Picture,
+  camera: Camera,
+  effects: Effects,
+  ice: Ice,
+  pose: Pose,
+  ledge: [Cell] = [],
+  opacity: F64 = 1.0,
+) {
+  (seconds, tinted) = (effects.seconds(), Set.of(ledge))
   for y in 0..picture.height {
     for x in 0..picture.width {
       point = camera.point_at(x, y)
-      cell = berg.ice_at(point) else continue
+      cell = shown_cell(ice, pose, point) else continue
       color = if backdrop.is_under_waves(point, seconds) {
         mix(sunken_ice, backdrop.sea(point, seconds), 0.2 + shade(cell) - point.y / 70.0)
       } else {
-        dry_ice(berg, point, effects.frost_on(cell), shade(cell))
+        dry_ice(ice, pose, point, effects.frost_on(cell), shade(cell))
       }
 
-      picture.set(x, y, if ledge.has(cell) { mix(color, ledge_tint, 0.45) } else { color })
+      picture.blend(
+        x,
+        y,
+        if tinted.has(cell) { mix(color, ledge_tint, 0.45) } else { color },
+        opacity,
+      )
     }
   }
 }
 
+// Weighs the four cells around a point, since the nearest alone gives turned ice a ragged edge.
+fn shown_cell(ice: Ice, pose: Pose, point: Point) -> Cell? {
+  corner = pose.to_grid(point) + vec2(1.0, 1.0).scale(F64(side / 2) - 0.5)
+  (column, row) = (whole(corner.x), whole(corner.y))
+  var cover = 0.0, nearest: Cell? = none, nearest_weight = 0.0
+  for (across, up) in [(0, 0), (1, 0), (0, 1), (1, 1)] {
+    if cell_at(column + across, row + up) is some(cell) and ice.has(cell) {
+      weight =
+        (1.0 - (corner.x - F64(column + across)).abs()) * (1.0 - (corner.y - F64(row + up)).abs())
+      cover += weight
+      if weight > nearest_weight { (nearest, nearest_weight) = (cell, weight) }
+    }
+  }
+
+  if cover >= 0.5 { nearest } else { none }
+}
+
 // The light comes from the upper left.
-fn dry_ice(berg: Berg, point: Point, frost: F64, shade: F64) -> Color {
+fn dry_ice(ice: Ice, pose: Pose, point: Point, frost: F64, shade: F64) -> Color {
   face = mix(blue_ice, white_ice, frost)
-  if not berg.is_solid(point + vec2(0.0, 1.0)) { return mix(face, snow, 0.5 + frost / 2.0) }
-  mix(face, ice_shadow, if berg.is_solid(point + vec2(2.0, 0.0)) { shade } else { shade + 0.2 })
+  if shown_cell(ice, pose, point + vec2(0.0, 1.0)) is none {
+    return mix(face, snow, 0.5 + frost / 2.0)
+  }
+
+  is_shadowed = shown_cell(ice, pose, point + vec2(1.5, 0.0)) is none
+  mix(face, ice_shadow, if is_shadowed { shade + 0.2 } else { shade })
 }
 
 // Old layers of snow run through the ice, and show how far it has turned.

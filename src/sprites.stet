@@ -65,7 +65,7 @@ pub const fox_swimming = """
   """
 
 pub table fish(kind: Kind) -> Str {
-  :herring    => "h.hk\n.hhh"
+  :herring    => "h.h.\n.hhh\nh.h."
   :salmon     => "s.ss.\n.ssks\ns.ss."
   :golden_cod => "g.gg.\n.ggkg\ng.gg."
 }

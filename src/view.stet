@@ -45,7 +45,7 @@ pub fn show(edit app: App) {
     var picture = Picture.to_fill(frame)
     scene.paint(edit picture, app.voyage, app.effects)
     picture.draw(edit frame)
-    hud.draw_notices(edit frame, picture, app.voyage)
+    hud.draw_notices(edit frame, picture, app.voyage, app.effects)
   })
 
   ui.canvas(height: :fixed(1), (edit frame) => hud.draw_bar(edit frame, hud.key_list(key_help)))

@@ -28,6 +28,7 @@ pub data Notice { fish: Fish, place: Point, age: Size = 0 }
 pub type Effects {
   // Unlike the voyage's, these ticks go on after it ends.
   pub readonly ticks: Size = 0,
+  pub readonly ticks_after_end: Size = 0,
   pub readonly floes: List<Floe> = [],
   pub readonly specks: List<Speck> = [],
   pub readonly notices: List<Notice> = [],
@@ -94,6 +95,7 @@ fn Effects.scatter(edit self, place: Point, count: Size) {
 pub fn Effects.tick(edit self, now: Voyage) {
   @watch(now)
   @ticks += 1
+  if now.ending is not none { @ticks_after_end += 1 }
   for cell in now.berg.ice.cells() {
     @frost[cell] = if now.berg.is_dry(cell) { min(@frost[cell] + 1, ticks_to_frost) } else { 0 }
   }

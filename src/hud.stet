@@ -64,7 +64,7 @@ pub fn key_list(keys: [(Str, Str)]) -> List<Run> {
 
 // The balance and the kick's forecast go in the sea's bottom corners, and alarms at the top.
 pub fn draw_notices(edit frame: Frame, picture: Picture, voyage: Voyage, effects: Effects) {
-  camera = scene.camera_for(picture, voyage)
+  camera = scene.camera_for(picture, voyage, effects)
   for notice in effects.notices {
     kind = notice.fish.kind
     (x, y) = camera.pixel_at(notice.place)
@@ -76,6 +76,8 @@ pub fn draw_notices(edit frame: Frame, picture: Picture, voyage: Voyage, effects
 
     frame.put(x - text.size / 2, y / 2, text, on_panel(color))
   }
+
+  if voyage.ending is not none { return }
 
   bottom = frame.rows - 1
   picture.write(edit frame, 1, bottom - 1, "    Balance", faint)

@@ -4,6 +4,7 @@ import vectors { vec2 }
 import ./backdrop
 import ./camera { Camera }
 import ./effects { Effects, floe_ticks }
+import ./finale { Figure }
 import ./fox { Fox }
 import ./ice { Cell, Ice, cell_at, side }
 import ./picture { Color, Picture, mix }
@@ -19,13 +20,14 @@ const ice_shadow = 0x3a78c0
 const sunken_ice = 0x3a9cc8
 const ledge_tint = 0xffd870
 
-pub fn camera_for(picture: Picture, voyage: Voyage) -> Camera {
-  Camera.new(picture, voyage.fox.paws + vec2(0.0, sprites.fox_height))
+pub fn camera_for(picture: Picture, voyage: Voyage, effects: Effects) -> Camera {
+  Camera.new(picture, fox_figure(voyage, effects).paws + vec2(0.0, sprites.fox_height))
 }
 
 pub fn paint(edit picture: Picture, voyage: Voyage, effects: Effects) {
-  camera = camera_for(picture, voyage)
+  camera = camera_for(picture, voyage, effects)
   backdrop.paint(edit picture, camera, effects.seconds())
+  finale.paint_shore(edit picture, camera, voyage, effects.seconds())
   for floe in effects.floes {
     fading = 1.0 - (F64(floe.age) / F64(floe_ticks)).powi(2)
     paint_ice(edit picture, camera, effects, floe.ice, floe.pose, opacity: fading)
@@ -38,9 +40,10 @@ pub fn paint(edit picture: Picture, voyage: Voyage, effects: Effects) {
     sprites.stamp(edit picture, camera, sprites.fish(fish.kind), base, :right)
   }
 
-  paint_warning(edit picture, camera, voyage.berg.roll.phase)
-  fox = voyage.fox
-  sprites.stamp(edit picture, camera, fox_sprite(fox, voyage.ticks), fox.paws, fox.facing)
+  if voyage.ending is none { paint_warning(edit picture, camera, voyage.berg.roll.phase) }
+  fox = fox_figure(voyage, effects)
+  sprites.stamp(edit picture, camera, fox.sprite, fox.paws, fox.facing)
+  finale.paint_boat(edit picture, camera, voyage, effects)
 
   for speck in effects.specks {
     (x, y) = camera.pixel_at(speck.place)
@@ -54,6 +57,12 @@ fn paint_warning(edit picture: Picture, camera: Camera, phase: roll.Phase) {
   (x, travel) = (25.0 * F64(way.sign), F64(shown / 3 % 4))
   sprites.stamp(edit picture, camera, sprites.arrow_down, vec2(x, 5.0 - travel), :right)
   sprites.stamp(edit picture, camera, sprites.arrow_up, vec2(-x, 2.0 + travel), :right)
+}
+
+fn fox_figure(voyage: Voyage, effects: Effects) -> Figure {
+  fox = voyage.fox
+  finale.escaping_fox(voyage, effects)
+    else Figure { sprite: fox_sprite(fox, voyage.ticks), paws: fox.paws, facing: fox.facing }
 }
 
 fn fox_sprite(fox: Fox, ticks: Size) -> Str {

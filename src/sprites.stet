@@ -20,6 +20,8 @@ table ink(letter: u8) -> Color? {
   's'  => color_of(:salmon)
   'g'  => color_of(:golden_cod)
   'a'  => 0xffc94a
+  'r'  => 0xe04848
+  't'  => 0x2a8a62
   else => none
 }
 
@@ -88,6 +90,43 @@ pub const arrow_down = """
   .aaaaa.
   ..aaa..
   ...a...
+  """
+
+pub const boat = """
+  ...........aa....
+  ..........aaaa...
+  ...........ww....
+  ..........aaaa...
+  r.........aaaa..r
+  rrrrrrrrrrrrrrrrr
+  .wwwwwwwwwwwwwww.
+  ..rrrrrrrrrrrrr..
+  """
+
+pub const lighthouse = """
+  ..r..
+  .rrr.
+  .aaa.
+  .aaa.
+  rrrrr
+  .www.
+  .www.
+  .rrr.
+  .rrr.
+  .www.
+  wwwww
+  rrkrr
+  rrkrr
+  """
+
+pub const spruce = """
+  ..t..
+  ..t..
+  .ttt.
+  .ttt.
+  ttttt
+  ttttt
+  ..d..
   """
 
 // Stands a sprite on `base`, which is the middle of its bottom edge.

@@ -90,7 +90,7 @@ pub fn Voyage.play(edit self, move: Move) {
 
 // The ice that a kick would break off now.
 pub fn Voyage.ledge(self) -> List<Cell> {
-  if @fox.can_strike() { kick.ledge(@berg, @fox) } else { [] }
+  if @ending is none and @fox.can_strike() { kick.ledge(@berg, @fox) } else { [] }
 }
 
 fn Voyage.strike(edit self, broken: [Cell]) {

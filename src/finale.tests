@@ -1,0 +1,27 @@
+import ./players
+import ./voyage { Move }
+
+// Sails to the end, and waits there for three seconds.
+fn after_the_end(choose: fn(Voyage) -> Move?) -> (Voyage, Effects) {
+  var voyage = Voyage.new(2)
+  while voyage.ending is none {
+    if choose(voyage) is some(move) { voyage.play(move) }
+    voyage.tick()
+  }
+
+  var effects = Effects.new(voyage)
+  for _ in 0..60 { effects.tick(voyage) }
+  (voyage, effects)
+}
+
+test "the fox ends up on the land" {
+  (voyage, effects) = after_the_end(players.patient_move)
+  expect escaping_fox(voyage, effects) is some(fox) and fox.paws.x > coast_x(voyage)
+}
+
+test "a rescued fox ends up in the boat" {
+  way = each(Direction.all)
+  (voyage, effects) = after_the_end(_ => :run(way))
+  expect escaping_fox(voyage, effects) is some(fox)
+    and (fox.paws - boat_place(voyage, effects)).length() < 4.0
+}

@@ -1,20 +1,52 @@
-// The state of the whole program. It knows nothing about the screen.
+// The state of the whole program, and what each command does to it. It knows nothing about the
+// screen.
 import ./effects { Effects }
+import ./fish
 import ./voyage { Move, Voyage }
 
-pub type App { pub readonly voyage: Voyage, pub readonly effects: Effects }
+pub type Mode = title | sailing | paused | over
+
+// `proceed` sets sail, resumes or goes on to the next berg. `retry` starts the same berg again.
+pub type Command = play(Move) | pause | proceed | retry
+
+pub type App {
+  pub readonly mode: Mode = :title,
+  pub readonly voyage: Voyage,
+  pub readonly effects: Effects,
+  // Of the voyages that have ended since the program started.
+  pub readonly best_score: Int = 0,
+}
 
 pub fn App.new(seed: u32) -> App {
   voyage = Voyage.new(seed)
   App { effects: Effects.new(voyage), voyage }
 }
 
-pub fn App.play(edit self, move: Move) {
-  @voyage.play(move)
-  @effects.watch(@voyage)
+pub fn App.obey(edit self, command: Command) {
+  match (@mode, command) {
+    (:sailing, :play(move)) => {
+      @voyage.play(move)
+      @effects.watch(@voyage)
+    }
+    (:sailing, :pause) => @mode = :paused
+    (:title, :proceed | :play(:jump)) | (:paused, :proceed | :pause) => @mode = :sailing
+    (:over, :proceed) => @set_sail(@voyage.seed +% 1)
+    (:over | :paused, :retry) => @set_sail(@voyage.seed)
+    else => {}
+  }
+}
+
+fn App.set_sail(edit self, seed: u32) {
+  self = App { ..App.new(seed), mode: :sailing, best_score: @best_score }
 }
 
 pub fn App.tick(edit self) {
-  @voyage.tick()
+  if @mode is :paused { return }
+  if @mode is :sailing { @voyage.tick() }
   @effects.tick(@voyage)
+
+  if @voyage.ending is not none {
+    @mode = :over
+    @best_score = max(@best_score, fish.score(@voyage.fishes))
+  }
 }

@@ -1,4 +1,4 @@
-// iceberg
+// iceberg [BERG]
 //
 // Plays Stay on the Iceberg on the whole terminal, until the player quits.
 import cli
@@ -11,10 +11,10 @@ import ./view
 
 // Stay on the Iceberg: kick ledges off a melting berg, and roll its frozen fish out of the water.
 data Options {
-  seed: u32?,  // sail berg number N, in place of a random one
+  seed: u32?,  // the number of the berg to sail, in place of a random one
 }
 
-Options is cli.Cli { seed as "--seed N" }
+Options is cli.Cli { seed as "BERG" }
 
 // How long the program has to finish after a signal such as SIGTERM.
 const time_to_stop = 5s

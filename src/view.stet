@@ -1,52 +1,70 @@
 // What the screen shows, and what each key does.
 import extra/term_ui as ui
-import extra/tui { Key }
-import ./app { App }
+import extra/tui { Frame, Key }
+import ./app { App, Command, Mode }
+import ./cards
 import ./hud
 import ./picture { Picture }
 import ./scene
-import ./voyage { Move, ticks_per_second }
-
-const move_keys: List<(Key, Move)> = [
-  (:left, :run(:left)),
-  (:char('a'), :run(:left)),
-  (:right, :run(:right)),
-  (:char('d'), :run(:right)),
-  (:up, :jump),
-  (:char('w'), :jump),
-  (:char(' '), :jump),
-  (:char('x'), :kick),
-  (:char('k'), :kick),
-  (:down, :stomp),
-  (:char('s'), :stomp),
-]
-
-const key_help: List<(Str, Str)> = [
-  ("← →", "run"),
-  ("↑", "jump"),
-  ("X", "kick"),
-  ("↓", "stomp"),
-  ("Q", "quit"),
-]
+import ./voyage { ticks_per_second }
 
 // This runs again after every key or timer, so it changes the state only inside a handler.
 pub fn show(edit app: App) {
   if ui.every("tick", 1s / ticks_per_second) { app.tick() }
-  if ui.is_pressed(:char('q')) { ui.quit() }
-  for (key, move) in move_keys {
-    if ui.is_pressed(key) { app.play(move) }
-  }
-
-  ui.canvas(
-    height: :fixed(1),
-    (edit frame) => hud.draw_bar(edit frame, hud.status(app.voyage, frame.columns)),
-  )
-  ui.canvas((edit frame) => {
-    var picture = Picture.to_fill(frame)
-    scene.paint(edit picture, app.voyage, app.effects)
-    picture.draw(edit frame)
-    hud.draw_notices(edit frame, picture, app.voyage, app.effects)
+  ui.intercept_keys(event => {
+    :key(key, :plain | :shift) = event else return false
+    if key is :char('q' | 'Q') { ui.quit() }
+    if command_for(key) is some(command) { app.obey(command) }
+    true
   })
 
-  ui.canvas(height: :fixed(1), (edit frame) => hud.draw_bar(edit frame, hud.key_list(key_help)))
+  ui.canvas(height: :fixed(1), (edit frame) => {
+    hud.draw_bar(edit frame, hud.status(app.voyage, frame.columns))
+  })
+
+  ui.canvas((edit frame) => draw_sea(edit frame, app))
+  ui.canvas(
+    height: :fixed(1),
+    (edit frame) => hud.draw_bar(edit frame, hud.key_list(key_help(app.mode))),
+  )
+}
+
+fn command_for(key: Key) -> Command? {
+  match key {
+    :left | :char('a' | 'A') => :play(:run(:left))
+    :right | :char('d' | 'D') => :play(:run(:right))
+    :up | :char('w' | 'W' | ' ') => :play(:jump)
+    :down | :char('s' | 'S') => :play(:stomp)
+    :char('x' | 'X' | 'k' | 'K') => :play(:kick)
+    :escape | :char('p' | 'P') => :pause
+    :enter => :proceed
+    :char('r' | 'R') => :retry
+    else => none
+  }
+}
+
+fn key_help(mode: Mode) -> List<(Str, Str)> {
+  match mode {
+    :title | :sailing => [
+      ("← →", "run"),
+      ("↑", "jump"),
+      ("X", "kick"),
+      ("↓", "stomp a crack"),
+      ("P", "pause"),
+      ("Q", "quit"),
+    ]
+    :paused => [("P", "carry on"), ("R", "start this berg again"), ("Q", "quit")]
+    :over => [("Enter", "next berg"), ("R", "this berg again"), ("Q", "quit")]
+  }
+}
+
+fn draw_sea(edit frame: Frame, app: App) {
+  var picture = Picture.to_fill(frame)
+  scene.paint(edit picture, app.voyage, app.effects)
+  picture.draw(edit frame)
+  if app.mode is not :title {
+    hud.draw_notices(edit frame, picture, app.voyage, app.effects)
+  }
+
+  cards.draw(edit frame, app)
 }

@@ -9,12 +9,15 @@ test "a screen of any size can be drawn" {
   (columns, rows) = (each(0, 1, 7, 80, 131), each(0, 1, 3, 24, 45))
   var app = App.new(1), session = ui.Session.new((columns, rows))
   expect render(edit session, edit app).rows == rows
+  session.send_keys("\rx")
+  session.advance(50ms)
+  expect render(edit session, edit app).rows == rows
 }
 
-// Types these keys, and then lets half a second pass.
+// Sets sail, types these keys, and then lets half a second pass.
 fn after_typing(keys: Str) -> App {
   var app = App.new(1), session = ui.Session.new((80, 24))
-  session.send_keys(keys)
+  session.send_keys("\r{keys}")
   _ = render(edit session, edit app)
   for _ in 0..10 {
     session.advance(50ms)
@@ -32,6 +35,31 @@ test "the arrows and the letters move the fox" {
 
 test "x kicks, and down stomps" {
   untouched = after_typing("").voyage.berg.ice.size()
-  expect after_typing(each("x", "k")).voyage.berg.ice.size() < untouched - 15
+  expect after_typing(each("x", "X", "k")).voyage.berg.ice.size() < untouched - 15
   expect untouched - 15 < after_typing(each("\x1b[B", "s")).voyage.berg.ice.size() < untouched - 5
+}
+
+test "the screen tells the story of a voyage" {
+  var app = App.new(2), session = ui.Session.new((80, 24))
+  expect render(edit session, edit app).text().contains("STAY ON THE ICEBERG")
+  session.send_keys("\r")
+  expect render(edit session, edit app).text().contains("Kick: rolls left")
+
+  session.send_keys("x")
+  _ = render(edit session, edit app)
+  for _ in 0..50 {
+    app.tick()
+    expect render(edit session, edit app).text().contains("TILTING LEFT")
+  }
+
+  app.tick()
+  expect render(edit session, edit app).text().contains("ROLLING! Run right")
+
+  while app.mode is :sailing {
+    app.obey(:play(:run(:left)))
+    app.tick()
+  }
+
+  screen = render(edit session, edit app).text()
+  expect screen.contains("A SOGGY RESCUE") and screen.contains("0 of 7 fish, for 0 points.")
 }

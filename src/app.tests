@@ -1,0 +1,47 @@
+fn App.wait(edit self, ticks: Int) {
+  for _ in 0..ticks { @tick() }
+}
+
+test "the voyage stands still on the title and in a pause" {
+  var app = App.new(2)
+  app.obey(:play(:kick))
+  app.wait(10)
+  app.obey(:proceed)
+  app.wait(3)
+  app.obey(:pause)
+  app.obey(:play(:kick))
+  app.wait(10)
+  expect app.voyage.ticks == 3 and app.voyage.berg.ice == Voyage.new(2).berg.ice
+
+  app.obey(each(Command.pause, :proceed))
+  app.wait(1)
+  expect app.voyage.ticks == 4
+}
+
+test "a stray key doesn't throw a voyage away" {
+  var app = App.new(2)
+  app.obey(:proceed)
+  app.wait(3)
+  app.obey(each(Command.retry, :proceed))
+  expect app.voyage.ticks == 3
+}
+
+test "after the end comes the next berg or the same one, and the best score is kept" {
+  var app = App.new(2)
+  app.obey(:proceed)
+  app.obey(:play(:kick))
+  app.wait(120)
+  while app.mode is :sailing {
+    app.obey(:play(:run(:right)))
+    app.tick()
+  }
+
+  score = fish.score(app.voyage.fishes)
+  app.obey(:play(:jump))
+  expect app.mode == :over and score > 0
+
+  (command, seed) = each((Command.proceed, u32(3)), (:retry, 2))
+  app.obey(command)
+  expect app.mode == :sailing and app.voyage.seed == seed and app.voyage.ticks == 0
+  expect app.best_score == score
+}

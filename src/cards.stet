@@ -1,0 +1,68 @@
+// The cards that lie over the sea before a voyage, in a pause and at the end.
+import extra/tui { Frame, Run, Style }
+import ./app { App }
+import ./fish
+import ./hud { amber, bright, faint, on_panel }
+import ./voyage { Ending }
+
+pub fn draw(edit frame: Frame, app: App) {
+  match app.mode {
+    :title => draw_card(
+      edit frame,
+      "STAY ON THE ICEBERG",
+      [
+        "Old fish are frozen under your berg. Kick off the glowing ledge",
+        "to roll them out of the water, and run over them to dig them out.",
+        "When it tilts, head for the rising side. The sea is very cold.",
+      ],
+      "Press Enter to set sail",
+    )
+    :sailing => {}
+    :paused => draw_card(edit frame, "Paused", [], "Berg {app.voyage.seed}")
+    :over => if app.voyage.ending is some(ending) {
+      fishes = app.voyage.fishes
+      haul = "{fish.count(fishes, :caught)} of {fishes.size} fish, for {fish.score(fishes).with_noun("point", "points")}."
+      draw_card(
+        edit frame,
+        headline(ending),
+        [story(ending), haul],
+        "Berg {app.voyage.seed}   Best score {app.best_score}",
+      )
+    }
+  }
+}
+
+table headline(ending: Ending) -> Str {
+  :shore                       => "LAND!"
+  :too_cold or :too_little_ice => "A SOGGY RESCUE"
+}
+
+table story(ending: Ending) -> Str {
+  :shore          => "The fox hops ashore."
+  :too_cold       => "A boat scoops up one very cold fox."
+  :too_little_ice => "There's too little ice left to carry a fox."
+}
+
+fn draw_card(edit frame: Frame, title: Str, body: [Str], footer: Str) {
+  var lines: List<Run> = [Run { text: title, style: Style { ..on_panel(amber), bold: true } }]
+  for text in body { lines.push(Run { text, style: on_panel(bright) }) }
+  lines.push(Run { text: footer, style: on_panel(faint) })
+
+  var width = 0
+  for line in lines { width = max(width, line.text.char_count() + 4) }
+  (left, top) = ((frame.columns - width) / 2 - 1, frame.rows - lines.size - 2)
+
+  border = on_panel(faint)
+  frame.put(left, top, "╭{"─".repeat(width)}╮", border)
+  for index, line in lines {
+    frame.put(left, top + 1 + index, "│{" ".repeat(width)}│", border)
+    frame.put(
+      left + 1 + (width - line.text.char_count()) / 2,
+      top + 1 + index,
+      line.text,
+      line.style,
+    )
+  }
+
+  frame.put(left, top + 1 + lines.size, "╰{"─".repeat(width)}╯", border)
+}

@@ -8,7 +8,7 @@ const zenith = 0x0a1030
 const horizon = 0x4a3d72
 const aurora = 0x2fb890
 const starlight = 0xaab6e0
-const shallows = 0x12466b
+const shallows = 0x0e2e68
 const depths = 0x04122b
 const foam = 0x6fb3d2
 
@@ -18,7 +18,7 @@ pub fn paint(edit picture: Picture, camera: Camera, seconds: F64) {
     for y in 0..picture.height {
       point = camera.point_at(x, y)
       color = if is_under_waves(point, seconds) { sea(point, seconds) } else { sky(point, hem) }
-      picture.set(x, y, color)
+      picture.set(x, y, color, if color == foam { :surface } else { :open })
     }
   }
 
@@ -57,7 +57,7 @@ fn paint_stars(edit picture: Picture, camera: Camera, seconds: F64) {
     y = whole(F64(shading.random(2 * star + 1)) * F64(picture.height) / 2.0)
     if camera.point_at(x, y).y > 7.0 and picture.get(x, y) is some(night) {
       is_bright = (whole(seconds) + star) % 5 == 0
-      picture.set(x, y, mix(night, starlight, if is_bright { 0.6 } else { 0.3 }))
+      picture.set(x, y, mix(night, starlight, if is_bright { 0.6 } else { 0.3 }), :open)
     }
   }
 }

@@ -29,17 +29,11 @@ pub fn paint_shore(edit picture: Picture, camera: Camera, voyage: Voyage, second
     for y in 0..picture.height {
       point = camera.point_at(x, y)
       if point.y > ground.y { continue }
-      picture.set(
-        x,
-        y,
-        if backdrop.is_under_waves(point, seconds) {
-          mix(rock, backdrop.sea(point, seconds), 0.4)
-        } else if point.y > ground.y - 2.0 {
-          snowfield
-        } else {
-          rock
-        },
-      )
+      if backdrop.is_under_waves(point, seconds) {
+        picture.set(x, y, mix(rock, backdrop.sea(point, seconds), 0.4), :sunken)
+      } else {
+        picture.set(x, y, if point.y > ground.y - 2.0 { snowfield } else { rock }, :ground)
+      }
     }
   }
 

@@ -35,3 +35,11 @@ test "it says so if there's no terminal" {
   Terminal.attached = false
   expect main() == 1 and Log.lines.any(line => line.contains("can't use the terminal"))
 }
+
+test "a terminal with few colors gets a picture in plain characters" {
+  run_as_written()
+  (term, is_plain) = each(("xterm", true), ("xterm-256color", false))
+  Env.vars["TERM"] = term
+  Stdin.after(1s, "q")
+  expect main() == 0 and Stdout.out.contains("░") == is_plain
+}

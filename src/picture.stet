@@ -19,39 +19,65 @@ pub fn terminal_color(color: Color) -> tui.Color {
   :rgb(u8.wrap(color >> 16), u8.wrap(color >> 8), u8.wrap(color))
 }
 
+// What stands for a pixel on a terminal without enough colors. A later one hides an earlier one.
+pub table Tone | glyph: Str {
+  open         | " "
+  surface      | "~"
+  sunken       | "░"
+  ground       | "▒"
+  marked       | "/"
+  figure       | "█"
+}
+
+data Pixel { color: Color = 0, tone: Tone = :open }
+
 // (0, 0) is the top left.
-pub type Picture { pub readonly width: Size, pub readonly height: Size, pixels: List<Color> }
+pub type Picture { pub readonly width: Size, pub readonly height: Size, pixels: List<Pixel> }
 
 pub fn Picture.to_fill(frame: Frame) -> Picture {
   height = frame.rows * 2
-  Picture { width: frame.columns, height, pixels: List.filled(frame.columns * height, u32(0)) }
+  Picture { width: frame.columns, height, pixels: List.filled(frame.columns * height, Pixel {}) }
 }
 
 pub fn Picture.get(self, x: Int, y: Int) -> Color? {
-  if 0 <= x < @width and 0 <= y < @height { @pixels[y * @width + x] } else { none }
+  if 0 <= x < @width and 0 <= y < @height { @pixels[y * @width + x].color } else { none }
 }
 
 // Whatever falls outside the picture is clipped.
-pub fn Picture.set(edit self, x: Int, y: Int, color: Color) {
-  if 0 <= x < @width and 0 <= y < @height { @pixels[y * @width + x] = color }
+pub fn Picture.set(edit self, x: Int, y: Int, color: Color, tone: Tone) {
+  if 0 <= x < @width and 0 <= y < @height { @pixels[y * @width + x] = Pixel { color, tone } }
 }
 
-pub fn Picture.blend(edit self, x: Int, y: Int, color: Color, opacity: F64) {
-  if @get(x, y) is some(behind) { @set(x, y, mix(behind, color, opacity)) }
+pub fn Picture.blend(edit self, x: Int, y: Int, color: Color, tone: Tone, opacity: F64) {
+  if not (0 <= x < @width and 0 <= y < @height) { return }
+  edit pixel = @pixels[y * @width + x]
+  pixel.color = mix(pixel.color, color, opacity)
+  if opacity > 0.5 { pixel.tone = tone }
 }
 
-pub fn Picture.draw(self, edit frame: Frame) {
+pub fn Picture.draw(self, edit frame: Frame, has_colors: Bool) {
   for row in 0..@height / 2 {
     for x in 0..@width {
       upper = @pixels[2 * row * @width + x]
       lower = @pixels[(2 * row + 1) * @width + x]
-      background = terminal_color(upper)
-      if upper == lower {
+      background = terminal_color(upper.color)
+      if not has_colors {
+        frame.put(x, row, plain_glyph(upper.tone, lower.tone), Style {})
+      } else if upper.color == lower.color {
         frame.put(x, row, " ", Style { background })
       } else {
-        frame.put(x, row, "▄", Style { color: terminal_color(lower), background })
+        frame.put(x, row, "▄", Style { color: terminal_color(lower.color), background })
       }
     }
+  }
+}
+
+fn plain_glyph(upper: Tone, lower: Tone) -> Str {
+  match (upper, lower) {
+    (:figure, :figure) => upper.glyph
+    (:figure, _) => "▀"
+    (_, :figure) => "▄"
+    else => if Int(upper) > Int(lower) { upper.glyph } else { lower.glyph }
   }
 }
 

@@ -8,11 +8,19 @@ test mix {
 test "two pixels share a character, and those outside the picture are clipped" {
   var frame = Frame.new((2, 1))
   var picture = Picture.to_fill(frame)
-  picture.set(1, 1, 0xff0000)
-  picture.set(2, 0, 0x00ff00)
-  picture.set(-1, 1, 0x00ff00)
-  picture.draw(edit frame)
+  picture.set(1, 1, 0xff0000, :ground)
+  picture.set(2, 0, 0x00ff00, :ground)
+  picture.set(-1, 1, 0x00ff00, :ground)
+  picture.draw(edit frame, has_colors: true)
   expect frame.text().trim_end() == " ▄"
   expect frame.runs()[0].last()?.style
     == Style { color: :rgb(255, 0, 0), background: :rgb(0, 0, 0) }
+}
+
+test plain_glyph {
+  :open, :open     => " "
+  :open, :ground   => "▒"
+  :marked, :sunken => "/"
+  :figure, :ground => "▀"
+  :open, :figure   => "▄"
 }

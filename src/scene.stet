@@ -7,7 +7,7 @@ import ./effects { Effects, floe_ticks }
 import ./finale { Figure }
 import ./fox { Fox }
 import ./ice { Cell, Ice, cell_at, side }
-import ./picture { Color, Picture, mix }
+import ./picture { Color, Picture, Tone, mix }
 import ./pose { Point, Pose, whole }
 import ./roll
 import ./sprites
@@ -47,7 +47,7 @@ pub fn paint(edit picture: Picture, voyage: Voyage, effects: Effects) {
 
   for speck in effects.specks {
     (x, y) = camera.pixel_at(speck.place)
-    picture.blend(x, y, snow, if speck.is_bubble { 0.35 } else { 0.8 })
+    picture.blend(x, y, snow, :surface, if speck.is_bubble { 0.35 } else { 0.8 })
   }
 }
 
@@ -91,18 +91,20 @@ fn paint_ice(
     for x in 0..picture.width {
       point = camera.point_at(x, y)
       cell = shown_cell(ice, pose, point) else continue
-      color = if backdrop.is_under_waves(point, seconds) {
-        mix(sunken_ice, backdrop.sea(point, seconds), 0.2 + shade(cell) - point.y / 70.0)
+      (color, tone) = if backdrop.is_under_waves(point, seconds) {
+        (
+          mix(sunken_ice, backdrop.sea(point, seconds), 0.15 + shade(cell) - point.y / 80.0),
+          Tone.sunken,
+        )
       } else {
-        dry_ice(ice, pose, point, effects.frost_on(cell), shade(cell))
+        (dry_ice(ice, pose, point, effects.frost_on(cell), shade(cell)), Tone.ground)
       }
 
-      picture.blend(
-        x,
-        y,
-        if tinted.has(cell) { mix(color, ledge_tint, 0.45) } else { color },
-        opacity,
-      )
+      if tinted.has(cell) {
+        picture.set(x, y, mix(color, ledge_tint, 0.45), :marked)
+      } else {
+        picture.blend(x, y, color, tone, opacity)
+      }
     }
   }
 }

@@ -140,7 +140,7 @@ pub fn stamp(edit picture: Picture, camera: Camera, sprite: Str, base: Point, fa
       left = middle + facing.sign * (column - letters.size / 2) * scale - scale / 2
       top = bottom + 1 - (rows.size - row) * scale
       for y in top..top + scale {
-        for x in left..left + scale { picture.set(x, y, color) }
+        for x in left..left + scale { picture.set(x, y, color, :figure) }
       }
     }
   }

@@ -9,7 +9,7 @@ import ./scene
 import ./voyage { ticks_per_second }
 
 // This runs again after every key or timer, so it changes the state only inside a handler.
-pub fn show(edit app: App) {
+pub fn show(edit app: App, has_colors: Bool = true) {
   if ui.every("tick", 1s / ticks_per_second) { app.tick() }
   ui.intercept_keys(event => {
     :key(key, :plain | :shift) = event else return false
@@ -22,7 +22,7 @@ pub fn show(edit app: App) {
     hud.draw_bar(edit frame, hud.status(app.voyage, frame.columns))
   })
 
-  ui.canvas((edit frame) => draw_sea(edit frame, app))
+  ui.canvas((edit frame) => draw_sea(edit frame, app, has_colors))
   ui.canvas(
     height: :fixed(1),
     (edit frame) => hud.draw_bar(edit frame, hud.key_list(key_help(app.mode))),
@@ -58,10 +58,10 @@ fn key_help(mode: Mode) -> List<(Str, Str)> {
   }
 }
 
-fn draw_sea(edit frame: Frame, app: App) {
+fn draw_sea(edit frame: Frame, app: App, has_colors: Bool) {
   var picture = Picture.to_fill(frame)
   scene.paint(edit picture, app.voyage, app.effects)
-  picture.draw(edit frame)
+  picture.draw(edit frame, has_colors)
   if app.mode is not :title {
     hud.draw_notices(edit frame, picture, app.voyage, app.effects)
   }

@@ -20,6 +20,9 @@ const ice_shadow = 0x3a78c0
 const sunken_ice = 0x3a9cc8
 const ledge_tint = 0xffd870
 
+// A berg is carved within a circle that fits its grid.
+const ice_radius = F64(side / 2)
+
 pub fn camera_for(picture: Picture, voyage: Voyage, effects: Effects) -> Camera {
   Camera.new(picture, fox_figure(voyage, effects).paws + vec2(0.0, sprites.fox_height))
 }
@@ -87,8 +90,10 @@ fn paint_ice(
   opacity: F64 = 1.0,
 ) {
   (seconds, tinted) = (effects.seconds(), Set.of(ledge))
-  for y in 0..picture.height {
-    for x in 0..picture.width {
+  (left, top) = camera.pixel_at(pose.to_world(vec2(0.0, 0.0)) + vec2(-ice_radius, ice_radius))
+  (right, bottom) = camera.pixel_at(pose.to_world(vec2(0.0, 0.0)) + vec2(ice_radius, -ice_radius))
+  for y in max(top, 0)..min(bottom + 1, picture.height) {
+    for x in max(left, 0)..min(right + 1, picture.width) {
       point = camera.point_at(x, y)
       cell = shown_cell(ice, pose, point) else continue
       (color, tone) = if backdrop.is_under_waves(point, seconds) {

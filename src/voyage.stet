@@ -108,8 +108,6 @@ pub fn Voyage.tick(edit self) {
   claim if old @ending is none { @ticks == old @ticks + 1 } else { identical(self, old self) }
 
   if @ending is not none { return }
-  @ticks += 1
-  @distance = min(@distance + if @has_fair_wind() { fair_wind_speed } else { 1 }, distance_to_shore)
   if @ticks % ticks_per_melt == 0 {
     melted = melt.choose(@berg, @warmth(), @current(), edit @rng)
     @berg.lose(melted, @fox.paws)
@@ -120,6 +118,9 @@ pub fn Voyage.tick(edit self) {
   @fox.tick(@berg, was)
   @fishes = settled(@fishes, @berg, @fox, [])
   @chill = if @fox.stance is :swimming { @chill + chill_per_swim_tick } else { max(@chill - 1, 0) }
+  speed = if @has_fair_wind() { fair_wind_speed } else { 1 }
+  @ticks += 1
+  @distance = min(@distance + speed, distance_to_shore)
   @ending = ending_for(@distance, @chill, @berg.ice.size())
 }
 

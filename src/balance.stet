@@ -30,6 +30,8 @@ const sines: List<Int> = List.filled_by(steps_per_turn, step => {
 pub fn radians(steps: Int) -> F64 { F64(steps) * tau / F64(steps_per_turn) }
 
 pub fn turned(attitude: Attitude, direction: Direction) -> Attitude {
+  claim (result - attitude + 180) % 180 == if direction is :left { 1 } else { 179 }
+
   (attitude - direction.sign).floor_mod(steps_per_turn)
 }
 
@@ -92,6 +94,8 @@ pub data Lean { direction: Direction, steps: Size }
 
 // Stops counting at `max_steps`.
 pub fn lean(cells: [Cell], attitude: Attitude, max_steps: Size = steps_per_turn) -> Lean? {
+  claim result?.direction == push(cells, attitude)
+
   direction = try push(cells, attitude)
   var steps = 1, ahead = turned(attitude, direction)
   while steps < max_steps and push(cells, ahead) == direction {

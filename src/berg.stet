@@ -65,6 +65,8 @@ pub fn Berg.meets_paws(self, paws: Point) -> Bool {
 // The first ice that's straight down from the fox's paws, if any is within wading depth. A
 // swimming fox has no footing, or a crumb that melted off under it would become the berg.
 fn footing(ice: Ice, pose: Pose, paws: Point) -> List<Cell> {
+  claim every cell in result { ice.has(cell) }
+
   if paws.y <= -wading_depth { return [] }
 
   var level = paws
@@ -80,16 +82,19 @@ fn footing(ice: Ice, pose: Pose, paws: Point) -> List<Cell> {
 
 // What would be left without these cells: the piece that's beneath the fox's paws.
 pub fn Berg.remains(self, lost: [Cell], paws: Point) -> Ice {
-  claim result.is_within(@ice)
+  spec cut = @ice.without(lost)
+  claim result.is_within(cut) and result.is_within(@ice)
+  claim footing(cut, @pose, paws).is_empty()
+    or any cell in footing(cut, @pose, paws) { result.is_piece_of(cut, cell) }
 
-  var ice = @ice
-  ice.remove(lost)
+  var ice = @ice.without(lost)
   ice.keep_piece(footing(ice, @pose, paws))
   ice
 }
 
 pub fn Berg.lose(edit self, cells: [Cell], paws: Point) {
   claim @ice.is_within(old @ice) and @roll == old @roll
+  claim cells.is_empty() or @ice == (old self).remains(cells, paws)
 
   if cells.is_empty() { return }
   @ice = @remains(cells, paws)
@@ -103,6 +108,11 @@ pub fn Berg.lose(edit self, cells: [Cell], paws: Point) {
 pub fn Berg.tick(edit self) {
   claim @ice == old @ice
   claim roll.is_fairly_warned(old @roll, @roll)
+
+  // It turns only the way that the ice that's left is pushed.
+  claim @roll.attitude == old @roll.attitude
+    or (balance.push(@ice.cells(), old @roll.attitude) is some(way)
+      and @roll.attitude == balance.turned(old @roll.attitude, way))
 
   attitude = @roll.attitude
   @roll.advance(@lean)

@@ -74,8 +74,7 @@ pub fn Effects.watch(edit self, now: Voyage) {
 }
 
 fn Effects.break_off(edit self, lost: [Cell], whole: Ice, berg_pose: Pose) {
-  var ice = whole
-  ice.remove(whole.cells().filter(cell => not lost.has(cell)))
+  ice = whole.without(whole.cells().filter(cell => not lost.has(cell)))
   pivot = pose.center_of(lost)
   position = berg_pose.to_world(pivot)
   velocity = vec2(0.45 * (position.x - berg_pose.position.x).sign(), 0.0)

@@ -24,6 +24,8 @@ pub spec fn Ice.is_within(self, other: Ice) -> Bool {
 }
 
 pub fn Ice.cells(self) -> List<Cell> {
+  claim every cell: Cell { result.has(cell) == @has(cell) }
+
   var cells = List<Cell>()
   for cell in 0..cell_count {
     if @solid[cell] { cells.push(cell) }
@@ -40,12 +42,20 @@ pub fn Ice.remove(edit self, lost: [Cell]) {
   for cell in lost { @solid[cell] = false }
 }
 
+pub fn Ice.without(self, lost: [Cell]) -> Ice {
+  var left = self
+  left.remove(lost)
+  left
+}
+
 pub fn cell_at(column: Int, row: Int) -> Cell? {
   if 0 <= column < side and 0 <= row < side { row * side + column } else { none }
 }
 
 // The cells that share an edge with this one. Ice that meets only at a corner doesn't hold.
 pub fn neighbors(cell: Cell) -> [Cell?; 4] {
+  claim every other: Cell { result.has(some(other)) == touches(cell, other) }
+
   (column, row) = (cell % side, cell / side)
   [
     cell_at(column - 1, row),
@@ -60,14 +70,46 @@ pub fn Ice.open_faces(self, cell: Cell) -> Size {
   neighbors(cell).count(next => not (next is some(other) and @has(other)))
 }
 
+pub spec fn touches(a: Int, b: Int) -> Bool {
+  (a / side == b / side and (a == b + 1 or b == a + 1)) or a == b + side or b == a + side
+}
+
+// Nothing in `whole` that touches this ice has been left out of it.
+pub spec fn Ice.is_broken_cleanly_from(self, whole: Ice) -> Bool {
+  every a: Cell {
+    every b: Cell {
+      if @has(a) and whole.has(b) and touches(a, b) { @has(b) }
+    }
+  }
+}
+
+// This is all the ice of `whole` that's joined to `start`, and no more: it's the least that breaks
+// away cleanly with that cell.
+pub spec fn Ice.is_piece_of(self, whole: Ice, start: Cell) -> Bool {
+  @has(start) and @is_within(whole) and @is_broken_cleanly_from(whole) and every other: Ice {
+    if other.has(start) and other.is_broken_cleanly_from(whole) { @is_within(other) }
+  }
+}
+
 // Returns all the ice that's joined to `start`.
 pub fn Ice.piece_at(self, start: Cell) -> Ice {
   require @has(start)
+  claim result.is_piece_of(self, start)
 
   var solid = [false; cell_count], reached: List<Cell> = [start], done = 0
   solid[start] = true
   while done < reached.size {
-    for neighbor in neighbors(reached[done]) {
+    invariant @is_searching(start, solid, reached, done)
+
+    around = neighbors(reached[done])
+    spec current = reached[done]
+    for index, neighbor in around {
+      invariant done < reached.size and reached[done] == current
+      invariant @is_searching(start, solid, reached, done)
+      invariant every at in 0..index {
+        if around[at] is some(next) and @has(next) { solid[next] }
+      }
+
       if neighbor is some(next) and @has(next) and not solid[next] {
         solid[next] = true
         reached.push(next)
@@ -80,10 +122,47 @@ pub fn Ice.piece_at(self, start: Cell) -> Ice {
   Ice { solid }
 }
 
+// Partway through `piece_at`, `solid` marks just the cells in `reached`. They all belong to the
+// piece, and the first `done` of them have had their neighbors added.
+spec fn Ice.is_searching(
+  self,
+  start: Cell,
+  solid: [Bool; cell_count],
+  reached: [Cell],
+  done: Int,
+) -> Bool {
+  0 <= done <= reached.size
+    and solid[start]
+    and every cell: Cell { solid[cell] == reached.has(cell) }
+    and every cell: Cell {
+      if solid[cell] { @has(cell) }
+    }
+    and every at in 0..done {
+      every next: Cell {
+        if @has(next) and touches(reached[at], next) { solid[next] }
+      }
+    }
+    and every other: Ice {
+      if other.has(start) and other.is_broken_cleanly_from(self) {
+        every cell in reached { other.has(cell) }
+      }
+    }
+}
+
 // Returns a cell of the largest piece that has any of these cells, or none if they're all gone.
 pub fn Ice.in_largest_piece(self, candidates: [Cell]) -> Cell? {
+  claim match result {
+    some(cell) => @has(cell) and candidates.has(cell)
+    none => every cell in candidates { not @has(cell) }
+  }
+
   var unseen = copy self, best: Cell? = none, best_size = 0
-  for cell in candidates {
+  for index, cell in candidates {
+    invariant match best {
+      some(found) => @has(found) and candidates.has(found)
+      none => best_size == 0 and unseen == self and candidates[..index].all(seen => not @has(seen))
+    }
+
     if not unseen.has(cell) { continue }
     piece = @piece_at(cell).cells()
     unseen.remove(piece)
@@ -96,6 +175,10 @@ pub fn Ice.in_largest_piece(self, candidates: [Cell]) -> Cell? {
 // Keeps just the piece that the fox's `footing` is part of. If its paws span several pieces it gets
 // the largest of those, and if there's no ice beneath it, the largest of all.
 pub fn Ice.keep_piece(edit self, footing: [Cell]) {
+  claim if footing.any(cell => (old self).has(cell)) {
+    any cell in footing { @is_piece_of(old self, cell) }
+  }
+
   anchor = @in_largest_piece(footing) else @in_largest_piece(@cells()) else return
   self = @piece_at(anchor)
 }

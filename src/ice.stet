@@ -99,12 +99,11 @@ pub fn Ice.piece_at(self, start: Cell) -> Ice {
   var solid = [false; cell_count], reached: List<Cell> = [start], done = 0
   solid[start] = true
   while done < reached.size {
+    // Once every cell that was reached is done, this says that they make up the whole piece.
     invariant @is_searching(start, solid, reached, done)
 
     around = neighbors(reached[done])
-    spec current = reached[done]
     for index, neighbor in around {
-      invariant done < reached.size and reached[done] == current
       invariant @is_searching(start, solid, reached, done)
       invariant every at in 0..index {
         if around[at] is some(next) and @has(next) { solid[next] }

@@ -40,8 +40,23 @@ fn overhang_of(ice: Ice, degrees: F64) -> F64 {
   }
 
   specks.sort_by(speck => speck.1)
-  sunk = specks[..specks.size * 62 / 100]
-  specks.sum(speck => speck.0) / F64(specks.size) - sunk.sum(speck => speck.0) / F64(sunk.size)
+  sunk_count = specks.size * 62 / 100
+  surface = specks[sunk_count].1
+  below = specks.filter(speck => speck.1 < surface - 0.000001)
+
+  // When the grid is level, a whole row is at the surface, and its specks sink equally.
+  awash = specks.filter(speck => speck.1.is_near(surface, 0.000001))
+  sunk_moment = below.sum(speck => speck.0) + mean_x(awash) * F64(sunk_count - below.size)
+  mean_x(specks) - sunk_moment / F64(sunk_count)
+}
+
+fn mean_x(specks: [(F64, F64)]) -> F64 { specks.sum(speck => speck.0) / F64(specks.size) }
+
+test "the push agrees with the textbook when the grid is level" {
+  var rng = random.new(1)
+  ice = shape.carve(edit rng)
+  attitude = each(0, 45, 90, 135)
+  expect (push(ice.cells(), attitude) == :right) == (overhang_of(ice, F64(attitude) * 2.0) > 0.0)
 }
 
 test "the push agrees with the textbook" (seed: u32, attitude: Attitude) {

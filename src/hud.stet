@@ -116,14 +116,15 @@ fn kick_forecast(voyage: Voyage) -> List<Text> {
   if ledge.is_empty() or voyage.berg.roll.phase is :rolling(_) { return [] }
 
   left = voyage.berg.remains(ledge, voyage.fox.paws)
-  var lines: List<Text> = [
-    match berg.lean_of(left, voyage.berg.roll.attitude) {
-      some(lean) if lean.steps >= tipping_steps =>
-        "Kick: rolls {lean.direction.name} {arrow(lean.direction)}"
-      else => "Kick: no roll yet"
-    },
-  ]
+  var next = copy voyage.berg.roll
+  next.advance(berg.lean_of(left, next.attitude))
+  outcome = match next.phase {
+    :warning(way, _) | :rolling(way) => "Kick: rolls {way.name} {arrow(way)}"
+    :steady if voyage.berg.roll.phase is :steady => "Kick: no roll yet"
+    :steady => "Kick: steadies it"
+  }
 
+  var lines: List<Text> = [outcome]
   sunk = voyage.fishes.count(
     each => each.fate is :frozen and not left.has(each.cell) and not voyage.berg.is_dry(each.cell)
   )

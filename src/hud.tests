@@ -25,3 +25,20 @@ test "a kick does what its forecast said" {
     else => none
   }
 }
+
+test "during a warning, the forecast says whether a kick would call it off" {
+  var voyage = Voyage.new(u32(each(0..12)))
+  voyage.play(:kick)
+  way = each(Direction.all)
+  for _ in 0..12 {
+    voyage.play(:run(way))
+    voyage.tick()
+  }
+
+  if voyage.berg.roll.phase is :warning(_, _) and kick_forecast(voyage).first() is some(forecast) {
+    voyage.play(:kick)
+    voyage.tick()
+    expect (forecast == "Kick: steadies it") == (voyage.berg.roll.phase is :steady)
+    expect forecast != "Kick: no roll yet"
+  }
+}

@@ -67,7 +67,7 @@ pub const fox_swimming = """
   """
 
 pub table fish(kind: Kind) -> Str {
-  :herring    => "h.h.\n.hhh\nh.h."
+  :herring    => "h....\n.hhkh\nh.hh."
   :salmon     => "s.ss.\n.ssks\ns.ss."
   :golden_cod => "g.gg.\n.ggkg\ng.gg."
 }

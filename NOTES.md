@@ -13,3 +13,24 @@
 4. **When the berg splits, I keep the piece beneath the fox,** all of it, and nothing else.
 5. **I score each fish once, and only above the water.** A fish that I've caught stays caught.
 6. **Every voyage ends,** at the shore or with a rescue, and then its score is final.
+
+## Other rules
+- The berg floats with 62% of its ice under the water, and a new one starts at rest.
+- A warning starts when the berg would turn 24° or more to come to rest. It's called off if that
+  falls below 8°, and starts afresh if the lean changes sides. During it the berg tilts up to 4°.
+- A roll has no momentum. It ends as soon as the ice stops pushing that way.
+- Only exposed ice under the water melts: the flanks much faster than the keel, and faster toward
+  the shore. A current favors one flank and then the other.
+- Ice that meets only at a corner doesn't hold together.
+- If the fox's paws span several pieces, it keeps the largest of those. A fox in the air keeps the
+  piece that it's over. Melting can split the berg too.
+- A kick takes the largest ledge that one crack can free, up to 12% of the ice, and a stomp takes
+  nine cells. The fox can't do either in the air or the water, or within half a second of the last.
+- A fish in ice that melts or splits off is lost. If it's above the water, and within six cells of
+  the fox or in the very ice that was kicked or stomped, it's caught instead.
+- A key press runs a short way. A standing fox only turns at the first press the other way, and a
+  running jump carries on by itself. A fox that's behind the ice scrambles up its face.
+- The fox can swim for six seconds, and warms up again at a fifth of that rate. The berg needs 60
+  cells to carry it. Reaching the shore counts even if the fox is swimming.
+- Once no fish are left in the ice, the berg drifts four times as fast.
+- The best score lasts until the program exits. Nothing is saved.

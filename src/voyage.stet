@@ -79,6 +79,9 @@ fn Voyage.current(self) -> F64 { 0.6 * (@seconds() / 15.0 + F64(@seed % 1000)).s
 pub fn Voyage.play(edit self, move: Move) {
   claim if old @ending is not none { identical(self, old self) }
 
+  // No key hurries a warning along.
+  claim @berg.roll == old @berg.roll and @ticks == old @ticks
+
   if @ending is not none { return }
   match move {
     :run(way) => @fox.run(way)

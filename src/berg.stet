@@ -80,12 +80,22 @@ fn footing(ice: Ice, pose: Pose, paws: Point) -> List<Cell> {
   []
 }
 
+// Once the `lost` cells are gone, `kept` is the whole of a piece that's beneath these paws.
+pub spec fn Berg.splits_into(self, kept: Ice, lost: [Cell], paws: Point) -> Bool {
+  cut = @ice.without(lost)
+  beneath = footing(cut, @pose, paws)
+  kept.is_within(cut)
+    and (beneath.is_empty() or any cell in beneath { kept.is_piece_of(cut, cell) })
+}
+
+// What `lose` does to the ice.
+pub spec fn Berg.is_left_with(self, kept: Ice, lost: [Cell], paws: Point) -> Bool {
+  if lost.is_empty() { kept == @ice } else { @splits_into(kept, lost, paws) }
+}
+
 // What would be left without these cells: the piece that's beneath the fox's paws.
 pub fn Berg.remains(self, lost: [Cell], paws: Point) -> Ice {
-  spec cut = @ice.without(lost)
-  claim result.is_within(cut) and result.is_within(@ice)
-  claim footing(cut, @pose, paws).is_empty()
-    or any cell in footing(cut, @pose, paws) { result.is_piece_of(cut, cell) }
+  claim result.is_within(@ice) and @splits_into(result, lost, paws)
 
   var ice = @ice.without(lost)
   ice.keep_piece(footing(ice, @pose, paws))
@@ -95,6 +105,7 @@ pub fn Berg.remains(self, lost: [Cell], paws: Point) -> Ice {
 pub fn Berg.lose(edit self, cells: [Cell], paws: Point) {
   claim @ice.is_within(old @ice) and @roll == old @roll
   claim cells.is_empty() or @ice == (old self).remains(cells, paws)
+  claim (old self).is_left_with(@ice, cells, paws)
 
   if cells.is_empty() { return }
   @ice = @remains(cells, paws)

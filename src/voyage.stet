@@ -56,6 +56,29 @@ spec fn is_fair_change(before: Voyage, after: Voyage) -> Bool {
     }
 }
 
+// The ice that's left is what was there, less the `lost` cells and whatever they cut off from the
+// piece beneath the fox.
+spec fn keeps_foxs_piece(before: Voyage, after: Voyage, lost: [Cell]) -> Bool {
+  before.berg.is_left_with(after.berg.ice, lost, before.fox.paws)
+}
+
+// The ice that this move would break.
+spec fn Voyage.struck_by(self, move: Move) -> [Cell] {
+  if not @fox.can_strike() { return [] }
+  match move {
+    :run(_) | :jump => []
+    :kick => kick.ledge(@berg, @fox)
+    :stomp => kick.stomp_crack(@berg, @fox)
+  }
+}
+
+// The ice that the next tick will melt. Only claims and tests look ahead like this.
+fn Voyage.melting(self) -> List<Cell> {
+  if @ticks % ticks_per_melt != 0 { return [] }
+  var rng = copy @rng
+  melt.choose(@berg, @warmth(), @current(), edit rng)
+}
+
 pub fn Voyage.new(seed: u32) -> Voyage {
   var rng = random.new(seed)
   berg = Berg.new(shape.carve(edit rng))
@@ -81,6 +104,8 @@ pub fn Voyage.play(edit self, move: Move) {
 
   // No key hurries a warning along.
   claim @berg.roll == old @berg.roll and @ticks == old @ticks
+
+  claim if old @ending is none { keeps_foxs_piece(old self, self, (old self).struck_by(move)) }
 
   if @ending is not none { return }
   match move {
@@ -109,6 +134,7 @@ fn settled(fishes: [Fish], berg: Berg, fox: Fox, knocked_loose: [Cell]) -> List<
 
 pub fn Voyage.tick(edit self) {
   claim if old @ending is none { @ticks == old @ticks + 1 } else { identical(self, old self) }
+  claim if old @ending is none { keeps_foxs_piece(old self, self, (old self).melting()) }
 
   if @ending is not none { return }
   if @ticks % ticks_per_melt == 0 {

@@ -1,4 +1,37 @@
+import vectors { vec2 }
+import ./ice { Ice }
 import ./players { Planner }
+import ./pose
+import ./samples { block }
+
+// A voyage on ice of the test's own shape, with the fox standing at x.
+fn adrift_on(ice: Ice, x: F64) -> Voyage {
+  berg = Berg.new(ice)
+  Voyage { seed: 0, fox: Fox.new(berg, x), berg, fishes: [], rng: random.new(0) }
+}
+
+test "when melting splits the berg, the fox keeps its own piece, large or small" {
+  // A crack goes right through the raft, so the first melt parts it. Its left side is the larger.
+  raft = block(36, 12)
+  cracked = raft.without(raft.cells().filter(cell => pose.middle_of(cell).x == 8.5))
+  (x, width) = each((-5.0, 26), (13.0, 9))
+  var voyage = adrift_on(cracked, x)
+  var melted = 0
+  while melted == 0 {
+    melted = voyage.melting().size
+    voyage.tick()
+  }
+
+  expect width * 12 - melted <= voyage.berg.ice.size() <= width * 12
+  expect voyage.fox.stance == :standing
+}
+
+test "when a stomp splits the berg, the fox keeps its own piece, large or small" {
+  (x, width) = each((-11.75, 8), (7.25, 27))
+  var voyage = adrift_on(block(36, 8), x)
+  voyage.play(:stomp)
+  expect voyage.berg.ice.size() == width * 8
+}
 
 test "melting alone rolls the berg, sooner or later" {
   var voyage = Voyage.new(each(u32(1), 2, 3))
@@ -61,13 +94,28 @@ test ending_for {
   2399, 0, 59   => :too_little_ice
 }
 
+// The dry cells that the fox is standing on.
+fn Voyage.underfoot(self) -> List<Cell> {
+  if @fox.stance is not :standing { return [] }
+  [-1.0, 0.0, 1.0]
+    .filter_map(x => @berg.ice_at(@fox.paws + vec2(x, -0.25)))
+    .filter(cell => @berg.is_dry(cell))
+}
+
+// Takes a step, and checks that it didn't take the ground from under the fox.
+fn Voyage.keeping_ground(edit self, step: fn(edit Voyage)) {
+  ground = @underfoot()
+  step(edit self)
+  expect ground.is_empty() or ground.any(cell => @berg.ice.has(cell))
+}
+
 // Sails to the end, and checks at each tick what the player can see for themselves.
 fn sail(seed: u32, choose: fn(Voyage) -> Move?) -> Voyage {
   var voyage = Voyage.new(seed), warned = 0
   while voyage.ending is none {
     (before, score) = (voyage.berg, fish.score(voyage.fishes))
-    if choose(voyage) is some(move) { voyage.play(move) }
-    voyage.tick()
+    if choose(voyage) is some(move) { voyage.keeping_ground((edit now) => now.play(move)) }
+    voyage.keeping_ground((edit now) => now.tick())
     expect fish.score(voyage.fishes) >= score
     expect voyage.fox.paws.y >= -1.0 and voyage.fox.paws.y < 45.0
 

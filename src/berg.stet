@@ -80,12 +80,11 @@ fn footing(ice: Ice, pose: Pose, paws: Point) -> List<Cell> {
   []
 }
 
-// Once the `lost` cells are gone, `kept` is the whole of a piece that's beneath these paws.
+// Once the `lost` cells are gone, `kept` is the whole of the largest piece that's beneath these
+// paws, or of the largest piece of all if there's none.
 pub spec fn Berg.splits_into(self, kept: Ice, lost: [Cell], paws: Point) -> Bool {
   cut = @ice.without(lost)
-  beneath = footing(cut, @pose, paws)
-  kept.is_within(cut)
-    and (beneath.is_empty() or any cell in beneath { kept.is_piece_of(cut, cell) })
+  kept.is_within(cut) and kept.is_kept_from(cut, footing(cut, @pose, paws))
 }
 
 // What `lose` does to the ice.

@@ -25,9 +25,12 @@ pub spec fn Ice.is_within(self, other: Ice) -> Bool {
 
 pub fn Ice.cells(self) -> List<Cell> {
   claim every cell: Cell { result.has(cell) == @has(cell) }
+  claim result.size == @size()
 
   var cells = List<Cell>()
   for cell in 0..cell_count {
+    invariant cells.size == @solid[..cell].count(is_solid => is_solid)
+
     if @solid[cell] { cells.push(cell) }
   }
 
@@ -148,6 +151,35 @@ spec fn Ice.is_searching(
     }
 }
 
+// The piece that has this cell, if there is one, is no larger than `limit`.
+pub spec fn Ice.piece_fits(self, cell: Cell, limit: Int) -> Bool {
+  every piece: Ice {
+    if piece.is_piece_of(self, cell) { piece.size() <= limit }
+  }
+}
+
+proof fn fewer_marks(some_of: [Bool], all_of: [Bool]) {
+  require some_of.size == all_of.size, every at in 0..all_of.size { not some_of[at] or all_of[at] }
+  claim some_of.count(is_solid => is_solid) <= all_of.count(is_solid => is_solid)
+
+  if all_of.size > 0 {
+    fewer_marks(some_of[..all_of.size - 1], all_of[..all_of.size - 1])
+  }
+}
+
+// A piece needs measuring only once, since it's no larger from any of its other cells.
+proof fn measured_once(whole: Ice, piece: Ice, cell: Cell) {
+  require piece.is_broken_cleanly_from(whole), piece.has(cell)
+  claim whole.piece_fits(cell, piece.size())
+
+  prove every other: Ice {
+    if other.is_piece_of(whole, cell) { other.size() <= piece.size() }
+  } by {
+    prove other.is_within(piece)
+    fewer_marks(other.solid, piece.solid)
+  }
+}
+
 // Returns a cell of the largest piece that has any of these cells, or none if they're all gone.
 pub fn Ice.in_largest_piece(self, candidates: [Cell]) -> Cell? {
   claim match result {
@@ -155,15 +187,26 @@ pub fn Ice.in_largest_piece(self, candidates: [Cell]) -> Cell? {
     none => every cell in candidates { not @has(cell) }
   }
 
+  claim if result is some(found) {
+    every cell in candidates { @piece_fits(cell, @piece_at(found).size()) }
+  }
+
   var unseen = copy self, best: Cell? = none, best_size = 0
   for index, cell in candidates {
     invariant match best {
-      some(found) => @has(found) and candidates.has(found)
+      some(found) => @has(found) and candidates.has(found) and best_size == @piece_at(found).size()
       none => best_size == 0 and unseen == self and candidates[..index].all(seen => not @has(seen))
     }
 
+    invariant unseen.is_within(self) and every at in 0..index { not unseen.has(candidates[at]) }
+    invariant every seen: Cell { unseen.has(seen) or @piece_fits(seen, best_size) }
+
     if not unseen.has(cell) { continue }
     piece = @piece_at(cell).cells()
+    prove every seen in piece { @piece_fits(seen, piece.size) } by {
+      measured_once(self, @piece_at(cell), seen)
+    }
+
     unseen.remove(piece)
     if piece.size > best_size { (best, best_size) = (cell, piece.size) }
   }
@@ -171,12 +214,26 @@ pub fn Ice.in_largest_piece(self, candidates: [Cell]) -> Cell? {
   best
 }
 
+// Of the pieces of `whole` that have any of these cells, this is one, and none is larger.
+pub spec fn Ice.is_largest_piece_of(self, whole: Ice, candidates: [Cell]) -> Bool {
+  any cell in candidates { @is_piece_of(whole, cell) }
+    and every cell in candidates { whole.piece_fits(cell, @size()) }
+}
+
+// This is what `whole` leaves to a fox whose paws are over `footing`.
+pub spec fn Ice.is_kept_from(self, whole: Ice, footing: [Cell]) -> Bool {
+  if footing.any(cell => whole.has(cell)) {
+    @is_largest_piece_of(whole, footing)
+  } else {
+    (every cell: Cell { not whole.has(cell) } or any cell: Cell { @is_piece_of(whole, cell) })
+      and every cell: Cell { whole.piece_fits(cell, @size()) }
+  }
+}
+
 // Keeps just the piece that the fox's `footing` is part of. If its paws span several pieces it gets
 // the largest of those, and if there's no ice beneath it, the largest of all.
 pub fn Ice.keep_piece(edit self, footing: [Cell]) {
-  claim if footing.any(cell => (old self).has(cell)) {
-    any cell in footing { @is_piece_of(old self, cell) }
-  }
+  claim @is_kept_from(old self, footing)
 
   anchor = @in_largest_piece(footing) else @in_largest_piece(@cells()) else return
   self = @piece_at(anchor)

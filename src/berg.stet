@@ -62,17 +62,50 @@ pub fn Berg.meets_paws(self, paws: Point) -> Bool {
   paw_offsets.any(offset => @is_solid(paws + vec2(offset, 0.0)))
 }
 
+// These are just the cells that the three paws would meet, if the fox dropped straight down to
+// that height.
+spec fn are_met_at(cells: [Cell], ice: Ice, pose: Pose, paws: Point, height: F64) -> Bool {
+  every cell: Cell {
+    cells.has(cell) == is_met_at(cell, ice, pose, vec2(paws.x, height))
+  }
+}
+
+// The same, for a height that's neither over the paws nor deep under the water.
+spec fn lie_beneath(cells: [Cell], ice: Ice, pose: Pose, paws: Point, height: F64) -> Bool {
+  opaque
+  -1.5 <= height <= paws.y and are_met_at(cells, ice, pose, paws, height)
+}
+
+spec fn is_met_at(cell: Cell, ice: Ice, pose: Pose, paws: Point) -> Bool {
+  ice.has(cell)
+    and (pose.cell_under(paws + vec2(-1.0, 0.0)) == cell
+      or pose.cell_under(paws + vec2(0.0, 0.0)) == cell
+      or pose.cell_under(paws + vec2(1.0, 0.0)) == cell)
+}
+
 // The first ice that's straight down from the fox's paws, if any is within wading depth. A
 // swimming fox has no footing, or a crumb that melted off under it would become the berg.
 fn footing(ice: Ice, pose: Pose, paws: Point) -> List<Cell> {
   claim every cell in result { ice.has(cell) }
+  claim if paws.y <= -1.0 { result.is_empty() }
+  claim result.is_empty() or any height: F64 { lie_beneath(result, ice, pose, paws, height) }
+
+  // A fox that's standing on ice always has a footing.
+  claim if -1.0 < paws.y and result.is_empty() { are_met_at([], ice, pose, paws, paws.y - 0.25) }
 
   if paws.y <= -wading_depth { return [] }
 
   var level = paws
   while level.y >= -wading_depth - 0.5 {
+    invariant identical(level.x, paws.x) and (identical(level.y, paws.y) or level.y <= paws.y)
+    invariant identical(level.y, paws.y)
+      or identical(level.y, paws.y - 0.25)
+      or are_met_at([], ice, pose, paws, paws.y - 0.25)
+
     under = paw_offsets.filter_map(offset => pose.cell_under(level + vec2(offset, 0.0)))
     solid = under.filter(cell => ice.has(cell))
+    prove are_met_at(solid, ice, pose, paws, level.y)
+    prove lie_beneath(solid, ice, pose, paws, level.y)
     if not solid.is_empty() { return solid }
     level.y -= 0.25
   }

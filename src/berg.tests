@@ -1,4 +1,4 @@
-import ./samples { block }
+import ./samples { block, drawn }
 
 const at_sea = vec2(30.0, -1.0)
 
@@ -47,4 +47,31 @@ test "a crumb that melts off under a swimming fox doesn't become the berg" {
   crumb = berg.ice_at(vec2(11.5, -1.1)) else panic("there's ice there")
   around = ice.neighbors(crumb).filter_map(cell => cell)
   expect berg.remains(around, vec2(12.5, -wading_depth)).size() == 236
+}
+
+test "the footing is the first ice under any of the three paws, unless that's too deep to wade on" {
+  // The bottom left corner of this drawing is at (0, -3), so its fourth row is the highest that's
+  // under the water.
+  shelves = drawn([
+    "###..........",
+    ".............",
+    "#######......",
+    ".........#...",
+    "............#",
+    "............#",
+  ])
+  level = Pose { pivot: vec2(-22.0, -22.0), position: vec2(0.0, -3.0), rotation: unit(0.0) }
+  (paws, expected) = each<(Point, List<Point>)>(
+    (vec2(1.5, 20.0), [vec2(0.5, 2.5), vec2(1.5, 2.5), vec2(2.5, 2.5)]),
+    (vec2(3.5, 3.1), [vec2(2.5, 2.5)]),
+    (vec2(1.5, 1.9), [vec2(0.5, 0.5), vec2(1.5, 0.5), vec2(2.5, 0.5)]),
+    (vec2(8.5, 5.0), [vec2(9.5, -0.5)]),
+    (vec2(12.5, -0.9), [vec2(12.5, -1.5)]),
+    (vec2(12.5, -1.0), []),
+    (vec2(14.5, 5.0), []),
+  )
+  expect footing(shelves, level, paws).map(cell => level.place_of(cell)) == expected
+
+  deeper = Pose { ..level, position: vec2(0.0, -3.6) }
+  expect footing(shelves, deeper, vec2(12.5, 5.0)).is_empty()
 }

@@ -23,6 +23,8 @@ const reach = 6.0
 
 // Spreads the fish in an arc around the berg's underside.
 pub fn freeze_into(berg: Berg, edit rng: Rng) -> List<Fish> {
+  claim every fish in result { fish.fate is :frozen and berg.ice.has(fish.cell) }
+
   var fishes = List<Fish>()
   for index, kind in stock {
     degrees = -90.0 + 24.0 * (F64(index - stock.size / 2) + 0.4 * (rng.float() - 0.5))
@@ -47,9 +49,27 @@ pub spec fn is_fair_fate(before: Fish, after: Fish, berg: Berg) -> Bool {
       and (after.fate is :lost or berg.is_dry(after.cell)))
 }
 
+// Exactly what becomes of a fish that's still frozen.
+pub spec fn is_due_fate(
+  before: Fish,
+  after: Fish,
+  berg: Berg,
+  paws: Point,
+  knocked_loose: [Cell],
+) -> Bool {
+  place = berg.pose.place_of(before.cell)
+  is_won = place.y > 0.0 and ((place - paws).length() <= 6.0 or knocked_loose.has(before.cell))
+  before.fate is not :frozen or match after.fate {
+    :caught => is_won
+    :lost => not is_won and not berg.ice.has(before.cell)
+    :frozen => not is_won and berg.ice.has(before.cell)
+  }
+}
+
 // `knocked_loose` is the ice that the fox has just kicked off, whose fish it snaps up as they fall.
 pub fn Fish.settled(self, berg: Berg, paws: Point, knocked_loose: [Cell]) -> Fish {
   claim is_fair_fate(self, result, berg)
+  claim is_due_fate(self, result, berg, paws, knocked_loose)
 
   // A fish isn't lost while its ice is there, or missed when it's kicked loose above the water.
   claim if @fate is :frozen and berg.ice.has(@cell) { result.fate is not :lost }
@@ -72,6 +92,25 @@ pub fn Fish.settled(self, berg: Berg, paws: Point, knocked_loose: [Cell]) -> Fis
 
 pub fn count(fishes: [Fish], fate: Fate) -> Size { fishes.count(fish => fish.fate == fate) }
 
+// The points for these fish, by README.md's prices.
+pub spec fn haul(fishes: [Fish]) -> Int {
+  fishes.count(fish => fish.fate is :caught and fish.kind is :herring)
+    + 3 * fishes.count(fish => fish.fate is :caught and fish.kind is :salmon)
+    + 5 * fishes.count(fish => fish.fate is :caught and fish.kind is :golden_cod)
+}
+
+pub proof fn haul_never_falls(before: [Fish], after: [Fish], berg: Berg) {
+  require after.size == before.size
+  require every at in 0..before.size { is_fair_fate(before[at], after[at], berg) }
+  claim haul(after) >= haul(before)
+
+  if before.size > 0 {
+    haul_never_falls(before[..before.size - 1], after[..before.size - 1], berg)
+  }
+}
+
 pub fn score(fishes: [Fish]) -> Int {
+  claim result == haul(fishes)
+
   fishes.sum(fish => if fish.fate is :caught { fish.kind.points } else { 0 })
 }

@@ -12,6 +12,7 @@ test "every fish starts under the water, in a cell of its own" (seed: u32) {
   var rng = random.new(seed)
   berg = Berg.new(shape.carve(edit rng))
   fishes = freeze_into(berg, edit rng)
+  expect fishes.map(fish => fish.kind.points) == [1, 1, 3, 5, 3, 1, 1]
   expect Set.of(fishes.map(fish => fish.cell)).size == 7
   expect fishes.all(fish => berg.ice.has(fish.cell) and berg.pose.place_of(fish.cell).y < -1.0)
 }
@@ -21,6 +22,12 @@ test "the fox digs out a fish that's near it and above the water" {
   expect herring_at(berg, 0.0, 1.0).settled(berg, vec2(0.0, 3.9), []).fate == :caught
   expect herring_at(berg, 6.0, 1.0).settled(berg, vec2(0.0, 3.9), []).fate == :frozen
   expect herring_at(berg, 11.5, -1.0).settled(berg, vec2(13.0, -1.0), []).fate == :frozen
+}
+
+test "a fish that's just under the surface is out of reach, and one that's just over it isn't" {
+  berg = Berg.new(block(24, 10))
+  expect herring_at(berg, 0.5, 0.3).settled(berg, vec2(0.0, 3.9), []).fate == :caught
+  expect herring_at(berg, 0.5, -0.7).settled(berg, vec2(0.0, 3.9), []).fate == :frozen
 }
 
 test "a fish in ice that's gone is lost, unless it was kicked loose above the water" {

@@ -43,6 +43,8 @@ pub type Voyage {
 }
   // Every voyage is over within two minutes.
   claim @ticks <= @distance and (@distance < 2400 or @ending is not none)
+  // No fish is left waiting in ice that's gone.
+  claim every each in @fishes { each.fate is not :frozen or @berg.ice.has(each.cell) }
   claim every method { is_fair_change(old self, self) }
 
 // What any tick or move may do. These are the rules in NOTES.md.
@@ -50,6 +52,7 @@ spec fn is_fair_change(before: Voyage, after: Voyage) -> Bool {
   after.berg.ice.is_within(before.berg.ice)
     and (after.berg.roll == before.berg.roll
       or roll.is_fairly_warned(before.berg.roll, after.berg.roll))
+    and fish.haul(after.fishes) >= fish.haul(before.fishes)
     and after.fishes.size == before.fishes.size
     and every at in 0..before.fishes.size {
       fish.is_fair_fate(before.fishes[at], after.fishes[at], after.berg)
@@ -60,6 +63,12 @@ spec fn is_fair_change(before: Voyage, after: Voyage) -> Bool {
 // piece beneath the fox.
 spec fn keeps_foxs_piece(before: Voyage, after: Voyage, lost: [Cell]) -> Bool {
   before.berg.is_left_with(after.berg.ice, lost, before.fox.paws)
+}
+
+spec fn settles_every_fish(before: Voyage, after: Voyage, knocked_loose: [Cell]) -> Bool {
+  after.fishes.size == before.fishes.size and every at in 0..before.fishes.size {
+    fish.is_due_fate(before.fishes[at], after.fishes[at], after.berg, after.fox.paws, knocked_loose)
+  }
 }
 
 // The ice that this move would break.
@@ -106,6 +115,11 @@ pub fn Voyage.play(edit self, move: Move) {
   claim @berg.roll == old @berg.roll and @ticks == old @ticks
 
   claim if old @ending is none { keeps_foxs_piece(old self, self, (old self).struck_by(move)) }
+  claim if old @ending is none and move is :kick | :stomp and (old @fox).can_strike() {
+    settles_every_fish(old self, self, (old self).struck_by(move))
+  } else {
+    @fishes == old @fishes
+  }
 
   if @ending is not none { return }
   match move {
@@ -129,12 +143,15 @@ fn Voyage.strike(edit self, broken: [Cell]) {
 }
 
 fn settled(fishes: [Fish], berg: Berg, fox: Fox, knocked_loose: [Cell]) -> List<Fish> {
+  claim fish.haul(result) >= fish.haul(fishes) by { fish.haul_never_falls(fishes, result, berg) }
+
   fishes.map(each => each.settled(berg, fox.paws, knocked_loose))
 }
 
 pub fn Voyage.tick(edit self) {
   claim if old @ending is none { @ticks == old @ticks + 1 } else { identical(self, old self) }
   claim if old @ending is none { keeps_foxs_piece(old self, self, (old self).melting()) }
+  claim if old @ending is none { settles_every_fish(old self, self, []) }
 
   if @ending is not none { return }
   if @ticks % ticks_per_melt == 0 {

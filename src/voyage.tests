@@ -33,6 +33,57 @@ test "when a stomp splits the berg, the fox keeps its own piece, large or small"
   expect voyage.berg.ice.size() == width * 8
 }
 
+fn Voyage.freeze(edit self, kind: fish.Kind, cell: Cell) { @fishes.push(Fish { kind, cell }) }
+
+fn Voyage.fates(self) -> List<fish.Fate> { @fishes.map(each => each.fate) }
+
+fn Voyage.cell_at(self, x: F64, y: F64) -> Cell {
+  @berg.ice_at(vec2(x, y)) else panic("there's no ice there")
+}
+
+test "a kick catches a dry fish in its ledge, however far off, and sinks a wet one" {
+  var voyage = adrift_on(block(36, 20), 12.0)
+  ledge = voyage.ledge()
+  far = ledge.first_where(cell => {
+    voyage.berg.is_dry(cell) and (voyage.berg.pose.place_of(cell) - voyage.fox.paws).length() > 7.0
+  })
+
+  voyage.freeze(:salmon, far else panic("the ledge is long"))
+  voyage.freeze(
+    :herring,
+    ledge.first_where(cell => not voyage.berg.is_dry(cell)) else panic("it's deep"),
+  )
+  voyage.freeze(:golden_cod, voyage.cell_at(0.5, 5.0))
+
+  voyage.play(:kick)
+  expect voyage.fates() == [:caught, :lost, :frozen] and fish.score(voyage.fishes) == 3
+}
+
+test "a stomp catches a dry fish in its crack, and loses a far one in the ice that splits off" {
+  var voyage = adrift_on(block(36, 20), 0.0)
+  voyage.freeze(:herring, voyage.cell_at(2.5, 0.5))
+  voyage.freeze(:salmon, voyage.cell_at(12.5, 5.0))
+  voyage.play(:stomp)
+  expect voyage.fates() == [:caught, :frozen]
+
+  for _ in 0..30 {
+    voyage.tick()
+    voyage.play(:stomp)
+  }
+
+  expect voyage.fates() == [:caught, :lost]
+}
+
+test "the fox scores a fish once, when it has run to within six cells of it" {
+  var voyage = adrift_on(block(36, 12), -10.0)
+  voyage.freeze(:golden_cod, voyage.cell_at(5.5, 4.0))
+  while voyage.fox.paws.x < 10.0 {
+    voyage.play(:run(:right))
+    voyage.tick()
+    expect fish.score(voyage.fishes) == if voyage.fox.paws.x < -0.5 { 0 } else { 5 }
+  }
+}
+
 test "melting alone rolls the berg, sooner or later" {
   var voyage = Voyage.new(each(u32(1), 2, 3))
   while voyage.berg.roll.phase is not :rolling(_) {

@@ -92,13 +92,31 @@ pub fn push(cells: [Cell], attitude: Attitude) -> Direction? {
 // The way that the ice wants to turn, and how many steps it would take to come to rest.
 pub data Lean { direction: Direction, steps: Size }
 
+spec fn after_steps(attitude: Attitude, direction: Direction, steps: Int) -> Attitude {
+  (if direction is :left { attitude + steps } else { attitude - steps }).floor_mod(180)
+}
+
 // Stops counting at `max_steps`.
 pub fn lean(cells: [Cell], attitude: Attitude, max_steps: Size = steps_per_turn) -> Lean? {
   claim result?.direction == push(cells, attitude)
 
+  // The ice is pushed that way at each step, and no longer after the last.
+  claim if result is some(Lean { direction, steps }) {
+    1 <= steps <= max(max_steps, 1)
+      and every step in 0..steps {
+        push(cells, after_steps(attitude, direction, step)) == direction
+      }
+      and (steps >= max_steps or push(cells, after_steps(attitude, direction, steps)) != direction)
+  }
+
   direction = try push(cells, attitude)
   var steps = 1, ahead = turned(attitude, direction)
   while steps < max_steps and push(cells, ahead) == direction {
+    invariant 1 <= steps <= max(max_steps, 1) and ahead == after_steps(attitude, direction, steps)
+    invariant every step in 0..steps {
+      push(cells, after_steps(attitude, direction, step)) == direction
+    }
+
     ahead = turned(ahead, direction)
     steps += 1
   }

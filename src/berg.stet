@@ -148,14 +148,26 @@ pub fn Berg.lose(edit self, cells: [Cell], paws: Point) {
   @pose = Pose { ..@pose, pivot, position: @pose.to_world(pivot) }
 }
 
+// It turns only the way that the ice that's left is pushed, and warns of no other.
+pub spec fn Berg.follows_its_ice(self, before: Roll) -> Bool {
+  push = balance.push(@ice.cells(), before.attitude)
+  (@roll.attitude == before.attitude
+      or (push is some(way) and @roll.attitude == balance.turned(before.attitude, way)))
+    and match @roll.phase {
+      :steady => true
+      :warning(way, _) | :rolling(way) => push == way
+    }
+}
+
+// The roll has gone on by one tick, as the ice that's left and nothing else decides.
+pub spec fn Berg.has_heeded_its_ice(self, before: Roll) -> Bool {
+  roll.heeds(before, @roll, balance.lean(@ice.cells(), before.attitude, 12))
+}
+
 pub fn Berg.tick(edit self) {
   claim @ice == old @ice
   claim roll.is_fairly_warned(old @roll, @roll)
-
-  // It turns only the way that the ice that's left is pushed.
-  claim @roll.attitude == old @roll.attitude
-    or (balance.push(@ice.cells(), old @roll.attitude) is some(way)
-      and @roll.attitude == balance.turned(old @roll.attitude, way))
+  claim @follows_its_ice(old @roll) and @has_heeded_its_ice(old @roll)
 
   attitude = @roll.attitude
   @roll.advance(@lean)

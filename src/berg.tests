@@ -1,4 +1,6 @@
+import random
 import ./samples { block, drawn }
+import ./shape
 
 const at_sea = vec2(30.0, -1.0)
 
@@ -12,6 +14,48 @@ test "a new berg is at rest" {
   for _ in 0..100 { berg.tick() }
   expect berg.roll == Roll.new(0)
   expect berg.is_solid(vec2(0.0, 3.7)) and not berg.is_solid(vec2(0.0, 3.9))
+}
+
+test "a carved berg starts at rest, and stays still until it loses ice" (seed: u32) {
+  var rng = random.new(seed)
+  var berg = Berg.new(shape.carve(edit rng))
+  start = berg.roll
+  for _ in 0..60 { berg.tick() }
+  expect berg.roll == start and (berg.lean?.steps else 0) <= 1
+}
+
+test "the side that was warned of dips a little, and then goes down into the sea" {
+  way = each(balance.Direction.all)
+  toward = if way is :left { -1.0 } else { 1.0 }
+
+  // A pillar that lacks the top corner on its other side.
+  var berg = Berg.new(block(24, 10))
+  corner = berg.ice_at(vec2(-2.5 * toward, 3.3)) else panic("there's ice there")
+  shoulder = berg.ice_at(vec2(2.5 * toward, 3.3)) else panic("there's ice there")
+  berg.lose(berg.ice.cells().filter(cell => pose.middle_of(cell).x.abs() > 3.0) + [corner], at_sea)
+  for _ in 0..50 {
+    berg.tick()
+    expect berg.roll.phase is :warning(warned, _) and warned == way
+    expect 0.0 < -toward * berg.pose.rotation.y.asin().to_degrees() <= 4.02
+  }
+
+  expect berg.is_dry(shoulder)
+  for _ in 0..100 { berg.tick() }
+  expect not berg.is_dry(shoulder)
+  expect (berg.pose.rotation - unit(balance.radians(berg.roll.attitude))).length() < 0.001
+}
+
+test "a berg floats with 62% of its ice under the water, once it has settled after a loss" (
+  seed: u32,
+) {
+  var rng = random.new(seed)
+  var berg = Berg.new(shape.carve(edit rng))
+  berg.lose(berg.ice.cells().filter(cell => berg.pose.place_of(cell).y < -8.0), at_sea)
+  for _ in 0..250 { berg.tick() }
+
+  // A cell that the surface runs through is partly under it.
+  sunk = berg.ice.cells().sum(cell => (0.5 - berg.pose.place_of(cell).y).clamp(0.0, 1.0))
+  expect (sunk / F64(berg.ice.size())).is_near(0.62, 0.002)
 }
 
 test "losing ice doesn't move what's left" {

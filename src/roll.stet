@@ -29,8 +29,25 @@ pub spec fn is_fairly_warned(before: Roll, after: Roll) -> Bool {
     }
 }
 
+// What one tick has to do, which a berg that never rolled wouldn't. A step is two degrees.
+pub spec fn heeds(before: Roll, after: Roll, lean: Lean?) -> Bool {
+  Lean { direction, steps } =
+    lean else return after.phase is :steady and after.attitude == before.attitude
+
+  match before.phase {
+    :rolling(way) if way == direction =>
+      after.phase == before.phase and after.attitude == turned(before.attitude, direction)
+    :rolling(_) => after.attitude == before.attitude and after.phase is :steady
+    :warning(way, shown) if way == direction and 2 * steps >= 8 => after.attitude == before.attitude
+      and after.phase == if shown < 50 { Phase.warning(way, shown + 1) } else { :rolling(way) }
+    else => after.attitude == before.attitude
+      and after.phase == if 2 * steps >= 24 { Phase.warning(direction, 1) } else { :steady }
+  }
+}
+
 pub fn Roll.advance(edit self, lean: Lean?) {
   claim is_fairly_warned(old self, self)
+  claim heeds(old self, self, lean)
 
   // It never turns against the ice.
   claim @attitude == old @attitude

@@ -21,6 +21,13 @@ test "a large lean is warned of, and then the berg rolls until the push stops" {
   expect roll == Roll.new(178)
 }
 
+test "a lean of 24 degrees starts a warning, and one of 22 doesn't" {
+  (way, (steps, is_warned)) = (each(Direction.all), each((11, false), (12, true)))
+  var roll = Roll.new(0)
+  roll.advance(Lean { direction: way, steps })
+  expect roll.phase == if is_warned { Phase.warning(way, 1) } else { :steady }
+}
+
 test "a warning starts again if the lean changes sides" {
   var roll = Roll.new(0)
   roll.hold(hard_right, 49)

@@ -51,7 +51,8 @@ pub type Voyage {
 spec fn is_fair_change(before: Voyage, after: Voyage) -> Bool {
   after.berg.ice.is_within(before.berg.ice)
     and (after.berg.roll == before.berg.roll
-      or roll.is_fairly_warned(before.berg.roll, after.berg.roll))
+      or (roll.is_fairly_warned(before.berg.roll, after.berg.roll)
+        and after.berg.follows_its_ice(before.berg.roll)))
     and fish.haul(after.fishes) >= fish.haul(before.fishes)
     and after.fishes.size == before.fishes.size
     and every at in 0..before.fishes.size {
@@ -136,6 +137,10 @@ pub fn Voyage.ledge(self) -> List<Cell> {
 }
 
 fn Voyage.strike(edit self, broken: [Cell]) {
+  claim if (old @fox).can_strike() {
+    keeps_foxs_piece(old self, self, broken) and settles_every_fish(old self, self, broken)
+  }
+
   if not @fox.can_strike() { return }
   @fox.strike()
   @berg.lose(broken, @fox.paws)
@@ -152,6 +157,7 @@ pub fn Voyage.tick(edit self) {
   claim if old @ending is none { @ticks == old @ticks + 1 } else { identical(self, old self) }
   claim if old @ending is none { keeps_foxs_piece(old self, self, (old self).melting()) }
   claim if old @ending is none { settles_every_fish(old self, self, []) }
+  claim if old @ending is none { @berg.has_heeded_its_ice(old @berg.roll) }
 
   if @ending is not none { return }
   if @ticks % ticks_per_melt == 0 {

@@ -23,7 +23,10 @@ const submerged_percent = 62
 // Lengths in this module are in 2048ths of a cell.
 const cell_width = 2048
 
-const sines: List<Int> = List.filled_by(steps_per_turn, step => {
+// Scaled by half a cell, since `spots_of` counts in half cells.
+type Sine = Int where -1024 <= it <= 1024
+
+const sines: List<Sine> = List.filled_by(steps_per_turn, step => {
   (radians(step).sin() * F64(cell_width / 2)).round().to_int_clamped()
 })
 
@@ -38,7 +41,14 @@ pub fn turned(attitude: Attitude, direction: Direction) -> Attitude {
 // Where a cell's middle is, from the middle of the grid, once the berg has turned.
 data Spot { x: Int, y: Int }
 
+// The search for the waterline starts a cell beyond these heights.
+spec fn is_in_range(spots: [Spot]) -> Bool {
+  every spot in spots { -43 * 2048 <= spot.y <= 43 * 2048 }
+}
+
 fn spots_of(cells: [Cell], attitude: Attitude) -> List<Spot> {
+  claim result.size == cells.size and is_in_range(result)
+
   sine = sines[attitude]
   cosine = sines[(attitude + steps_per_turn / 4) % steps_per_turn]
   cells.map(cell => {
@@ -54,14 +64,40 @@ fn wetness(spot: Spot, waterline: Int) -> Int {
   (waterline - spot.y + cell_width / 2).clamp(0, cell_width)
 }
 
+// How much of a cell lies between its own bottom and the lower of its top and the surface.
+spec fn sunk_part(spot: Spot, level: Int) -> Int {
+  max(min(spot.y + 1024, level) - (spot.y - 1024), 0)
+}
+
+// With the surface at this level, 62% of the ice is under it, to within a 2048th of a cell.
+spec fn is_held_up(spots: [Spot], level: Int) -> Bool {
+  spots.sum(spot => sunk_part(spot, level)) >= spots.size * 2048 * 62 / 100
+}
+
+spec fn floats_at(spots: [Spot], level: Int) -> Bool {
+  spots.is_empty() or (is_held_up(spots, level) and not is_held_up(spots, level - 1))
+}
+
 // The lowest level at which the water holds the ice up.
 fn waterline_of(spots: [Spot]) -> Int {
+  claim if is_in_range(spots) { floats_at(spots, result) }
+
   needed = spots.size * cell_width * submerged_percent / 100
   var low = -side * cell_width, high = side * cell_width
   while high - low > 1 {
+    invariant low < high
+      and if is_in_range(spots) and not spots.is_empty() {
+        is_held_up(spots, high) and not is_held_up(spots, low)
+      }
+
     middle = (low + high) / 2
     var displaced = 0
-    for spot in spots { displaced += wetness(spot, middle) }
+    for index, spot in spots {
+      invariant displaced == spots[..index].sum(each => sunk_part(each, middle))
+
+      displaced += wetness(spot, middle)
+    }
+
     if displaced < needed { low = middle } else { high = middle }
   }
 
@@ -73,18 +109,48 @@ pub fn water_level(cells: [Cell], attitude: Attitude) -> F64 {
   F64(waterline_of(spots_of(cells, attitude))) / F64(cell_width)
 }
 
+// The water lifts each cell by its submerged part, on a lever from the center of all the ice. If
+// that lifts the left more than the right, the right goes down. Levers are scaled by the count.
+spec fn is_tipped(spots: [Spot], level: Int, down: Direction?) -> Bool {
+  center = spots.sum(spot => spot.x)
+  lift = spots.sum(spot => sunk_part(spot, level) * (spot.x * spots.size - center))
+  match down {
+    some(:right) => lift < 0
+    some(:left) => lift > 0
+    none => lift == 0
+  }
+}
+
+proof fn levers_add_up(spots: [Spot], level: Int, count: Int, center: Int) {
+  claim spots.sum(spot => sunk_part(spot, level) * (spot.x * count - center))
+    == spots.sum(spot => spot.x * sunk_part(spot, level)) * count
+      - spots.sum(spot => sunk_part(spot, level)) * center
+
+  if spots.size > 0 { levers_add_up(spots[..spots.size - 1], level, count, center) }
+}
+
 // Compares the center of all the ice with the center of its submerged part. The side where the
 // weight hangs beyond the support goes down.
 fn heavy_side(spots: [Spot], waterline: Int) -> Direction? {
+  claim is_tipped(spots, waterline, result)
+
   weight_moment = spots.sum(spot => spot.x)
   support = spots.sum(spot => wetness(spot, waterline))
   support_moment = spots.sum(spot => spot.x * wetness(spot, waterline))
+  prove support == spots.sum(spot => sunk_part(spot, waterline))
+  prove support_moment == spots.sum(spot => spot.x * sunk_part(spot, waterline))
+  proof levers_add_up(spots, waterline, spots.size, weight_moment)
   overhang = weight_moment * support - support_moment * spots.size
   if overhang > 0 { :right } else if overhang < 0 { :left } else { none }
 }
 
 // Which way the ice is pushed at this attitude, or none if it's in perfect balance.
 pub fn push(cells: [Cell], attitude: Attitude) -> Direction? {
+  spec turned_ice = spots_of(cells, attitude)
+  claim any level: Int {
+    floats_at(turned_ice, level) and is_tipped(turned_ice, level, result)
+  }
+
   spots = spots_of(cells, attitude)
   heavy_side(spots, waterline_of(spots))
 }

@@ -69,3 +69,15 @@ test "the push agrees with the textbook" (seed: u32, attitude: Attitude) {
     expect push(ice.cells(), attitude) == if overhang > 0.0 { Direction.right } else { :left }
   }
 }
+
+test "ice and its mirror image lean opposite ways, and equally far" (
+  seed: u32,
+  attitude: Attitude,
+) {
+  var rng = random.new(seed)
+  ice = shape.carve(edit rng)
+  mirrored = Ice.new(cell => ice.has(cell - cell % side + (side - 1 - cell % side)))
+  expect lean(mirrored.cells(), (180 - attitude) % 180, 12)
+    == lean(ice.cells(), attitude, 12)
+      .map(found => Lean { ..found, direction: found.direction.opposite() })
+}

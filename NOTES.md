@@ -30,7 +30,8 @@
   the fox or in the very ice that was kicked or stomped, it's caught instead.
 - A key press runs a short way. A standing fox only turns at the first press the other way, and a
   running jump carries on by itself. A fox that's behind the ice scrambles up its face.
-- The fox can swim for six seconds, and warms up again at a fifth of that rate. The berg needs 60
-  cells to carry it. Reaching the shore counts even if the fox is swimming.
+- The fox can be in the sea for six seconds, and warms up again at a fifth of that rate. It's in the
+  sea from when it falls in until it's back on the ice, so a jump from the water counts as swimming.
+- The berg needs 60 cells to carry the fox. Reaching the shore counts even if the fox is swimming.
 - Once no fish are left in the ice, the berg drifts four times as fast.
 - The best score lasts until the program exits. Nothing is saved.

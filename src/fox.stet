@@ -29,6 +29,8 @@ pub type Fox {
   pub readonly paws: Point,
   pub readonly facing: Direction = :right,
   pub readonly stance: Stance = :standing,
+  // From when it falls in until it's back on the ice, even if it jumps meanwhile.
+  pub readonly is_in_sea: Bool = false,
   run_ticks: Size = 0,
   strike_ticks: Size = 0,
   rise: F64 = 0.0,
@@ -70,6 +72,12 @@ pub fn Fox.strike(edit self) { (@strike_ticks, @run_ticks) = (ticks_per_strike, 
 
 // `was` is the berg's pose a tick ago.
 pub fn Fox.tick(edit self, berg: Berg, was: Pose) {
+  claim @is_in_sea == match @stance {
+    :swimming => true
+    :airborne => old @is_in_sea
+    :standing | :climbing => false
+  }
+
   if @stance is :standing | :climbing { @paws = berg.pose.to_world(was.to_grid(@paws)) }
   if @scramble_out(berg) and not @move_sideways(berg) { @rise_or_fall(berg) }
   if @run_ticks > 0 { @run_ticks -= 1 }
@@ -79,6 +87,8 @@ pub fn Fox.tick(edit self, berg: Berg, was: Pose) {
     @paws.y = -wading_depth
     @land(:swimming)
   }
+
+  if @stance is not :airborne { @is_in_sea = @stance is :swimming }
 }
 
 // A roll or a jump under a ledge can leave the fox behind the ice. It claws its way up the face,

@@ -139,7 +139,7 @@ fn alarm(voyage: Voyage) -> Text? {
       between_arrows(way, "TILTING {way.name.upper_ascii()}! It rolls in {seconds}")
     }
     :rolling(way) => between_arrows(way, "ROLLING! Run {way.opposite().name}")
-    :steady if voyage.fox.stance is :swimming => "Brrr! Swim back to the ice"
+    :steady if voyage.fox.is_in_sea => "Brrr! Swim back to the ice"
     :steady if voyage.berg.ice.size() < 2 * min_cells => "There isn't much ice left"
     :steady => none
   }

@@ -169,7 +169,7 @@ pub fn Voyage.tick(edit self) {
   @berg.tick()
   @fox.tick(@berg, was)
   @fishes = settled(@fishes, @berg, @fox, [])
-  @chill = if @fox.stance is :swimming { @chill + chill_per_swim_tick } else { max(@chill - 1, 0) }
+  @chill = if @fox.is_in_sea { @chill + chill_per_swim_tick } else { max(@chill - 1, 0) }
   speed = if @has_fair_wind() { fair_wind_speed } else { 1 }
   @ticks += 1
   @distance = min(@distance + speed, distance_to_shore)

@@ -121,6 +121,42 @@ test "a fox that swims away is rescued after six seconds, and then nothing chang
   expect voyage.fox == ended.fox and voyage.ticks == ended.ticks
 }
 
+test "a fox that keeps jumping in the sea is rescued just as soon" {
+  var voyage = Voyage.new(1)
+  while voyage.fox.stance is not :swimming {
+    voyage.play(:run(:right))
+    voyage.tick()
+  }
+
+  fell_in = voyage.ticks
+  while voyage.ending is none {
+    voyage.play(:run(:right))
+    voyage.play(:jump)
+    voyage.tick()
+  }
+
+  expect voyage.ending == :too_cold and voyage.ticks == fell_in + 119
+}
+
+test "a fox that's back on the ice warms up at a fifth of the rate that it chilled" {
+  var voyage = adrift_on(block(36, 10), 17.0)
+  while voyage.chill < 100 {
+    voyage.play(:run(:right))
+    voyage.tick()
+  }
+
+  while voyage.fox.stance is not :standing {
+    voyage.play(:run(:left))
+    voyage.tick()
+  }
+
+  // A jump from the ice isn't a swim.
+  (chill, jumps) = (voyage.chill, each(false, true))
+  if jumps { voyage.play(:jump) }
+  for _ in 0..40 { voyage.tick() }
+  expect voyage.chill == chill - 40
+}
+
 test "a fox that cuts itself off on a ledge is rescued" {
   var voyage = Voyage.new(1)
   while voyage.fox.paws.x < 14.5 {

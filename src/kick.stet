@@ -19,6 +19,8 @@ const cells_per_stomp = 9
 // Returns all the ice that a kick would break off. That's the largest ledge ahead of the fox that
 // one crack can free, or a chip if there isn't one.
 pub fn ledge(berg: Berg, fox: Fox) -> List<Cell> {
+  claim 100 * result.size <= 12 * berg.ice.size()
+
   start = toe(berg, fox)
   var largest = List<Cell>()
   for slope in kick_slopes {
@@ -39,6 +41,8 @@ pub fn ledge(berg: Berg, fox: Fox) -> List<Cell> {
 
 // A stomp cracks the ice straight down, and each one goes deeper, until the berg splits.
 pub fn stomp_crack(berg: Berg, fox: Fox) -> List<Cell> {
+  claim result.size <= 9
+
   copy ice_along(berg, toe(berg, fox), vec2(0.0, -1.0), 2.0 * F64(ice.side))
     .first_items(cells_per_stomp)
 }

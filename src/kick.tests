@@ -48,3 +48,15 @@ test "stomps deepen a crack until the berg splits, and the fox keeps its own sid
   berg.lose(stomp_crack(berg, fox), fox.paws)
   expect berg.ice.size() == 6 * 16
 }
+
+test "far from any edge, a kick takes a chip from just ahead of the fox" {
+  way = each(Direction.all)
+  berg = Berg.new(block(44, 24))
+  fox = fox_on(berg, -16.0 * F64(way.sign), way)
+  chip = ledge(berg, fox)
+  expect 2 <= chip.size <= 8
+  for cell in chip {
+    offset = berg.pose.place_of(cell) - fox.paws
+    expect 1.5 < offset.x * F64(way.sign) < 5.0 and offset.y > -2.5
+  }
+}

@@ -10,9 +10,18 @@ const base_chance = 0.014
 // and top-heavy, where an even melt would leave a flat raft that never rolls.
 const keel_share = 0.1
 
+// This is ice under the water, with a face that no other ice covers.
+pub spec fn is_exposed(berg: Berg, cell: Cell) -> Bool {
+  berg.ice.has(cell)
+    and not berg.pose.place_of(cell).y > 0.0
+    and ice.neighbors(cell).any(next => not (next is some(other) and berg.ice.has(other)))
+}
+
 // Chooses the cells that melt in one round. `current` is from -1 to 1, and says how much more the
 // right side melts than the left.
 pub fn choose(berg: Berg, warmth: F64, current: F64, edit rng: Rng) -> List<Cell> {
+  claim every cell in result { is_exposed(berg, cell) }
+
   var melted = List<Cell>()
   for cell in berg.ice.cells() {
     faces = berg.ice.open_faces(cell)

@@ -72,6 +72,22 @@ spec fn settles_every_fish(before: Voyage, after: Voyage, knocked_loose: [Cell])
   }
 }
 
+spec fn drifts_and_chills(before: Voyage, after: Voyage) -> Bool {
+  speed = if after.fishes.any(each => each.fate is :frozen) { 1 } else { 4 }
+  after.distance == min(before.distance + speed, 2400)
+    and after.chill == if after.fox.is_in_sea { before.chill + 5 } else { max(before.chill - 1, 0) }
+}
+
+// The shore comes before any rescue. A chill of 600 is six seconds in the sea.
+spec fn Voyage.ends_when_due(self) -> Bool {
+  match @ending {
+    some(:shore) => @distance == 2400
+    some(:too_little_ice) => @distance < 2400 and @berg.ice.size() < 60
+    some(:too_cold) => @distance < 2400 and @chill >= 600
+    none => @distance < 2400 and @berg.ice.size() >= 60 and @chill < 600
+  }
+}
+
 // The ice that this move would break.
 spec fn Voyage.struck_by(self, move: Move) -> [Cell] {
   if not @fox.can_strike() { return [] }
@@ -84,6 +100,8 @@ spec fn Voyage.struck_by(self, move: Move) -> [Cell] {
 
 // The ice that the next tick will melt. Only claims and tests look ahead like this.
 fn Voyage.melting(self) -> List<Cell> {
+  claim every cell in result { melt.is_exposed(@berg, cell) }
+
   if @ticks % ticks_per_melt != 0 { return [] }
   var rng = copy @rng
   melt.choose(@berg, @warmth(), @current(), edit rng)
@@ -112,8 +130,9 @@ fn Voyage.current(self) -> F64 { 0.6 * (@seconds() / 15.0 + F64(@seed % 1000)).s
 pub fn Voyage.play(edit self, move: Move) {
   claim if old @ending is not none { identical(self, old self) }
 
-  // No key hurries a warning along.
+  // No key hurries a warning or the voyage along, or warms the fox.
   claim @berg.roll == old @berg.roll and @ticks == old @ticks
+  claim @distance == old @distance and @chill == old @chill and @ending == old @ending
 
   claim if old @ending is none { keeps_foxs_piece(old self, self, (old self).struck_by(move)) }
   claim if old @ending is none and move is :kick | :stomp and (old @fox).can_strike() {
@@ -158,6 +177,7 @@ pub fn Voyage.tick(edit self) {
   claim if old @ending is none { keeps_foxs_piece(old self, self, (old self).melting()) }
   claim if old @ending is none { settles_every_fish(old self, self, []) }
   claim if old @ending is none { @berg.has_heeded_its_ice(old @berg.roll) }
+  claim if old @ending is none { drifts_and_chills(old self, self) and @ends_when_due() }
 
   if @ending is not none { return }
   if @ticks % ticks_per_melt == 0 {

@@ -106,6 +106,26 @@ test "the fox can't strike in the air, or twice at once" {
   expect voyage.berg.ice == Voyage.new(1).berg.ice
 }
 
+test "the fox can strike again after half a second, and no sooner" {
+  var voyage = adrift_on(block(36, 20), 0.0)
+  voyage.play(:stomp)
+  for tick in 1..=10 {
+    voyage.tick()
+    before = voyage.berg.ice.size()
+    voyage.play(:stomp)
+    expect before - voyage.berg.ice.size() == if tick < 10 { 0 } else { 9 }
+  }
+}
+
+test "the fox can't strike from the water" {
+  var voyage = adrift_on(block(24, 10), -14.0)
+  voyage.tick()
+  expect voyage.fox.stance == :swimming and not kick.stomp_crack(voyage.berg, voyage.fox).is_empty()
+  before = voyage.berg.ice
+  voyage.play(each(Move.kick, :stomp))
+  expect voyage.berg.ice == before and voyage.ledge().is_empty()
+}
+
 test "a fox that swims away is rescued after six seconds, and then nothing changes" {
   var voyage = Voyage.new(1), swum = 0
   while voyage.ending is none {
@@ -201,7 +221,12 @@ fn sail(seed: u32, choose: fn(Voyage) -> Move?) -> Voyage {
   var voyage = Voyage.new(seed), warned = 0
   while voyage.ending is none {
     (before, score) = (voyage.berg, fish.score(voyage.fishes))
-    if choose(voyage) is some(move) { voyage.keeping_ground((edit now) => now.play(move)) }
+    if choose(voyage) is some(move) {
+      glowing = if move is :kick { voyage.ledge() } else { [] }
+      voyage.keeping_ground((edit now) => now.play(move))
+      if move is not :stomp { expect voyage.berg.ice == before.ice.without(glowing) }
+    }
+
     voyage.keeping_ground((edit now) => now.tick())
     expect fish.score(voyage.fishes) >= score
     expect voyage.fox.paws.y >= -1.0 and voyage.fox.paws.y < 45.0
@@ -249,4 +274,27 @@ test "a fair wind blows once no fish are left in the ice" {
   for edit each in voyage.fishes { each.fate = :lost }
   voyage.tick()
   expect voyage.distance == 5
+}
+
+test "the sea melts more toward the shore" {
+  var voyage = adrift_on(block(36, 20), 0.0), melted = [0, 0]
+  for seed in 0..300 {
+    for index, distance in [0, 2399] {
+      (voyage.rng, voyage.distance) = (random.new(u32(seed)), distance)
+      melted[index] += voyage.melting().size
+    }
+  }
+
+  expect melted[1] * 2 > melted[0] * 3
+}
+
+test "in every voyage, the current favors one flank and then the other" (seed: u32) {
+  var voyage = Voyage { ..adrift_on(block(24, 10), 0.0), seed }
+  currents = List.filled_by(120, second => {
+    (voyage.distance, voyage.ticks) = (20 * second, 20 * second)
+    voyage.current()
+  })
+
+  expect currents.any(current => current < -0.5) and currents.any(current => current > 0.5)
+  expect currents.all(current => current.abs() < 1.0)
 }

@@ -45,3 +45,19 @@ test "after the end comes the next berg or the same one, and the best score is k
   expect app.mode == :sailing and app.voyage.seed == seed and app.voyage.ticks == 0
   expect app.best_score == score
 }
+
+test "a paused berg can be started again, and the abandoned score doesn't count" {
+  var app = App.new(2)
+  app.obey(:proceed)
+  app.obey(:play(:kick))
+  app.wait(120)
+  while fish.score(app.voyage.fishes) == 0 and app.mode is :sailing {
+    app.obey(:play(:run(:right)))
+    app.tick()
+  }
+
+  app.obey(:pause)
+  app.obey(:retry)
+  expect app.mode == :sailing and app.best_score == 0
+  expect app.voyage.fishes == Voyage.new(2).fishes and app.voyage.berg.ice == Voyage.new(2).berg.ice
+}

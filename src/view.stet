@@ -10,6 +10,11 @@ import ./voyage { ticks_per_second }
 
 // This runs again after every key or timer, so it changes the state only inside a handler.
 pub fn show(edit app: App, has_colors: Bool = true) {
+  // The game ticks only on a timer of 50 ms, and once for each beat, so 50 ticks of warning take
+  // two and a half seconds.
+  claim before App.tick(_) { last ui.every(_, period) returned true and period == 50ms }
+  claim App.tick.calls.size <= 1
+
   if ui.every("tick", 1s / ticks_per_second) { app.tick() }
   ui.intercept_keys(event => {
     :key(key, :plain | :shift) = event else return false

@@ -63,3 +63,39 @@ test "the screen tells the story of a voyage" {
   screen = render(edit session, edit app).text()
   expect screen.contains("A SOGGY RESCUE") and screen.contains("0 of 7 fish, for 0 points.")
 }
+
+test "a warning is on the screen for two and a half seconds, even if keys are pressed meanwhile" {
+  (seed, keys, warning) = each((u32(2), "\rx", "TILTING LEFT"), (5, "\rax", "TILTING RIGHT"))
+  mashed = each("", "z\r")
+  var app = App.new(seed), session = ui.Session.new((40, 12)), shown = 0s
+  attitude = app.voyage.berg.roll.attitude
+  session.send_keys(keys)
+
+  // These steps are shorter than a tick, since a timer skips the beats that it has missed.
+  for _ in 0..300 {
+    if render(edit session, edit app).text().contains(warning) {
+      expect app.voyage.berg.roll.attitude == attitude
+      shown += 10ms
+    }
+
+    session.send_keys(mashed)
+    session.advance(10ms)
+  }
+
+  expect shown == 2500ms and app.voyage.berg.roll.attitude != attitude
+}
+
+test "a pause doesn't use up a warning" {
+  var app = App.new(2), session = ui.Session.new((40, 12))
+  session.send_keys("\rx")
+  for keys in ["", "p", "", "", "p"] {
+    session.send_keys(keys)
+    _ = render(edit session, edit app)
+    for _ in 0..20 {
+      session.advance(50ms)
+      _ = render(edit session, edit app)
+    }
+  }
+
+  expect app.voyage.berg.roll.phase == :warning(:left, 40)
+}

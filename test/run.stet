@@ -27,9 +27,14 @@ fn main() {
   terminal = Exec.stream(child, :input) else panic("it has no terminal")
   var screen = tui.Pane.new(80, 24, 0)
   wait_for(terminal, edit screen, "STAY ON THE ICEBERG")
+  kicked = Clock.monotonic()
   terminal.add("\rx".bytes)
   wait_for(terminal, edit screen, "TILTING LEFT")
   wait_for(terminal, edit screen, "ROLLING")
+
+  // A slow machine can only make this longer. The tests of the view have its exact length.
+  warned = Clock.monotonic() - kicked
+  if warned < 2400ms { panic("the warning lasted only {warned}") }
   terminal.add("q".bytes)
 
   // Read to the end, since it can't end while the terminal's buffer is full.

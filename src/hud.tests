@@ -1,3 +1,5 @@
+import ./players
+
 test balance_gauge {
   none                                  => "◄······│······►"
   Lean { direction: :left, steps: 5 }   => "◄····■■│······►"
@@ -41,4 +43,27 @@ test "during a warning, the forecast says whether a kick would call it off" {
     expect (forecast == "Kick: steadies it") == (voyage.berg.roll.phase is :steady)
     expect forecast != "Kick: no roll yet"
   }
+}
+
+test "the alarm counts down, names the side that's going down, and sends the fox to the other" {
+  (way, tilting, rolling) = each(
+    (Direction.left, "◄◄◄ TILTING LEFT! It rolls in N ◄◄◄", "◄◄◄ ROLLING! Run right ◄◄◄"),
+    (:right, "►►► TILTING RIGHT! It rolls in N ►►►", "►►► ROLLING! Run left ►►►"),
+  )
+  var voyage = players.tipped(way)
+  for (seconds, ticks) in [("3", 10), ("2", 20), ("1", 20)] {
+    for _ in 0..ticks {
+      voyage.tick()
+      expect alarm(voyage) == tilting.replace("N ◄", "{seconds} ◄").replace("N ►", "{seconds} ►")
+    }
+  }
+
+  // A fox that stands still is carried toward the side that goes down.
+  x = voyage.fox.paws.x
+  for _ in 0..12 {
+    voyage.tick()
+    expect alarm(voyage) == rolling
+  }
+
+  expect (voyage.fox.paws.x - x) * F64(way.sign) > 1.0
 }

@@ -73,3 +73,11 @@ pub fn Planner.move(edit self, voyage: Voyage) -> Move? {
   @aim = none
   :kick
 }
+
+// A voyage whose first kick has just tipped the berg that way.
+pub fn tipped(way: Direction) -> Voyage {
+  var voyage = Voyage.new(if way is :left { 2 } else { 5 })
+  if way is :right { voyage.play(:run(:left)) }
+  voyage.play(:kick)
+  voyage
+}

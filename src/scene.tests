@@ -1,0 +1,125 @@
+// At this size a pixel is one unit of the world, and the world's origin is in the middle.
+import extra/tui { Frame }
+import ./balance { Direction }
+import ./fish
+import ./players { tipped }
+
+const columns = 80
+const rows = 22
+
+fn painted(voyage: Voyage) -> Picture {
+  var picture = Picture.to_fill(Frame.new((columns, rows)))
+  paint(edit picture, voyage, Effects.new(voyage))
+  picture
+}
+
+// The middle of each pixel of this color, in the world.
+fn places_of(picture: Picture, color: Color) -> List<Point> {
+  var places = List<Point>()
+  for y in 0..picture.height {
+    for x in 0..picture.width {
+      if picture.get(x, y) == color { places.push(vec2(F64(x) - 39.5, 21.5 - F64(y))) }
+    }
+  }
+
+  places
+}
+
+data Arrow { points_down: Bool, height: F64 }
+
+// Reads the arrow in the left or right half of the picture. Its tip is a row of one pixel.
+fn arrow_on(picture: Picture, half: Direction) -> Arrow? {
+  pixels = places_of(picture, 0xffc94a).filter(place => (place.x < 0.0) == (half is :left))
+  (top, bottom) = ((try pixels.first()).y, (try pixels.last()).y)
+  widths = (pixels.count(place => place.y == top), pixels.count(place => place.y == bottom))
+  expect widths == (3, 1) or widths == (1, 3)
+  Arrow { points_down: widths.1 == 1, height: top }
+}
+
+test "an arrow sinks on the side that then goes down, and one rises on the other" {
+  way = each(Direction.all)
+  var voyage = tipped(way), sinking = List<F64>(), rising = List<F64>()
+  expect arrow_on(painted(voyage), way) is none
+  for _ in 0..50 {
+    voyage.tick()
+    picture = painted(voyage)
+    down = arrow_on(picture, way) else panic("there's no arrow on the sinking side")
+    up = arrow_on(picture, way.opposite()) else panic("there's no arrow on the rising side")
+    expect down.points_down and not up.points_down
+    sinking.push(down.height)
+    rising.push(up.height)
+  }
+
+  expect sinking[9] < sinking[0] and rising[9] > rising[0]
+
+  x = if way is :left { -8.0 } else { 8.0 }
+  (near, far) = (voyage.berg.pose.to_grid(vec2(x, 0.0)), voyage.berg.pose.to_grid(vec2(-x, 0.0)))
+  for _ in 0..20 { voyage.tick() }
+  expect voyage.berg.pose.to_world(near).y < -1.0 and voyage.berg.pose.to_world(far).y > 1.0
+  expect arrow_on(painted(voyage), way) is none
+}
+
+test "the picture shows the ice where it is, before, during and after a roll" {
+  var voyage = tipped(each(Direction.all))
+  for _ in 0..each(0, 50, 62, 120) { voyage.tick() }
+
+  var frame = Frame.new((columns, rows)), glyphs = Set<Char>()
+  painted(voyage).draw(edit frame, has_colors: false)
+  ledge = voyage.ledge()
+  for row, line in frame.text().lines() {
+    for column, glyph in line.pad_end(columns).char_list() {
+      // A sprite may hide the ice, and the ice's edge and the waves may fall either way.
+      if "█▀▄".contains("{glyph}") { continue }
+      middle = vec2(F64(column) - 39.5, 21.0 - 2.0 * F64(row))
+      around = List
+        .filled_by(25, at => {
+          voyage.berg.ice_at(middle + vec2(F64(at % 5 - 2), F64(at / 5 - 2)).scale(0.75))
+        })
+        .filter_map(cell => cell)
+
+      glowing = around.count(cell => ledge.has(cell))
+      if around.is_empty() {
+        expect glyph is ' ' | '~'
+      } else if glyph == '/' {
+        expect glowing > 0
+      } else if around.size == 25 and glowing == 0 and middle.y.abs() > 1.5 {
+        expect glyph == if middle.y > 0.0 { '▒' } else { '░' }
+        glyphs.add(glyph)
+      }
+    }
+  }
+
+  expect glyphs.size == 2
+}
+
+test "the ledge that a kick would take glows, on the side that the fox faces" {
+  var voyage = Voyage.new(2), frame = Frame.new((columns, rows))
+  way = each(Direction.all)
+  if way is :left { voyage.play(:run(:left)) }
+  painted(voyage).draw(edit frame, has_colors: false)
+  glowing = frame.text().lines().filter_map(line => line.char_list().find('/'))
+  expect not glowing.is_empty() and glowing.all(column => (column < 40) == (way is :left))
+
+  // The fox's nose is its darkest part, and a fish's eye is under the water.
+  nose = places_of(painted(voyage), 0x2a1410).filter(place => place.y > 0.0)
+  expect nose.size == 1 and (nose[0].x < 0.0) == (way is :left)
+  expect (nose[0] - voyage.fox.paws).length() < 6.0
+}
+
+test "a fish is drawn where it's frozen, until it's caught" {
+  var voyage = tipped(:left)
+  for _ in 0..120 { voyage.tick() }
+  while fish.count(voyage.fishes, :caught) < 2 and voyage.ending is none {
+    if players.patient_move(voyage) is some(move) { voyage.play(move) }
+    voyage.tick()
+  }
+
+  expect fish.count(voyage.fishes, :caught) == 2
+  picture = painted(voyage)
+  for each in voyage.fishes {
+    place = voyage.berg.pose.place_of(each.cell)
+    is_drawn =
+      places_of(picture, sprites.color_of(each.kind)).any(pixel => (pixel - place).length() < 1.5)
+    expect is_drawn == (each.fate is :frozen)
+  }
+}

@@ -1,5 +1,13 @@
 import ./players
 
+fn notices(voyage: Voyage, effects: Effects) -> Text {
+  var frame = Frame.new((80, 22))
+  draw_notices(edit frame, Picture.to_fill(frame), voyage, effects)
+  frame.text()
+}
+
+fn status_line(voyage: Voyage) -> Text { status(voyage, 69).map(part => part.text).join("") }
+
 test balance_gauge {
   none                                  => "◄······│······►"
   Lean { direction: :left, steps: 5 }   => "◄····■■│······►"
@@ -26,6 +34,55 @@ test "a kick does what its forecast said" {
     "Kick: rolls right ►" => some("►►► TILTING RIGHT! It rolls in 3 ►►►")
     else => none
   }
+}
+
+fn Voyage.run_for(edit self, way: Direction, ticks: Int) {
+  for _ in 0..ticks {
+    @play(:run(way))
+    @tick()
+  }
+}
+
+test "the forecast warns of each fish that a kick would sink" {
+  (seed, sunk) = each((u32(2), 1), (11, 2))
+  var voyage = Voyage.new(seed)
+  voyage.play(:kick)
+  voyage.run_for(:right, 12)
+  expect kick_forecast(voyage)[1..] == ["Sinks {sunk} fish!"]
+  expect notices(voyage, Effects.new(voyage)).contains("Sinks {sunk} fish!")
+
+  voyage.play(:kick)
+  expect fish.count(voyage.fishes, :lost) == sunk
+
+  // It doesn't go on counting them.
+  voyage.play(:run(:left))
+  for _ in 0..10 { voyage.tick() }
+  expect kick_forecast(voyage).size == 1
+}
+
+test "the forecast doesn't count a dry fish in the ledge, which the kick catches" {
+  var voyage = players.tipped(:left)
+  for _ in 0..120 { voyage.tick() }
+  voyage.run_for(:right, 5)
+  expect kick_forecast(voyage) == ["Kick: rolls left ◄"]
+
+  score = fish.score(voyage.fishes)
+  voyage.play(:kick)
+  expect fish.score(voyage.fishes) > score and fish.count(voyage.fishes, :lost) == 0
+}
+
+test "a kick can call a warning off or turn it around, and the forecast says so" {
+  (seed, ticks, forecast, phase) = each(
+    (u32(16), 14, "Kick: steadies it", roll.Phase.steady),
+    (6, 12, "Kick: rolls right ►", :warning(:right, 1)),
+  )
+  var voyage = Voyage.new(seed)
+  voyage.play(:kick)
+  voyage.run_for(:right, ticks)
+  expect voyage.berg.roll.phase is :warning(:left, _) and kick_forecast(voyage)[0] == forecast
+  voyage.play(:kick)
+  voyage.tick()
+  expect voyage.berg.roll.phase == phase
 }
 
 test "during a warning, the forecast says whether a kick would call it off" {
@@ -66,4 +123,35 @@ test "the alarm counts down, names the side that's going down, and sends the fox
   }
 
   expect (voyage.fox.paws.x - x) * F64(way.sign) > 1.0
+}
+
+test "the balance gauge is full on the side that's warned of" {
+  (way, gauge) = each((Direction.left, "◄■■■■■■│······►"), (:right, "◄······│■■■■■■►"))
+  voyage = players.tipped(way)
+  expect notices(voyage, Effects.new(voyage)).contains(gauge)
+}
+
+test "the status line and a notice show a fish that's caught, and one that's lost" {
+  (wait, ticks, notice, line) =
+    each((120, 5, "+1 herring", "Score 1  ○○○○○○●"), (0, 12, "herring lost", "Score 0  ○○○○○○·"))
+  var voyage = players.tipped(:left)
+  for _ in 0..wait { voyage.tick() }
+  voyage.run_for(:right, ticks)
+  var effects = Effects.new(voyage)
+  voyage.play(:kick)
+  effects.watch(voyage)
+  expect status_line(voyage).starts_with(line) and notices(voyage, effects).contains(notice)
+}
+
+test "in the sea, the fox is told to swim back, and its warmth runs down" {
+  var voyage = Voyage.new(1)
+  expect status_line(voyage)
+    == "Score 0  ○○○○○○○  Warmth ━━━━━━━━━━  To shore  ────────────────────"
+  while not voyage.fox.is_in_sea { voyage.run_for(:right, 1) }
+  voyage.run_for(:right, 80)
+  voyage.play(:jump)
+  voyage.run_for(:right, 3)
+  expect voyage.fox.stance == :airborne and alarm(voyage) == "Brrr! Swim back to the ice"
+  expect status_line(voyage)
+    == "Score 0  ○○○○○○○  Warmth ━━━───────  To shore  ━───────────────────"
 }

@@ -2,6 +2,7 @@
 import sockets { FakeSignals }
 import system { FakeEnv, FakeLog, FakeStdin, FakeStdout }
 import unix { FakeTerminal }
+import extra/tui
 
 with Env = FakeEnv.new(),
   Log = FakeLog.new(),
@@ -16,6 +17,17 @@ test "q quits, and the terminal is put back" {
   Stdin.after(2s, "q")
   expect main() == 0 and Terminal.mode is :normal
   expect Stdout.out.contains("Score")
+}
+
+test "the berg that's named on the command line is the one that's sailed" {
+  run_as_written()
+  Env.arguments = ["4321"]
+  Stdin.after(1s, "\rp")
+  Stdin.after(2s, "q")
+  expect main() == 0
+  var screen = tui.Pane.new(80, 24, 0)
+  _ = screen.push(Stdout.out[..Stdout.out.find_bytes("\x1b[?1049l") else panic("it's put back")])
+  expect screen.frame(0).text().contains("Paused") and screen.frame(0).text().contains("Berg 4321")
 }
 
 test "Ctrl-C isn't a success" {

@@ -1,5 +1,6 @@
 // A Session runs the view with no terminal.
 import extra/tui { Frame }
+import ./players
 
 fn render(edit session: ui.Session, edit app: App) -> Frame {
   session.render((edit provider) => with ui.View = edit provider { show(edit app) })
@@ -37,6 +38,43 @@ test "x kicks, and down stomps" {
   untouched = after_typing("").voyage.berg.ice.size()
   expect after_typing(each("x", "X", "k")).voyage.berg.ice.size() < untouched - 15
   expect untouched - 15 < after_typing(each("\x1b[B", "s")).voyage.berg.ice.size() < untouched - 5
+}
+
+test command_for {
+  :left      => :play(:run(:left))
+  :char('A') => :play(:run(:left))
+  :right     => :play(:run(:right))
+  :char('D') => :play(:run(:right))
+  :char('W') => :play(:jump)
+  :char('S') => :play(:stomp)
+  :char('K') => :play(:kick)
+  :escape    => :pause
+  :char('p') => :pause
+  :char('P') => :pause
+  :enter     => :proceed
+  :char('r') => :retry
+  :char('R') => :retry
+  :char('z') => none
+}
+
+test "a voyage that reaches the shore ends with its own card, and its score stays as it is" {
+  var app = App.new(2), session = ui.Session.new((80, 24))
+  app.obey(:proceed)
+  while app.mode is :sailing {
+    if players.patient_move(app.voyage) is some(move) { app.obey(:play(move)) }
+    app.tick()
+  }
+
+  caught = app.voyage.fishes.filter(fish => fish.fate is :caught)
+  points = caught.sum(fish => fish.kind.points)
+  expect points > caught.size
+  for keys in ["", "x", "s", "dd", "p"] {
+    session.send_keys(keys)
+    session.advance(50ms)
+    screen = render(edit session, edit app).text()
+    expect screen.contains("LAND!") and screen.contains("Berg 2   Best score {points}")
+    expect screen.contains("{caught.size} of 7 fish, for {points} points.")
+  }
 }
 
 test "the screen tells the story of a voyage" {

@@ -18,6 +18,12 @@ test "the voyage stands still on the title and in a pause" {
   expect app.voyage.ticks == 4
 }
 
+test "the jump key sets sail too, with no jump" {
+  var app = App.new(2)
+  app.obey(:play(:jump))
+  expect app.mode == :sailing and app.voyage.fox.stance == :standing
+}
+
 test "a stray key doesn't throw a voyage away" {
   var app = App.new(2)
   app.obey(:proceed)

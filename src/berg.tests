@@ -119,3 +119,10 @@ test "the footing is the first ice under any of the three paws, unless that's to
   deeper = Pose { ..level, position: vec2(0.0, -3.6) }
   expect footing(shelves, deeper, vec2(12.5, 5.0)).is_empty()
 }
+
+test "a fox at any height over a shelf one cell thick has its footing there" (height: u8) {
+  shelves = drawn(["###", "...", "###"])
+  level = Pose { pivot: vec2(-22.0, -22.0), position: vec2(0.0, 0.0), rotation: unit(0.0) }
+  under = footing(shelves, level, vec2(1.5, 3.0 + F64(height) / 16.0))
+  expect under.map(cell => level.place_of(cell).y) == [2.5, 2.5, 2.5]
+}

@@ -63,3 +63,23 @@ test "the berg carries the fox with it" {
   fox.tick(berg, Pose { ..berg.pose, position: berg.pose.position - vec2(2.0, 0.0) })
   expect fox.paws.x.is_near(2.0, 0.001)
 }
+
+test "a swimming fox needs no press to turn, and is slower than a running one" {
+  var fox = Fox.new(raft(), 30.0)
+  fox.wait(raft(), 1)
+  fox.run(:left)
+  fox.wait(raft(), 20)
+  expect fox.stance == :swimming and fox.paws.x.is_near(28.6, 0.01)
+}
+
+test "a fox on a wall is out of the sea and can strike, and a jump speeds it up the wall" {
+  berg = Berg.new(block(36, 20))
+  var fox = Fox.new(berg, 20.0)
+  fox.hold(berg, :left, 8)
+  expect fox.stance == :climbing and fox.can_strike() and not fox.is_in_sea
+
+  height = fox.paws.y
+  fox.jump()
+  fox.hold(berg, :left, 2)
+  expect fox.paws.y > height + 2.0
+}

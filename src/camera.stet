@@ -37,3 +37,10 @@ test "a pixel's point is in that pixel" {
     Camera.new(Picture.to_fill(tui.Frame.new(each((80, 22), (200, 57), (31, 9)))), vec2(50.0, 25.0))
   expect camera.pixel_at(camera.point_at(12, 5)) == (12, 5)
 }
+
+test "the subject stays in the picture, however far it swims or high it jumps" {
+  picture = Picture.to_fill(tui.Frame.new(each((80, 22), (200, 57), (31, 9))))
+  subject = vec2(each(-90.0, 0.0, 90.0), each(4.0, 35.0))
+  (x, y) = Camera.new(picture, subject).pixel_at(subject)
+  expect 0 <= x < picture.width and -1 <= y < picture.height
+}

@@ -10,6 +10,16 @@ test "a kicked ledge becomes a floe of just that ice, which soon clears away" {
   expect effects.floes.is_empty() and effects.specks.is_empty()
 }
 
+test "white ice that goes under the water turns blue again" {
+  var voyage = Voyage.new(2)
+  var effects = Effects.new(voyage)
+  voyage.play(:kick)
+  for _ in 0..120 { voyage.tick() }
+  effects.tick(voyage)
+  expect voyage.berg.ice.cells()
+    .all(cell => voyage.berg.is_dry(cell) or effects.frost_on(cell) == 0.0)
+}
+
 test "a roll shows a blue face" {
   var voyage = Voyage.new(2)
   var effects = Effects.new(voyage)

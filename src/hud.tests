@@ -155,3 +155,39 @@ test "in the sea, the fox is told to swim back, and its warmth runs down" {
   expect status_line(voyage)
     == "Score 0  ○○○○○○○  Warmth ━━━───────  To shore  ━───────────────────"
 }
+
+test "a kick isn't forecast during a roll" {
+  var voyage = players.tipped(:left)
+  for _ in 0..52 { voyage.tick() }
+  expect not voyage.ledge().is_empty() and kick_forecast(voyage).is_empty()
+}
+
+test "a long voyage tells of a fair wind, and of nothing once it's over" {
+  var voyage = Voyage.new(2), planner = players.Planner.new()
+  while voyage.ending is none {
+    if planner.move(voyage) is some(move) { voyage.play(move) }
+    voyage.tick()
+    is_fish_left = voyage.fishes.any(each => each.fate is :frozen)
+    expect status_line(voyage).contains(if is_fish_left { "To shore" } else { "Fair wind" })
+  }
+
+  expect status_line(voyage).contains("Fair wind")
+  expect notices(voyage, Effects.new(voyage)).is_blank() and voyage.ledge().is_empty()
+}
+
+test "a fox that cuts itself off on just enough ice is told that there isn't much left" {
+  var voyage = Voyage.new(1)
+  while voyage.fox.paws.x < 13.0 { voyage.run_for(:right, 1) }
+  expect alarm(voyage) is none
+
+  voyage.play(:stomp)  // This stops the run.
+  voyage.play(:run(:left))
+  while voyage.berg.ice.size() > 200 and voyage.ending is none {
+    voyage.play(:stomp)
+    voyage.tick()
+  }
+
+  // The small piece rolls first, and that alarm matters more.
+  while voyage.berg.roll.phase is not :steady and voyage.ending is none { voyage.tick() }
+  expect voyage.ending is none and alarm(voyage) == "There isn't much ice left"
+}

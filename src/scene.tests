@@ -123,3 +123,13 @@ test "a fish is drawn where it's frozen, until it's caught" {
     expect is_drawn == (each.fate is :frozen)
   }
 }
+
+test "both arrows of a warning fit on a screen of any usual shape" {
+  var voyage = tipped(each(Direction.all))
+  voyage.tick()
+  var picture = Picture.to_fill(Frame.new(each((44, 22), (60, 50), (200, 22))))
+  paint(edit picture, voyage, Effects.new(voyage))
+
+  // Each arrow has 25 pixels.
+  expect places_of(picture, 0xffc94a).size == 50
+}

@@ -158,26 +158,10 @@ pub spec fn Ice.piece_fits(self, cell: Cell, limit: Int) -> Bool {
   }
 }
 
-proof fn fewer_marks(some_of: [Bool], all_of: [Bool]) {
-  require some_of.size == all_of.size, every at in 0..all_of.size { not some_of[at] or all_of[at] }
-  claim some_of.count(is_solid => is_solid) <= all_of.count(is_solid => is_solid)
-
-  if all_of.size > 0 {
-    fewer_marks(some_of[..all_of.size - 1], all_of[..all_of.size - 1])
-  }
-}
-
 // A piece needs measuring only once, since it's no larger from any of its other cells.
 proof fn measured_once(whole: Ice, piece: Ice, cell: Cell) {
   require piece.is_broken_cleanly_from(whole), piece.has(cell)
   claim whole.piece_fits(cell, piece.size())
-
-  prove every other: Ice {
-    if other.is_piece_of(whole, cell) { other.size() <= piece.size() }
-  } by {
-    prove other.is_within(piece)
-    fewer_marks(other.solid, piece.solid)
-  }
 }
 
 // Returns a cell of the largest piece that has any of these cells, or none if they're all gone.

@@ -36,19 +36,40 @@ in plain characters.
 
 For every tick and every move of a voyage:
 
-- Ice is only ever lost.
-- The berg's attitude changes only in a roll, and a roll starts only after 50 ticks of warning in
-  that same direction. Showing the warning, and turning the picture to match, are only tested.
-- The berg turns only the way that the balance calculation gives for the ice that's left. The
-  calculation itself is only tested, against a textbook version.
-- When ice is lost and there's ice beneath the fox, what's kept is exactly one connected piece, with
-  a cell from beneath the fox in it. Finding the cells beneath the fox, and choosing the largest
-  piece when there are several or none, are only tested.
-- A fish is caught only above the water, and once it's caught or lost it stays so. Placing it
-  against the water, the fox's reach and adding up the score are only tested.
-- A voyage is over within 2,400 ticks, and then nothing changes it.
+- **Ice is only ever lost.** Only exposed ice under the water melts. A kick breaks 12% of the ice
+  at most, and a stomp nine cells, besides what that splits off. Which cells they take, and how
+  fast the ice melts, are only tested.
+- **A roll starts only after 50 ticks of warning,** in that same direction, and the berg's attitude
+  changes only in a roll. No key adds a tick, and the game ticks only on the beat of a 50 ms timer,
+  once for each, and never in a pause. That the timer beats on time, that the alarm and the arrows
+  show the warning, and that the picture turns to match, are only tested.
+- **The ice that's left decides the roll.** A lean of 24° always starts a warning, which becomes a
+  roll unless the lean falls below 8° or changes sides. The roll goes on for just as long as the ice
+  pushes that way. The push comes from floating the ice with 62% of it under the water, and the
+  side that the water lifts less goes down. Turning the cells to the berg's attitude for that sum is
+  only tested, against a textbook version.
+- **A split keeps the piece beneath the fox.** Once the melted or struck cells are gone, what's kept
+  is exactly one connected piece: the largest that has a cell of the fox's footing, or the largest
+  of all if it has no footing. The footing is ice straight down from its paws, and a fox that's
+  standing on ice always has one. That it's the first ice on the way down, and that a fox in the air
+  finds it, are only tested.
+- **A fish is caught exactly when it's above the water,** and either within six cells of the fox or
+  in the ice that was just struck. Otherwise it's lost exactly when its ice is gone. Once it's caught
+  or lost it stays so. The score counts each caught fish once, at 1, 3 or 5, and never falls.
+- **A voyage is over within 2,400 ticks,** and then nothing changes it. It ends at the shore, or
+  else as soon as a tick finds fewer than 60 cells or no warmth left. Each tick in the sea takes a
+  120th of the fox's warmth, even in a jump, and each tick out of it gives back a fifth as much.
+- **A voyage is replaced only when it's paused or over.** The best score never falls, and counts
+  each voyage that ends.
 
-The rest is only tested: melting, the fox's movement, kicks, which ending comes, the keys and the
-screen. The tests sail whole voyages, with random keys and with a player who plans its kicks, and
-test/run.stet plays the built program on a terminal. Indexes and arithmetic that aren't proved safe
-are checked at run time.
+These proofs take the berg's place in the world and the fox's paws as they find them. Working out
+where a cell is in the world, and so whether it's above the water or under a paw, is only tested.
+So are the fox's movement and when it can strike, carving a berg and placing its fish, the kick's
+forecast, the keys and the screen.
+
+The proofs are about calls that return. Indexes and arithmetic that aren't proved safe are checked
+at run time, and so is that a new berg is thick enough to hold its fish.
+
+The tests sail whole voyages, with random keys and with a player who plans its kicks. They read the
+warning off the screen for a roll each way, and time it. test/run.stet plays the built program on a
+terminal.

@@ -75,6 +75,8 @@ spec fn settles_every_fish(before: Voyage, after: Voyage, knocked_loose: [Cell])
 spec fn drifts_and_chills(before: Voyage, after: Voyage) -> Bool {
   speed = if after.fishes.any(each => each.fate is :frozen) { 1 } else { 4 }
   after.distance == min(before.distance + speed, 2400)
+    and after.fox.is_in_sea
+      == (after.fox.stance is :swimming or (after.fox.stance is :airborne and before.fox.is_in_sea))
     and after.chill == if after.fox.is_in_sea { before.chill + 5 } else { max(before.chill - 1, 0) }
 }
 
@@ -133,6 +135,7 @@ pub fn Voyage.play(edit self, move: Move) {
   // No key hurries a warning or the voyage along, or warms the fox.
   claim @berg.roll == old @berg.roll and @ticks == old @ticks
   claim @distance == old @distance and @chill == old @chill and @ending == old @ending
+  claim @fox.is_in_sea == old @fox.is_in_sea
 
   claim if old @ending is none { keeps_foxs_piece(old self, self, (old self).struck_by(move)) }
   claim if old @ending is none and move is :kick | :stomp and (old @fox).can_strike() {

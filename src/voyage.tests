@@ -298,3 +298,19 @@ test "in every voyage, the current favors one flank and then the other" (seed: u
   expect currents.any(current => current < -0.5) and currents.any(current => current > 0.5)
   expect currents.all(current => current.abs() < 1.0)
 }
+
+test "a fox can jump at any moment of a roll, even as the ice rises under it" {
+  var voyage = players.tipped(:left)
+  while voyage.berg.roll.phase is not :rolling(_) { voyage.tick() }
+  while voyage.berg.roll.phase is :rolling(_) {
+    if voyage.fox.stance is :standing {
+      var jumped = copy voyage
+      jumped.play(:jump)
+      for _ in 0..4 { jumped.tick() }
+      expect jumped.fox.paws.y > voyage.fox.paws.y + 4.5
+    }
+
+    voyage.play(:run(:right))
+    voyage.tick()
+  }
+}

@@ -314,3 +314,21 @@ test "a fox can jump at any moment of a roll, even as the ice rises under it" {
     voyage.tick()
   }
 }
+
+test "whatever the ice is doing, a jump lifts the fox to its full height" (seed: u32) {
+  set_time_limit(120s)
+  var voyage = Voyage.new(seed), keys = random.stream(seed, 1), way = Direction.left
+  while voyage.ending is none and voyage.ticks < 300 {
+    if voyage.fox.stance is not :airborne {
+      var jumped = copy voyage
+      jumped.play(:jump)
+      for _ in 0..5 { jumped.tick() }
+      height = if voyage.fox.stance is :swimming { 3.4 } else { 5.6 }
+      expect jumped.fox.paws.y > voyage.fox.paws.y + height or jumped.ending is not none
+    }
+
+    if keys.chance(0.04) { way = way.opposite() }
+    voyage.play(if keys.chance(0.05) { :kick } else { :run(way) })
+    voyage.tick()
+  }
+}

@@ -79,7 +79,8 @@ pub fn Fox.tick(edit self, berg: Berg, was: Pose) {
   }
 
   if @stance is :standing | :climbing { @paws = berg.pose.to_world(was.to_grid(@paws)) }
-  if @scramble_out(berg) and not @move_sideways(berg) { @rise_or_fall(berg) }
+  is_free = @is_leaping() or @scramble_out(berg)
+  if is_free and not @move_sideways(berg) { @rise_or_fall(berg) }
   if @run_ticks > 0 { @run_ticks -= 1 }
   if @strike_ticks > 0 { @strike_ticks -= 1 }
 
@@ -90,6 +91,9 @@ pub fn Fox.tick(edit self, berg: Berg, was: Pose) {
 
   if @stance is not :airborne { @is_in_sea = @stance is :swimming }
 }
+
+// While a jump is faster than climbing, the fox doesn't grab at any ice that it meets.
+fn Fox.is_leaping(self) -> Bool { @rise > climb_speed }
 
 // A roll or a jump under a ledge can leave the fox behind the ice. It claws its way up the face,
 // so it's never stuck. Returns whether it's clear.
@@ -116,7 +120,7 @@ fn Fox.move_sideways(edit self, berg: Berg) -> Bool {
     }
   }
 
-  if @rise > climb_speed { return false }
+  if @is_leaping() { return false }
   @paws.y += climb_speed
   (@stance, @rise) = (:climbing, 0.0)
   true

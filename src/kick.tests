@@ -77,3 +77,11 @@ test "no crack from the fox's toe frees a larger ledge than the kick's" (
     expect cut_off <= taken or cut_off * 100 > berg.ice.size() * 12
   }
 }
+
+test "stomps split the berg when the fox faces up a steep slope" {
+  var rng = random.new(2)
+  var berg = Berg.new(shape.carve(edit rng))
+  fox = fox_on(berg, -12.0, :right)
+  for _ in 0..10 { berg.lose(stomp_crack(berg, fox), fox.paws) }
+  expect berg.ice.size() < 150
+}

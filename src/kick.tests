@@ -85,3 +85,20 @@ test "stomps split the berg when the fox faces up a steep slope" {
   for _ in 0..10 { berg.lose(stomp_crack(berg, fox), fox.paws) }
   expect berg.ice.size() < 150
 }
+
+test "wherever the fox stands, a few stomps cut off all the ice beyond its toe" (seed: u32) {
+  var rng = random.new(seed)
+  whole = Berg.new(shape.carve(edit rng))
+  for x in -14..=14 by 2 {
+    for way in Direction.all {
+      fox = fox_on(whole, F64(x), way)
+      if fox.paws.y < 0.0 { continue }
+
+      var berg = copy whole
+      for _ in 0..7 { berg.lose(stomp_crack(berg, fox), fox.paws) }
+      expect berg.ice.cells()
+        .all(cell => (berg.pose.place_of(cell).x - fox.paws.x) * F64(way.sign) < 3.5)
+      expect berg.meets_paws(fox.paws - vec2(0.0, 0.25))
+    }
+  }
+}

@@ -43,8 +43,10 @@ pub fn ledge(berg: Berg, fox: Fox) -> List<Cell> {
 pub fn stomp_crack(berg: Berg, fox: Fox) -> List<Cell> {
   claim result.size <= 9
 
-  copy ice_along(berg, toe(berg, fox), vec2(0.0, -1.0), 2.0 * F64(ice.side))
-    .first_items(cells_per_stomp)
+  // In a steep slope the toe is buried, and any ice left over the crack would bridge it.
+  var start = toe(berg, fox)
+  while berg.is_solid(start) { start.y += 0.25 }
+  copy ice_along(berg, start, vec2(0.0, -1.0), 2.0 * F64(ice.side)).first_items(cells_per_stomp)
 }
 
 // Cracks start far enough ahead to spare the ice that the fox stands on. On a peak, they

@@ -332,3 +332,19 @@ test "whatever the ice is doing, a jump lifts the fox to its full height" (seed:
     voyage.tick()
   }
 }
+
+test "a fox that sees the shore and swims for it gets there" {
+  var voyage = Voyage.new(0)
+  while voyage.distance < 2200 and voyage.ending is none {
+    if players.patient_move(voyage) is some(move) { voyage.play(move) }
+    voyage.tick()
+  }
+
+  expect voyage.ending is none and not voyage.has_fair_wind()
+  while voyage.ending is none {
+    voyage.play(:run(:right))
+    voyage.tick()
+  }
+
+  expect voyage.ending == :shore and voyage.distance < 2400 and voyage.fox.is_in_sea
+}

@@ -16,16 +16,13 @@ const rock = 0x3c3550
 const boat_ticks = 24
 const hop_ticks = 16
 
-// Where the land meets the sea.
-fn coast_x(voyage: Voyage) -> F64 { 21.0 + 250.0 * (1.0 - voyage.progress()) }
-
 fn ground_at(voyage: Voyage, inland: F64) -> Point {
-  vec2(coast_x(voyage) + inland, min(inland * 3.0, 2.5 + min(inland * 0.12, 8.0)))
+  vec2(voyage.coast_x() + inland, min(inland * 3.0, 2.5 + min(inland * 0.12, 8.0)))
 }
 
 pub fn paint_shore(edit picture: Picture, camera: Camera, voyage: Voyage, seconds: F64) {
   for x in 0..picture.width {
-    ground = ground_at(voyage, camera.point_at(x, 0).x - coast_x(voyage))
+    ground = ground_at(voyage, camera.point_at(x, 0).x - voyage.coast_x())
     for y in 0..picture.height {
       point = camera.point_at(x, y)
       if point.y > ground.y { continue }

@@ -16,7 +16,7 @@ fn after_the_end(choose: fn(Voyage) -> Move?) -> (Voyage, Effects) {
 
 test "the fox ends up on the land" {
   (voyage, effects) = after_the_end(players.patient_move)
-  expect escaping_fox(voyage, effects) is some(fox) and fox.paws.x > coast_x(voyage)
+  expect escaping_fox(voyage, effects) is some(fox) and fox.paws.x > voyage.coast_x()
 }
 
 test "a rescued fox ends up in the boat" {

@@ -80,13 +80,15 @@ spec fn drifts_and_chills(before: Voyage, after: Voyage) -> Bool {
     and after.chill == if after.fox.is_in_sea { before.chill + 5 } else { max(before.chill - 1, 0) }
 }
 
-// The shore comes before any rescue. A chill of 600 is six seconds in the sea.
+// The shore comes before any rescue, whether the berg or the fox gets there first. A chill of 600
+// is six seconds in the sea.
 spec fn Voyage.ends_when_due(self) -> Bool {
+  has_landed = @distance == 2400 or @fox.paws.x >= @coast_x()
   match @ending {
-    some(:shore) => @distance == 2400
-    some(:too_little_ice) => @distance < 2400 and @berg.ice.size() < 60
-    some(:too_cold) => @distance < 2400 and @chill >= 600
-    none => @distance < 2400 and @berg.ice.size() >= 60 and @chill < 600
+    some(:shore) => has_landed
+    some(:too_little_ice) => not has_landed and @berg.ice.size() < 60
+    some(:too_cold) => not has_landed and @chill >= 600
+    none => not has_landed and @berg.ice.size() >= 60 and @chill < 600
   }
 }
 
@@ -120,6 +122,10 @@ pub fn Voyage.seconds(self) -> F64 { F64(@ticks) / F64(ticks_per_second) }
 
 // From 0 at the start to 1 at the shore.
 pub fn Voyage.progress(self) -> F64 { F64(@distance) / F64(distance_to_shore) }
+
+// Where the land meets the sea. The berg stays in the middle of the world, and the land comes to
+// it.
+pub fn Voyage.coast_x(self) -> F64 { 21.0 + 250.0 * (1.0 - @progress()) }
 
 pub fn Voyage.has_fair_wind(self) -> Bool { fish.count(@fishes, :frozen) == 0 }
 

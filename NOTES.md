@@ -32,6 +32,8 @@
   running jump carries on by itself. A fox that's behind the ice scrambles up its face.
 - The fox can be in the sea for six seconds, and warms up again at a fifth of that rate. It's in the
   sea from when it falls in until it's back on the ice, so a jump from the water counts as swimming.
-- The berg needs 60 cells to carry the fox. Reaching the shore counts even if the fox is swimming.
+- The berg needs 60 cells to carry the fox.
+- The voyage ends at the shore when the berg gets there, even if the fox is swimming, or sooner if
+  the fox swims or jumps to the coast.
 - Once no fish are left in the ice, the berg drifts four times as fast.
 - The best score lasts until the program exits. Nothing is saved.

@@ -56,9 +56,10 @@ For every tick and every move of a voyage:
 - **A fish is caught exactly when it's above the water,** and either within six cells of the fox or
   in the ice that was just struck. Otherwise it's lost exactly when its ice is gone. Once it's caught
   or lost it stays so. The score counts each caught fish once, at 1, 3 or 5, and never falls.
-- **A voyage is over within 2,400 ticks,** and then nothing changes it. It ends at the shore, or
-  else as soon as a tick finds fewer than 60 cells or no warmth left. Each tick in the sea takes a
-  120th of the fox's warmth, even in a jump, and each tick out of it gives back a fifth as much.
+- **A voyage is over within 2,400 ticks,** and then nothing changes it. It ends at the shore as
+  soon as the berg or the fox gets there, or else as soon as a tick finds fewer than 60 cells or no
+  warmth left. Each tick in the sea takes a 120th of the fox's warmth, even in a jump, and each tick
+  out of it gives back a fifth as much.
 - **A voyage is replaced only when it's paused or over.** The best score never falls, and counts
   each voyage that ends.
 

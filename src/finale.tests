@@ -14,8 +14,15 @@ fn after_the_end(choose: fn(Voyage) -> Move?) -> (Voyage, Effects) {
   (voyage, effects)
 }
 
-test "the fox ends up on the land" {
-  (voyage, effects) = after_the_end(players.patient_move)
+test "the fox ends up on the land, whether it waits on the berg or swims ahead" {
+  swims = each(false, true)
+  (voyage, effects) = after_the_end(now => if swims and now.distance >= 2000 {
+    :run(:right)
+  } else {
+    players.patient_move(now)
+  })
+
+  expect voyage.ending == :shore and (voyage.distance < 2400) == swims
   expect escaping_fox(voyage, effects) is some(fox) and fox.paws.x > voyage.coast_x()
 }
 

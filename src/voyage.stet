@@ -123,9 +123,12 @@ pub fn Voyage.seconds(self) -> F64 { F64(@ticks) / F64(ticks_per_second) }
 // From 0 at the start to 1 at the shore.
 pub fn Voyage.progress(self) -> F64 { F64(@distance) / F64(distance_to_shore) }
 
-// Where the land meets the sea. The berg stays in the middle of the world, and the land comes to
-// it.
-pub fn Voyage.coast_x(self) -> F64 { 21.0 + 250.0 * (1.0 - @progress()) }
+// Where the land meets the sea. The berg stays in the middle of the world, so the land comes to it.
+fn coast_at(distance: Size) -> F64 {
+  21.0 + 250.0 * (1.0 - F64(distance) / F64(distance_to_shore))
+}
+
+pub fn Voyage.coast_x(self) -> F64 { coast_at(@distance) }
 
 pub fn Voyage.has_fair_wind(self) -> Bool { fish.count(@fishes, :frozen) == 0 }
 
@@ -202,11 +205,11 @@ pub fn Voyage.tick(edit self) {
   speed = if @has_fair_wind() { fair_wind_speed } else { 1 }
   @ticks += 1
   @distance = min(@distance + speed, distance_to_shore)
-  @ending = ending_for(@distance, @chill, @berg.ice.size())
+  @ending = ending_for(@distance, @fox.paws.x, @chill, @berg.ice.size())
 }
 
-fn ending_for(distance: Size, chill: Size, cells: Size) -> Ending? {
-  if distance >= distance_to_shore {
+fn ending_for(distance: Size, fox_x: F64, chill: Size, cells: Size) -> Ending? {
+  if distance >= distance_to_shore or fox_x >= coast_at(distance) {
     :shore
   } else if cells < min_cells {
     :too_little_ice

@@ -195,10 +195,12 @@ test "a fox that cuts itself off on a ledge is rescued" {
 }
 
 test ending_for {
-  2399, 599, 60 => none
-  2400, 600, 59 => :shore
-  2399, 600, 60 => :too_cold
-  2399, 0, 59   => :too_little_ice
+  2399, 0.0, 599, 60  => none
+  2400, 0.0, 600, 59  => :shore
+  2399, 0.0, 600, 60  => :too_cold
+  2399, 0.0, 0, 59    => :too_little_ice
+  2160, 45.9, 599, 60 => none
+  2160, 46.1, 600, 59 => :shore
 }
 
 // The dry cells that the fox is standing on.

@@ -67,14 +67,17 @@ test "no crack from the fox's toe frees a larger ledge than the kick's" (
 ) {
   var rng = random.new(seed)
   berg = Berg.new(shape.carve(edit rng))
-  fox = fox_on(berg, F64(rng.below(21)) - 10.0, way)
-  (start, taken) = (toe(berg, fox), ledge(berg, fox).size)
-  for slope in kick_slopes {
-    along = pose.unit(F64(slope).to_radians()).times(vec2(F64(way.sign), 1.0))
-    if berg.is_solid(start + along.scale(kick_reach)) { continue }
-    cut_off =
-      berg.ice.size() - berg.remains(ice_along(berg, start, along, kick_reach), fox.paws).size()
-    expect cut_off <= taken or cut_off * 100 > berg.ice.size() * 12
+  offset = rng.below(3)
+  for x in -10..=8 by 3 {
+    fox = fox_on(berg, F64(x + offset), way)
+    (start, taken) = (toe(berg, fox), ledge(berg, fox).size)
+    for slope in kick_slopes {
+      along = pose.unit(F64(slope).to_radians()).times(vec2(F64(way.sign), 1.0))
+      if berg.is_solid(start + along.scale(kick_reach)) { continue }
+      cut_off =
+        berg.ice.size() - berg.remains(ice_along(berg, start, along, kick_reach), fox.paws).size()
+      expect cut_off <= taken or cut_off * 100 > berg.ice.size() * 12
+    }
   }
 }
 

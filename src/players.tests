@@ -81,3 +81,13 @@ pub fn tipped(way: Direction) -> Voyage {
   voyage.play(:kick)
   voyage
 }
+
+// Runs out to the right, turns around, and stomps for three seconds.
+pub fn self_stranding_move(voyage: Voyage) -> Move? {
+  match voyage.ticks {
+    0..=21 => :run(:right)
+    28 => :run(:left)
+    29..=88 => :stomp
+    else => none
+  }
+}

@@ -133,3 +133,21 @@ test "both arrows of a warning fit on a screen of any usual shape" {
   // Each arrow has 25 pixels.
   expect places_of(picture, 0xffc94a).size == 50
 }
+
+test "the arrows go when a voyage ends during a warning" {
+  var seen = 0
+  for seed in 0..20 {
+    var voyage = Voyage.new(u32(seed))
+    while voyage.ending is none and voyage.ticks < 90 {
+      if players.self_stranding_move(voyage) is some(move) { voyage.play(move) }
+      voyage.tick()
+    }
+
+    if voyage.ending is not none and voyage.berg.roll.phase is :warning(_, _) {
+      expect places_of(painted(voyage), 0xffc94a).is_empty()
+      seen += 1
+    }
+  }
+
+  expect seen > 0
+}

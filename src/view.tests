@@ -100,6 +100,7 @@ test "the screen tells the story of a voyage" {
 
   screen = render(edit session, edit app).text()
   expect screen.contains("A SOGGY RESCUE") and screen.contains("0 of 7 fish, for 0 points.")
+  expect screen.contains("A boat scoops up one very cold fox.")
 }
 
 test "a warning is on the screen for two and a half seconds, even if keys are pressed meanwhile" {
@@ -136,4 +137,32 @@ test "a pause doesn't use up a warning" {
   }
 
   expect app.voyage.berg.roll.phase == :warning(:left, 40)
+}
+
+test "a fish's notice stays up in a pause" {
+  var app = App.new(2), session = ui.Session.new((80, 24))
+  app.obey(:proceed)
+  app.obey(:play(:kick))
+  while app.effects.notices.is_empty() and app.mode is :sailing {
+    if players.patient_move(app.voyage) is some(move) { app.obey(:play(move)) }
+    app.tick()
+  }
+
+  app.obey(:pause)
+  for _ in 0..100 { app.tick() }
+  screen = render(edit session, edit app).text()
+  expect screen.contains("Paused") and screen.contains("+1 herring")
+}
+
+test "a fox that cuts itself off is told why the boat came, and which fish it lost" {
+  var app = App.new(1), session = ui.Session.new((80, 24))
+  app.obey(:proceed)
+  while app.mode is :sailing {
+    if players.self_stranding_move(app.voyage) is some(move) { app.obey(:play(move)) }
+    app.tick()
+  }
+
+  screen = render(edit session, edit app).text()
+  expect screen.contains("A SOGGY RESCUE") and screen.contains("herring lost")
+  expect screen.contains("There's too little ice left to carry a fox.")
 }

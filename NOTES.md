@@ -4,6 +4,11 @@
 - Is reaching the shore worth any points? The spec says that the voyage scores fish, so only fish
   score, and the fox keeps them after a rescue.
 - Which piece is "beneath the fox" when there's no ice under it, as when it's swimming? The largest.
+- Should a crumb count as the piece beneath the fox? It does, as the spec says. So if one cell melts
+  loose under a fox that's wading, climbing or jumping, even from the sea, the rest of the berg is
+  lost and the boat comes. The alternative is to pass over any melted-off piece of under 60 cells.
+- Should the forecast say when a kick would leave too little ice? It doesn't, and may say "no roll
+  yet" of a kick that ends the voyage. The only hint is "There isn't much ice left".
 
 ## Rules that must always hold
 1. **Ice is only ever lost.** Nothing brings a cell back, or moves it within the berg.
@@ -22,18 +27,21 @@
 - Only exposed ice under the water melts: the flanks much faster than the keel, and faster toward
   the shore. A current favors one flank and then the other.
 - Ice that meets only at a corner doesn't hold together.
-- If the fox's paws span several pieces, it keeps the largest of those. A fox in the air keeps the
-  piece that it's over. Melting can split the berg too.
+- The fox keeps the piece that it's standing on or would drop onto, or the largest of those if its
+  paws meet several at once. Melting can split the berg too.
 - A kick takes the largest ledge that one crack can free, up to 12% of the ice, and a stomp takes
   nine cells. The fox can't do either in the air or the water, or within half a second of the last.
+- A stomp's crack starts at the top of the ice just ahead of the fox, even if that's uphill.
 - A fish in ice that melts or splits off is lost. If it's above the water, and within six cells of
   the fox or in the very ice that was kicked or stomped, it's caught instead.
 - A key press runs a short way. A standing fox only turns at the first press the other way, and a
   running jump carries on by itself. A fox that's behind the ice scrambles up its face.
+- No ice cuts a jump short. The fox grabs hold only once it's rising no faster than it climbs.
 - The fox can be in the sea for six seconds, and warms up again at a fifth of that rate. It's in the
-  sea from when it falls in until it's back on the ice, so a jump from the water counts as swimming.
+  sea from when it falls in until it's back on the ice, so it chills in a jump from the water too.
 - The berg needs 60 cells to carry the fox.
 - The voyage ends at the shore when the berg gets there, even if the fox is swimming, or sooner if
   the fox swims or jumps to the coast.
 - Once no fish are left in the ice, the berg drifts four times as fast.
 - The best score lasts until the program exits. Nothing is saved.
+- When a voyage ends, the ice stops where it is, even a piece that was still falling.

@@ -9,7 +9,7 @@ that come up. The voyage ends at the shore within two minutes, or sooner with a 
     tmp/main 2      # berg number 2, which is a good one to learn on
 
 It's best at 80 by 24 or larger, with 256 colors or more. With fewer, or with NO_COLOR, it's drawn
-in plain characters.
+in plain characters. On a huge screen, such as 480 by 135, holding a key can slow the game down.
 
 ## Playing
 
@@ -41,8 +41,8 @@ For every tick and every move of a voyage:
   fast the ice melts, are only tested.
 - **A roll starts only after 50 ticks of warning,** in that same direction, and the berg's attitude
   changes only in a roll. No key adds a tick, and the game ticks only on the beat of a 50 ms timer,
-  once for each, and never in a pause. That the timer beats on time, that the alarm and the arrows
-  show the warning, and that the picture turns to match, are only tested.
+  at most once for each, and never in a pause. That it keeps up with the timer, that the alarm and
+  the arrows show the warning, and that the picture turns to match, are only tested.
 - **The ice that's left decides the roll.** A lean of 24° always starts a warning, which becomes a
   roll unless the lean falls below 8° or changes sides. The roll goes on for just as long as the ice
   pushes that way. The push comes from floating the ice with 62% of it under the water, and the
@@ -54,8 +54,8 @@ For every tick and every move of a voyage:
   standing on ice always has one. That it's the first ice on the way down, and that a fox in the air
   finds it, are only tested.
 - **A fish is caught exactly when it's above the water,** and either within six cells of the fox or
-  in the ice that was just struck. Otherwise it's lost exactly when its ice is gone. Once it's caught
-  or lost it stays so. The score counts each caught fish once, at 1, 3 or 5, and never falls.
+  in the ice that was just struck. Otherwise it's lost exactly when its ice is gone. Once it's
+  caught or lost it stays so. The score counts each caught fish once, at 1, 3 or 5, and never falls.
 - **A voyage is over within 2,400 ticks,** and then nothing changes it. It ends at the shore as
   soon as the berg or the fox gets there, or else as soon as a tick finds fewer than 60 cells or no
   warmth left. Each tick in the sea takes a 120th of the fox's warmth, even in a jump, and each tick
@@ -65,8 +65,8 @@ For every tick and every move of a voyage:
 
 These proofs take the berg's place in the world and the fox's paws as they find them. Working out
 where a cell is in the world, and so whether it's above the water or under a paw, is only tested.
-So are the fox's movement and when it can strike, carving a berg and placing its fish, the kick's
-forecast, the keys and the screen.
+So are the fox's movement and when it can strike, where the coast is, carving a berg and placing its
+fish, the kick's forecast, the keys and the screen.
 
 The proofs are about calls that return. Indexes and arithmetic that aren't proved safe are checked
 at run time, and so is that a new berg is thick enough to hold its fish.

@@ -1,9 +1,6 @@
 # Notes
 
 ## Open questions
-- Is reaching the shore worth any points? The spec says that the voyage scores fish, so only fish
-  score, and the fox keeps them after a rescue.
-- Which piece is "beneath the fox" when there's no ice under it, as when it's swimming? The largest.
 - Should a crumb count as the piece beneath the fox? It does, as the spec says. So if one cell melts
   loose under a fox that's wading, climbing or jumping, even from the sea, the rest of the berg is
   lost and the boat comes. The alternative is to pass over any melted-off piece of under 60 cells.
@@ -28,7 +25,8 @@
   the shore. A current favors one flank and then the other.
 - Ice that meets only at a corner doesn't hold together.
 - The fox keeps the piece that it's standing on or would drop onto, or the largest of those if its
-  paws meet several at once. Melting can split the berg too.
+  paws meet several at once. With no ice beneath it, it keeps the largest of all. Melting can split
+  the berg too.
 - A kick takes the largest ledge that one crack can free, up to 12% of the ice, and a stomp takes
   nine cells. The fox can't do either in the air or the water, or within half a second of the last.
 - A stomp's crack starts at the top of the ice just ahead of the fox, even if that's uphill.
@@ -42,6 +40,7 @@
 - The berg needs 60 cells to carry the fox.
 - The voyage ends at the shore when the berg gets there, even if the fox is swimming, or sooner if
   the fox swims or jumps to the coast.
+- Reaching the shore scores nothing. Only fish score, and the fox keeps them after a rescue.
 - Once no fish are left in the ice, the berg drifts four times as fast.
 - The best score lasts until the program exits. Nothing is saved.
 - When a voyage ends, the ice stops where it is, even a piece that was still falling.

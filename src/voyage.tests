@@ -350,3 +350,10 @@ test "a fox that sees the shore and swims for it gets there" {
 
   expect voyage.ending == :shore and voyage.distance < 2400 and voyage.fox.is_in_sea
 }
+
+test "a crumb that melts loose under an idle fox doesn't take the berg away" {
+  var voyage = Voyage.new(5)
+  for _ in 0..1291 { voyage.tick() }
+  expect voyage.ending is none and voyage.berg.ice.size() > 600
+  expect fish.count(voyage.fishes, :frozen) == 7
+}

@@ -191,6 +191,13 @@ pub fn Voyage.tick(edit self) {
   claim if old @ending is none { @berg.has_heeded_its_ice(old @berg.roll) }
   claim if old @ending is none { drifts_and_chills(old self, self) and @ends_when_due() }
 
+  // Melting never brings the boat while it leaves a piece that could carry the fox.
+  claim if old @ending is none and @ending is some(:too_little_ice) {
+    every cell: Cell {
+      (old @berg.ice).without((old self).melting()).piece_fits(cell, 59)
+    }
+  }
+
   if @ending is not none { return }
   if @ticks % ticks_per_melt == 0 {
     melted = melt.choose(@berg, @warmth(), @current(), edit @rng)

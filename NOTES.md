@@ -1,9 +1,6 @@
 # Notes
 
 ## Open questions
-- Should a crumb count as the piece beneath the fox? It does, as the spec says. So if one cell melts
-  loose under a fox that's wading, climbing or jumping, even from the sea, the rest of the berg is
-  lost and the boat comes. The alternative is to pass over any melted-off piece of under 60 cells.
 - Should the forecast say when a kick would leave too little ice? It doesn't, and may say "no roll
   yet" of a kick that ends the voyage. The only hint is "There isn't much ice left".
 
@@ -12,9 +9,12 @@
 2. **The berg never rolls without warning me first,** and it goes the way that the warning said.
 3. **The ice decides which way it rolls:** the side where its weight hangs beyond its submerged part
    goes down. Chance has no say.
-4. **When the berg splits, I keep the piece beneath the fox,** all of it, and nothing else.
+4. **When the berg splits, I keep the piece beneath the fox,** all of it, and nothing else. The
+   crumbs that melting cuts off don't count, since they're gone by then.
 5. **I score each fish once, and only above the water.** A fish that I've caught stays caught.
 6. **Every voyage ends,** at the shore or with a rescue, and then its score is final.
+7. **Melting never ends my voyage for too little ice** while it leaves a piece that could carry the
+   fox.
 
 ## Other rules
 - The berg floats with 62% of its ice under the water, and a new one starts at rest.
@@ -25,13 +25,14 @@
   the shore. A current favors one flank and then the other.
 - Ice that meets only at a corner doesn't hold together.
 - The fox keeps the piece that it's standing on or would drop onto, or the largest of those if its
-  paws meet several at once. With no ice beneath it, it keeps the largest of all. Melting can split
-  the berg too.
+  paws meet several at once. With no ice beneath it, it keeps the largest of all.
+- A piece of under 60 cells that melting cuts off crumbles away in that tick, wet or dry, so long as
+  one of 60 or more is left. A fox that was on it falls, and keeps the piece that it's then over.
 - A kick takes the largest ledge that one crack can free, up to 12% of the ice, and a stomp takes
   nine cells. The fox can't do either in the air or the water, or within half a second of the last.
 - A stomp's crack starts at the top of the ice just ahead of the fox, even if that's uphill.
-- A fish in ice that melts or splits off is lost. If it's above the water, and within six cells of
-  the fox or in the very ice that was kicked or stomped, it's caught instead.
+- A fish in ice that melts, crumbles or splits off is lost. If it's above the water, and within six
+  cells of the fox or in the very ice that was kicked or stomped, it's caught instead.
 - A key press runs a short way. A standing fox only turns at the first press the other way, and a
   running jump carries on by itself. A fox that's behind the ice scrambles up its face.
 - No ice cuts a jump short. The fox grabs hold only once it's rising no faster than it climbs.

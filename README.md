@@ -30,6 +30,7 @@ in plain characters. On a huge screen, such as 480 by 135, holding a key can slo
 - Get near a fish that's above the water to dig it out, or kick it loose. A herring (green) scores
   1, a salmon (pink) 3 and the golden cod 5. Don't dawdle, since they melt out too.
 - When the berg splits, you keep the piece beneath the fox, however small. Mind where you stomp.
+  But a melted-off piece that's too small to carry the fox just crumbles, if a large one is left.
 - The boat comes if the fox's warmth runs out in the sea, or there's too little ice to carry it.
 
 ## What's proved
@@ -48,11 +49,13 @@ For every tick and every move of a voyage:
   pushes that way. The push comes from floating the ice with 62% of it under the water, and the
   side that the water lifts less goes down. Turning the cells to the berg's attitude for that sum is
   only tested, against a textbook version.
-- **A split keeps the piece beneath the fox.** Once the melted or struck cells are gone, what's kept
-  is exactly one connected piece: the largest that has a cell of the fox's footing, or the largest
-  of all if it has no footing. The footing is ice straight down from its paws, and a fox that's
-  standing on ice always has one. That it's the first ice on the way down, and that a fox in the air
-  finds it, are only tested.
+- **Melting never ends a voyage for too little ice while it leaves a piece of 60 cells or more.** If
+  it leaves one, all the smaller pieces crumble away in that tick. Nothing else crumbles.
+- **A split keeps the piece beneath the fox.** Once the melted, crumbled or struck cells are gone,
+  what's kept is exactly one connected piece: the largest that has a cell of the fox's footing, or
+  the largest of all if it has no footing. The footing is ice straight down from its paws, and a fox
+  that's standing on ice always has one. That it's the first ice on the way down, and that a fox in
+  the air finds it, are only tested.
 - **A fish is caught exactly when it's above the water,** and either within six cells of the fox or
   in the ice that was just struck. Otherwise it's lost exactly when its ice is gone. Once it's
   caught or lost it stays so. The score counts each caught fish once, at 1, 3 or 5, and never falls.

@@ -84,7 +84,7 @@ spec fn is_met_at(cell: Cell, ice: Ice, pose: Pose, paws: Point) -> Bool {
 }
 
 // The first ice that's straight down from the fox's paws, if any is within wading depth. A
-// swimming fox has no footing, or a crumb that melted off under it would become the berg.
+// swimming fox has no footing.
 fn footing(ice: Ice, pose: Pose, paws: Point) -> List<Cell> {
   claim every cell in result { ice.has(cell) }
   claim if paws.y <= -1.0 { result.is_empty() }

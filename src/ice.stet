@@ -222,3 +222,106 @@ pub fn Ice.keep_piece(edit self, footing: [Cell]) {
   anchor = @in_largest_piece(footing) else @in_largest_piece(@cells()) else return
   self = @piece_at(anchor)
 }
+
+// The piece that has this cell has `min_size` cells or more.
+pub spec fn Ice.has_large_piece_at(self, cell: Cell, min_size: Int) -> Bool {
+  @has(cell) and not @piece_fits(cell, min_size - 1)
+}
+
+// What's left beside a clean break is broken cleanly too, so a piece is all on one side of it.
+proof fn on_one_side(whole: Ice, piece: Ice, start: Cell, other: Ice) {
+  require piece.is_piece_of(whole, start), other.is_broken_cleanly_from(whole)
+  claim every cell: Cell {
+    if piece.has(cell) { other.has(cell) == other.has(start) }
+  }
+
+  rest = whole.without(other.cells())
+  prove every cell: Cell { rest.has(cell) == (whole.has(cell) and not other.has(cell)) }
+  prove rest.is_broken_cleanly_from(whole)
+  prove if not other.has(start) { piece.is_within(rest) }
+}
+
+// A piece is the same from any of its cells.
+proof fn same_from(whole: Ice, piece: Ice, start: Cell, cell: Cell, limit: Int) {
+  require piece.is_piece_of(whole, start), piece.has(cell)
+  claim whole.piece_fits(cell, limit) == (piece.size() <= limit)
+
+  prove every other: Ice {
+    if other.has(cell) and other.is_broken_cleanly_from(whole) { piece.is_within(other) }
+  } by {
+    on_one_side(whole, piece, start, other)
+  }
+
+  prove piece.is_piece_of(whole, cell)
+
+  measured_once(whole, piece, cell)
+}
+
+// Returns every piece of fewer than `min_size` cells, or nothing if there are no others.
+pub fn Ice.crumbs(self, min_size: Size) -> List<Cell> {
+  claim if any cell: Cell { @has_large_piece_at(cell, min_size) } {
+    every cell: Cell {
+      result.has(cell) == (@has(cell) and @piece_fits(cell, min_size - 1))
+    }
+  } else {
+    result.is_empty()
+  }
+
+  var unseen = copy self, crumbs = List<Cell>(), has_large_piece = false
+  for cell in 0..cell_count {
+    invariant unseen.is_within(self) and every seen in 0..cell { not unseen.has(seen) }
+    invariant every seen: Cell {
+      crumbs.has(seen) == (@has(seen) and not unseen.has(seen) and @piece_fits(seen, min_size - 1))
+    }
+
+    invariant has_large_piece
+      == any seen: Cell { not unseen.has(seen) and @has_large_piece_at(seen, min_size) }
+
+    if not unseen.has(cell) { continue }
+    piece = @piece_at(cell).cells()
+    prove every seen in piece { @piece_fits(seen, min_size - 1) == (piece.size < min_size) } by {
+      same_from(self, @piece_at(cell), cell, seen, min_size - 1)
+    }
+
+    prove piece.has(cell) and every seen in piece { @has(seen) }
+
+    unseen.remove(piece)
+    if piece.size < min_size { crumbs.extend(piece) } else { has_large_piece = true }
+  }
+
+  if has_large_piece { crumbs } else { [] }
+}
+
+// Once only the large pieces are left, any piece is large.
+proof fn only_large_left(whole: Ice, left: Ice, piece: Ice, start: Cell, min_size: Int) {
+  require every cell: Cell { left.has(cell) == whole.has_large_piece_at(cell, min_size) }
+  require piece.is_piece_of(left, start)
+  claim piece.size() >= min_size
+
+  prove piece.is_broken_cleanly_from(whole)
+
+  measured_once(whole, piece, start)
+}
+
+// There's some ice, and each piece of it has `min_size` cells or more.
+pub spec fn Ice.has_only_large_pieces(self, min_size: Int) -> Bool {
+  any cell: Cell { @has(cell) } and every piece: Ice {
+    every start: Cell {
+      if piece.is_piece_of(self, start) { piece.size() >= min_size }
+    }
+  }
+}
+
+pub proof fn crumbs_leave_large_pieces(whole: Ice, left: Ice, min_size: Int) {
+  require every cell: Cell { left.has(cell) == whole.has_large_piece_at(cell, min_size) }
+  require any cell: Cell { whole.has_large_piece_at(cell, min_size) }
+  claim left.has_only_large_pieces(min_size)
+
+  prove every piece: Ice {
+    every start: Cell {
+      if piece.is_piece_of(left, start) { piece.size() >= min_size }
+    }
+  } by {
+    only_large_left(whole, left, piece, start, min_size)
+  }
+}

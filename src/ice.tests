@@ -21,6 +21,12 @@ test "with no ice beneath the fox, the largest piece is kept" {
   expect ice == drawn(["..###"])
 }
 
+test "the crumbs are all the small pieces, so long as there's a large one" {
+  ice = drawn(["#.###.##"])
+  expect ice.without(ice.crumbs(3)) == drawn(["..###"])
+  expect ice.crumbs(2) == [cell(0, 0)] and ice.crumbs(4).is_empty()
+}
+
 test "ice doesn't hold by a corner, or around the grid's edge" {
   expect drawn([".#", "#."]).piece_at(cell(0, 0)).size() == 1
   expect Ice.new(at => at == side - 1 or at == side).piece_at(side).size() == 1

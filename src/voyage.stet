@@ -5,7 +5,7 @@ import ./balance { Direction }
 import ./berg { Berg }
 import ./fish { Fish }
 import ./fox { Fox }
-import ./ice { Cell }
+import ./ice { Cell, Ice, crumbs_leave_large_pieces }
 import ./kick
 import ./melt
 import ./roll
@@ -111,6 +111,23 @@ fn Voyage.melting(self) -> List<Cell> {
   melt.choose(@berg, @warmth(), @current(), edit rng)
 }
 
+// What melting takes in all. A piece that it cuts off crumbles away if it couldn't carry the fox
+// and another could. So the fox's footing is looked for only in what's left after that.
+fn with_crumbs(ice: Ice, melted: [Cell]) -> List<Cell> {
+  spec cut = ice.without(melted)
+  spec crumbles = not melted.is_empty() and any cell: Cell { cut.has_large_piece_at(cell, 60) }
+  claim every cell: Cell {
+    result.has(cell)
+      == (melted.has(cell) or (crumbles and cut.has(cell) and cut.piece_fits(cell, 59)))
+  }
+
+  claim if crumbles { ice.without(result).has_only_large_pieces(60) } by {
+    crumbs_leave_large_pieces(cut, ice.without(result), 60)
+  }
+
+  if melted.is_empty() { [] } else { melted + ice.without(melted).crumbs(min_cells) }
+}
+
 pub fn Voyage.new(seed: u32) -> Voyage {
   var rng = random.new(seed)
   berg = Berg.new(shape.carve(edit rng))
@@ -186,7 +203,10 @@ fn settled(fishes: [Fish], berg: Berg, fox: Fox, knocked_loose: [Cell]) -> List<
 
 pub fn Voyage.tick(edit self) {
   claim if old @ending is none { @ticks == old @ticks + 1 } else { identical(self, old self) }
-  claim if old @ending is none { keeps_foxs_piece(old self, self, (old self).melting()) }
+  claim if old @ending is none {
+    keeps_foxs_piece(old self, self, with_crumbs(old @berg.ice, (old self).melting()))
+  }
+
   claim if old @ending is none { settles_every_fish(old self, self, []) }
   claim if old @ending is none { @berg.has_heeded_its_ice(old @berg.roll) }
   claim if old @ending is none { drifts_and_chills(old self, self) and @ends_when_due() }
@@ -201,7 +221,7 @@ pub fn Voyage.tick(edit self) {
   if @ending is not none { return }
   if @ticks % ticks_per_melt == 0 {
     melted = melt.choose(@berg, @warmth(), @current(), edit @rng)
-    @berg.lose(melted, @fox.paws)
+    @berg.lose(with_crumbs(@berg.ice, melted), @fox.paws)
   }
 
   was = @berg.pose

@@ -1,5 +1,4 @@
 import vectors { vec2 }
-import ./ice { Ice }
 import ./players { Planner }
 import ./pose
 import ./samples { block }
@@ -356,4 +355,83 @@ test "a crumb that melts loose under an idle fox doesn't take the berg away" {
   for _ in 0..1291 { voyage.tick() }
   expect voyage.ending is none and voyage.berg.ice.size() > 600
   expect fish.count(voyage.fishes, :frozen) == 7
+}
+
+// The pieces in the next tests all hang on one cell, which is just under the water. This is the
+// cell that's so far to the right of that one, and so far above it.
+fn from_neck(across: Int, up: Int) -> Cell {
+  ice.cell_at(22 + across, 26 + up) else panic("it's off the grid")
+}
+
+// A piece on one side of the neck, in rows from three cells above it on down.
+fn slab(way: Direction, size: Int) -> List<Cell> {
+  width = if size < 100 { 5 } else { 15 }
+  List.filled_by(size, at => from_neck(way.sign * (1 + at % width), 3 - at / width))
+}
+
+// The neck is all that the next tick melts, and the fox stands this far to the right of it.
+fn about_to_part(pieces: [Cell], across: Int) -> Voyage {
+  neck = from_neck(0, 0)
+  var voyage = adrift_on(block(44, 44), 0.0)
+  rest = voyage.berg.ice.cells().filter(cell => cell != neck and not pieces.has(cell))
+  voyage.berg.lose(rest, voyage.fox.paws)
+  voyage.fox = Fox.new(voyage.berg, F64(across) + 0.5)
+  expect voyage.berg.ice.size() == pieces.size + 1
+
+  var seed: u32 = 0
+  while voyage.melting() != [neck] {
+    seed += 1
+    voyage.rng = random.new(seed)
+  }
+
+  voyage
+}
+
+test "melting leaves the fox its own piece, unless that can't carry it and the other can" {
+  (own, other, keeps_own, ending) = each<(Int, Int, Bool, Ending?)>(
+    (59, 300, false, none),
+    (60, 300, true, none),
+    (20, 50, true, :too_little_ice),
+    (20, 59, true, :too_little_ice),
+    (59, 60, false, none),
+    (60, 59, true, none),
+  )
+  way = each(Direction.all)
+  (near, far) = (slab(way, own), slab(way.opposite(), other))
+  var voyage = about_to_part(near + far, 3 * way.sign)
+  voyage.tick()
+  expect voyage.berg.ice.cells() == (if keeps_own { near } else { far }).sorted()
+  expect voyage.ending == ending
+  if not keeps_own { expect voyage.fox.stance == :airborne }
+}
+
+test "a fox whose crumb goes keeps the piece below it, though another is larger" {
+  // The crumb rises from the neck, and hangs over the piece on the right.
+  crumb = [(0, 1), (0, 2), (0, 3), (1, 3), (2, 3)].map(((across, up)) => from_neck(across, up))
+  below = [from_neck(1, 0)] + List.filled_by(99, at => from_neck(2 + at % 9, 1 - at / 9))
+  largest = List.filled_by(300, at => from_neck(-1 - at % 15, -at / 15))
+  var voyage = about_to_part(crumb + below + largest, 2)
+  expect not voyage.underfoot().is_empty() and voyage.underfoot().all(cell => crumb.has(cell))
+  voyage.tick()
+  expect voyage.berg.ice.cells() == below.sorted() and voyage.ending is none
+}
+
+test "a fox falls from its crumb into the sea, and catches only the dry fish near it" {
+  var voyage = about_to_part(slab(:right, 59) + slab(:left, 300), 4)
+  voyage.freeze(:salmon, from_neck(4, 3))
+  voyage.freeze(:herring, from_neck(4, -4))
+  voyage.freeze(:golden_cod, from_neck(-8, -4))
+  voyage.tick()
+  expect voyage.fates() == [:caught, :lost, :frozen]
+
+  for _ in 0..10 { voyage.tick() }
+  expect voyage.fox.stance == :swimming and voyage.ending is none
+}
+
+test "an idle fox outlasts the crumb on each of the other bergs where it didn't" {
+  set_time_limit(120s)
+  (seed, ticks) = each((u32(12), 1306), (16, 2181), (18, 2171), (32, 2356), (66, 1186), (68, 2266))
+  var voyage = Voyage.new(seed)
+  for _ in 0..ticks { voyage.tick() }
+  expect voyage.ending is none and voyage.berg.ice.size() > 300
 }

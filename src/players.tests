@@ -91,3 +91,18 @@ pub fn self_stranding_move(voyage: Voyage) -> Move? {
     else => none
   }
 }
+
+// Kicks once a second from the middle of the berg, and is patient in between.
+pub fn chipping_move(voyage: Voyage) -> Move? {
+  is_due = voyage.ticks % 20 == 0 and voyage.fox.paws.x.abs() < 3.0
+  if is_due and not voyage.ledge().is_empty() { :kick } else { patient_move(voyage) }
+}
+
+// Stomps once a second, and turns around after every other stomp.
+pub fn stomping_move(voyage: Voyage) -> Move? {
+  match voyage.ticks {
+    12 | 92 | 172 => :run(:left)
+    52 | 132 => :run(:right)
+    else => if voyage.ticks % 20 == 0 { :stomp } else { none }
+  }
+}

@@ -1,6 +1,7 @@
 // A Session runs the view with no terminal.
 import extra/tui { Frame }
 import ./players
+import ./voyage { Move, Voyage }
 
 fn render(edit session: ui.Session, edit app: App) -> Frame {
   session.render((edit provider) => with ui.View = edit provider { show(edit app) })
@@ -165,4 +166,45 @@ test "a fox that cuts itself off is told why the boat came, and which fish it lo
   screen = render(edit session, edit app).text()
   expect screen.contains("A SOGGY RESCUE") and screen.contains("herring lost")
   expect screen.contains("There's too little ice left to carry a fox.")
+}
+
+fn screen_of(edit app: App) -> Text {
+  var session = ui.Session.new((80, 24))
+  render(edit session, edit app).text()
+}
+
+// Sets sail, and plays until just before the key of this tick.
+fn sailed_to(seed: u32, tick: Int, choose: fn(Voyage) -> Move?) -> App {
+  var app = App.new(seed)
+  app.obey(:proceed)
+  for _ in 0..tick {
+    if choose(app.voyage) is some(move) { app.obey(:play(move)) }
+    app.tick()
+  }
+
+  app
+}
+
+test "the screen says when a kick would leave too little ice, in place of the roll" {
+  var app = sailed_to(11, 580, players.chipping_move)
+  expect app.voyage.berg.ice.size() == 67
+  screen = screen_of(edit app)
+  expect screen.contains("Kick: too little ice!") and not screen.contains("Kick: no roll yet")
+
+  app.obey(:play(:kick))
+  app.tick()
+  expect app.voyage.berg.ice.size() == 59 and app.voyage.ending == :too_little_ice
+}
+
+test "the screen says when a stomp would leave too little ice, and not of one that leaves plenty" {
+  (tick, is_warned, left) = each((120, false, 411), (200, true, 6))
+  var app = sailed_to(81, tick, players.stomping_move)
+  screen = screen_of(edit app)
+  expect screen.contains("Stomp: too little ice!") == is_warned
+    and screen.contains("Stomp") == is_warned
+
+  app.obey(:play(:stomp))
+  expect app.voyage.berg.ice.size() == left
+  app.tick()
+  expect app.voyage.ending == if is_warned { some(voyage.Ending.too_little_ice) } else { none }
 }

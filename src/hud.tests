@@ -1,4 +1,6 @@
+import random
 import ./players
+import ./voyage { Move }
 
 fn notices(voyage: Voyage, effects: Effects) -> Text {
   var frame = Frame.new((80, 22))
@@ -190,4 +192,47 @@ test "a fox that cuts itself off on just enough ice is told that there isn't muc
   // The small piece rolls first, and that alarm matters more.
   while voyage.berg.roll.phase is not :steady and voyage.ending is none { voyage.tick() }
   expect voyage.ending is none and alarm(voyage) == "There isn't much ice left"
+}
+
+// Tries the blow on a copy of the voyage.
+fn would_strand(voyage: Voyage, blow: Move) -> Bool {
+  var struck = copy voyage
+  struck.play(blow)
+  struck.berg.ice != voyage.berg.ice and struck.berg.ice.size() < 60
+}
+
+// Wears the berg down with kicks, stomps, steps and jumps, and shows `look` the voyage on the way.
+// It makes a blow that would strand the fox only now and then.
+fn wear_down(seed: u32, look: fn(Voyage)) {
+  var voyage = Voyage.new(seed), keys = random.stream(seed, 1)
+  while voyage.ending is none and voyage.ticks < 600 {
+    if voyage.ticks % 10 == 0 or voyage.berg.ice.size() < 70 { look(voyage) }
+
+    move: Move? = match keys.below(40) {
+      0..=5 => :kick
+      6..=8 => :stomp
+      9 => :jump
+      10..=14 => :run(:left)
+      15..=19 => :run(:right)
+      else => players.patient_move(voyage)
+    }
+
+    if move is some(made) and (not would_strand(voyage, made) or keys.chance(0.1)) {
+      voyage.play(made)
+    }
+
+    voyage.tick()
+  }
+
+  look(voyage)
+}
+
+test "the forecast says too little ice of just the blows that leave under 60 cells" (seed: u32) {
+  set_time_limit(120s)
+  wear_down(seed, voyage => {
+    screen = notices(voyage, Effects.new(voyage))
+    expect screen.contains("Kick: too little ice!") == would_strand(voyage, :kick)
+    expect screen.contains("Stomp: too little ice!") == would_strand(voyage, :stomp)
+    expect screen.count("Kick") <= 1
+  })
 }

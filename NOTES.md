@@ -1,8 +1,7 @@
 # Notes
 
 ## Open questions
-- Should the forecast say when a kick would leave too little ice? It doesn't, and may say "no roll
-  yet" of a kick that ends the voyage. The only hint is "There isn't much ice left".
+None.
 
 ## Rules that must always hold
 1. **Ice is only ever lost.** Nothing brings a cell back, or moves it within the berg.
@@ -15,6 +14,7 @@
 6. **Every voyage ends,** at the shore or with a rescue, and then its score is final.
 7. **Melting never ends my voyage for too little ice** while it leaves a piece that could carry the
    fox.
+8. **The forecast says "too little ice" of a blow exactly when it would leave fewer than 60 cells.**
 
 ## Other rules
 - The berg floats with 62% of its ice under the water, and a new one starts at rest.
@@ -31,6 +31,10 @@
 - A kick takes the largest ledge that one crack can free, up to 12% of the ice, and a stomp takes
   nine cells. The fox can't do either in the air or the water, or within half a second of the last.
 - A stomp's crack starts at the top of the ice just ahead of the fox, even if that's uphill.
+- "Kick: too little ice!" takes the place of the forecast on rolling, and "Stomp: too little ice!"
+  has a line of its own. They're red, and show whenever the fox can strike, even in a roll.
+- In a roll, a kick is forecast only if it would leave too little ice, and then with any fish that
+  it would sink.
 - A fish in ice that melts, crumbles or splits off is lost. If it's above the water, and within six
   cells of the fox or in the very ice that was kicked or stomped, it's caught instead.
 - A key press runs a short way. A standing fox only turns at the first press the other way, and a

@@ -25,7 +25,8 @@ in plain characters. On a huge screen, such as 480 by 135, holding a key can slo
 | Q | Quit |
 
 - The side that you kick tends to rise, and a narrow berg rolls more readily than a wide one. The
-  bottom right corner says what a kick would do, and whether it would sink any fish.
+  bottom right corner says what a kick would do, and whether it would sink any fish. It warns in red
+  of a kick or a stomp that would leave too little ice, though you can still make it.
 - When the balance gauge fills, you get two and a half seconds of warning. Head for the rising side.
 - Get near a fish that's above the water to dig it out, or kick it loose. A herring (green) scores
   1, a salmon (pink) 3 and the golden cod 5. Don't dawdle, since they melt out too.

@@ -127,8 +127,9 @@ pub spec fn Berg.is_left_with(self, kept: Ice, lost: [Cell], paws: Point) -> Boo
 
 // What would be left without these cells: the piece that's beneath the fox's paws.
 pub fn Berg.remains(self, lost: [Cell], paws: Point) -> Ice {
-  claim result.is_within(@ice) and @splits_into(result, lost, paws)
+  claim result.is_within(@ice) and @is_left_with(result, lost, paws)
 
+  if lost.is_empty() { return @ice }
   var ice = @ice.without(lost)
   ice.keep_piece(footing(ice, @pose, paws))
   ice
@@ -136,7 +137,7 @@ pub fn Berg.remains(self, lost: [Cell], paws: Point) -> Ice {
 
 pub fn Berg.lose(edit self, cells: [Cell], paws: Point) {
   claim @ice.is_within(old @ice) and @roll == old @roll
-  claim cells.is_empty() or @ice == (old self).remains(cells, paws)
+  claim @ice == (old self).remains(cells, paws)
   claim (old self).is_left_with(@ice, cells, paws)
 
   if cells.is_empty() { return }

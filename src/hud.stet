@@ -4,8 +4,10 @@ import ./balance { Direction, Lean }
 import ./berg
 import ./effects { Effects }
 import ./fish { Fish }
+import ./ice { Ice }
+import ./kick
 import ./picture { Color, Picture, terminal_color }
-import ./roll { tipping_steps, warning_ticks }
+import ./roll { Roll, tipping_steps, warning_ticks }
 import ./scene
 import ./sprites
 import ./voyage { Voyage, max_chill, min_cells, ticks_per_second }
@@ -62,7 +64,7 @@ pub fn key_list(keys: [(Str, Str)]) -> List<Run> {
   keys.flat_map(((key, action)) => [run(key, bright), run(" {action}   ", faint)])
 }
 
-// The balance and the kick's forecast go in the sea's bottom corners, and alarms at the top.
+// The balance and the forecast go in the sea's bottom corners, and alarms at the top.
 pub fn draw_notices(edit frame: Frame, picture: Picture, voyage: Voyage, effects: Effects) {
   camera = scene.camera_for(picture, voyage, effects)
   for notice in effects.notices {
@@ -82,8 +84,8 @@ pub fn draw_notices(edit frame: Frame, picture: Picture, voyage: Voyage, effects
   bottom = frame.rows - 1
   picture.write(edit frame, 1, bottom - 1, "    Balance", faint)
   picture.write(edit frame, 1, bottom, balance_gauge(voyage.berg.lean), bright)
-  for row, line in kick_forecast(voyage) {
-    picture.write(edit frame, frame.columns - 1 - line.char_count(), bottom - row, line, amber)
+  for row, Line { text, color } in forecast_lines(voyage) {
+    picture.write(edit frame, frame.columns - 1 - text.char_count(), bottom - row, text, color)
   }
 
   if alarm(voyage) is some(text) {
@@ -110,26 +112,49 @@ fn balance_gauge(lean: Lean?) -> Text {
     + "►"
 }
 
-// What a kick would do, from the bottom line up.
-fn kick_forecast(voyage: Voyage) -> List<Text> {
-  ledge = voyage.ledge()
-  if ledge.is_empty() or voyage.berg.roll.phase is :rolling(_) { return [] }
+data Line { text: Text, color: Color = amber }
 
-  left = voyage.berg.remains(ledge, voyage.fox.paws)
-  var next = copy voyage.berg.roll
-  next.advance(berg.lean_of(left, next.attitude))
-  outcome = match next.phase {
-    :warning(way, _) | :rolling(way) => "Kick: rolls {way.name} {arrow(way)}"
-    :steady if voyage.berg.roll.phase is :steady => "Kick: no roll yet"
-    :steady => "Kick: steadies it"
+// What a blow would do, from the bottom line up.
+fn forecast_lines(voyage: Voyage) -> List<Line> {
+  if not voyage.can_strike() { return [] }
+
+  var lines = kick_forecast(voyage)
+  left = voyage.berg.remains(kick.stomp_crack(voyage.berg, voyage.fox), voyage.fox.paws)
+  if left.size() < min_cells {
+    lines.push(Line { text: "Stomp: too little ice!", color: red })
   }
 
-  var lines: List<Text> = [outcome]
+  lines
+}
+
+fn kick_forecast(voyage: Voyage) -> List<Line> {
+  ledge = voyage.ledge()
+  left = voyage.berg.remains(ledge, voyage.fox.paws)
+  outcome = if left.size() < min_cells {
+    Line { text: "Kick: too little ice!", color: red }
+  } else if ledge.is_empty() or voyage.berg.roll.phase is :rolling(_) {
+    return []
+  } else {
+    Line { text: roll_forecast(voyage.berg.roll, left) }
+  }
+
+  var lines: List<Line> = [outcome]
   sunk = voyage.fishes.count(
     each => each.fate is :frozen and not left.has(each.cell) and not voyage.berg.is_dry(each.cell)
   )
-  if sunk > 0 { lines.push("Sinks {sunk} fish!") }
+  if sunk > 0 { lines.push(Line { text: "Sinks {sunk} fish!" }) }
   lines
+}
+
+// What becomes of the roll if a kick leaves this ice.
+fn roll_forecast(now: Roll, left: Ice) -> Text {
+  var next = copy now
+  next.advance(berg.lean_of(left, next.attitude))
+  match next.phase {
+    :warning(way, _) | :rolling(way) => "Kick: rolls {way.name} {arrow(way)}"
+    :steady if now.phase is :steady => "Kick: no roll yet"
+    :steady => "Kick: steadies it"
+  }
 }
 
 fn alarm(voyage: Voyage) -> Text? {

@@ -8,6 +8,8 @@ fn notices(voyage: Voyage, effects: Effects) -> Text {
   frame.text()
 }
 
+fn forecast_text(voyage: Voyage) -> List<Text> { forecast_lines(voyage).map(line => line.text) }
+
 fn status_line(voyage: Voyage) -> Text { status(voyage, 69).map(part => part.text).join("") }
 
 test balance_gauge {
@@ -25,7 +27,7 @@ test "a kick does what its forecast said" {
     voyage.tick()
   }
 
-  forecast = kick_forecast(voyage)
+  forecast = forecast_text(voyage)
   voyage.play(:kick)
   sunk = fish.count(voyage.fishes, :lost)
   expect forecast[1..] == if sunk == 0 { List<Text>() } else { ["Sinks {sunk} fish!"] }
@@ -50,7 +52,7 @@ test "the forecast warns of each fish that a kick would sink" {
   var voyage = Voyage.new(seed)
   voyage.play(:kick)
   voyage.run_for(:right, 12)
-  expect kick_forecast(voyage)[1..] == ["Sinks {sunk} fish!"]
+  expect forecast_text(voyage)[1..] == ["Sinks {sunk} fish!"]
   expect notices(voyage, Effects.new(voyage)).contains("Sinks {sunk} fish!")
 
   voyage.play(:kick)
@@ -59,14 +61,14 @@ test "the forecast warns of each fish that a kick would sink" {
   // It doesn't go on counting them.
   voyage.play(:run(:left))
   for _ in 0..10 { voyage.tick() }
-  expect kick_forecast(voyage).size == 1
+  expect forecast_text(voyage).size == 1
 }
 
 test "the forecast doesn't count a dry fish in the ledge, which the kick catches" {
   var voyage = players.tipped(:left)
   for _ in 0..120 { voyage.tick() }
   voyage.run_for(:right, 5)
-  expect kick_forecast(voyage) == ["Kick: rolls left ◄"]
+  expect forecast_text(voyage) == ["Kick: rolls left ◄"]
 
   score = fish.score(voyage.fishes)
   voyage.play(:kick)
@@ -81,7 +83,7 @@ test "a kick can call a warning off or turn it around, and the forecast says so"
   var voyage = Voyage.new(seed)
   voyage.play(:kick)
   voyage.run_for(:right, ticks)
-  expect voyage.berg.roll.phase is :warning(:left, _) and kick_forecast(voyage)[0] == forecast
+  expect voyage.berg.roll.phase is :warning(:left, _) and forecast_text(voyage)[0] == forecast
   voyage.play(:kick)
   voyage.tick()
   expect voyage.berg.roll.phase == phase
@@ -96,7 +98,7 @@ test "during a warning, the forecast says whether a kick would call it off" {
     voyage.tick()
   }
 
-  if voyage.berg.roll.phase is :warning(_, _) and kick_forecast(voyage).first() is some(forecast) {
+  if voyage.berg.roll.phase is :warning(_, _) and forecast_text(voyage).first() is some(forecast) {
     voyage.play(:kick)
     voyage.tick()
     expect (forecast == "Kick: steadies it") == (voyage.berg.roll.phase is :steady)
@@ -161,7 +163,7 @@ test "in the sea, the fox is told to swim back, and its warmth runs down" {
 test "a kick isn't forecast during a roll" {
   var voyage = players.tipped(:left)
   for _ in 0..52 { voyage.tick() }
-  expect not voyage.ledge().is_empty() and kick_forecast(voyage).is_empty()
+  expect not voyage.ledge().is_empty() and forecast_text(voyage).is_empty()
 }
 
 test "a long voyage tells of a fair wind, and of nothing once it's over" {
@@ -227,12 +229,85 @@ fn wear_down(seed: u32, look: fn(Voyage)) {
   look(voyage)
 }
 
+fn expect_true_warnings(voyage: Voyage) {
+  screen = notices(voyage, Effects.new(voyage))
+  expect screen.contains("Kick: too little ice!") == would_strand(voyage, :kick)
+  expect screen.contains("Stomp: too little ice!") == would_strand(voyage, :stomp)
+  expect screen.count("Kick") <= 1
+}
+
 test "the forecast says too little ice of just the blows that leave under 60 cells" (seed: u32) {
   set_time_limit(120s)
-  wear_down(seed, voyage => {
-    screen = notices(voyage, Effects.new(voyage))
-    expect screen.contains("Kick: too little ice!") == would_strand(voyage, :kick)
-    expect screen.contains("Stomp: too little ice!") == would_strand(voyage, :stomp)
-    expect screen.count("Kick") <= 1
+  wear_down(seed, expect_true_warnings)
+}
+
+test "both warnings show in a calm, a tilt and a roll, and the line on sunken fish stays" {
+  var seen = Set<Text>()
+  wear_down(19, voyage => {
+    expect_true_warnings(voyage)
+    lines = forecast_text(voyage)
+    if lines.has("Kick: too little ice!") and lines.has("Stomp: too little ice!") {
+      seen.add(match voyage.berg.roll.phase {
+        :steady => "calm"
+        :warning(_, _) => "tilt"
+        :rolling(_) => "roll"
+      })
+
+      var kicked = copy voyage
+      kicked.play(:kick)
+      sunk = fish.count(kicked.fishes, :lost) - fish.count(voyage.fishes, :lost)
+      expect lines[1..lines.size - 1]
+        == if sunk == 0 { List<Text>() } else { ["Sinks {sunk} fish!"] }
+      if sunk > 0 { seen.add("fish") }
+    }
   })
+
+  expect seen == Set.of<Text>(["calm", "tilt", "roll", "fish"])
+}
+
+test "a stomp is warned of even where there's nothing to kick" {
+  var seen = 0
+  wear_down(34, voyage => if voyage.ledge().is_empty() and would_strand(voyage, :stomp) {
+    expect forecast_text(voyage) == ["Stomp: too little ice!"]
+    seen += 1
+  })
+
+  expect seen > 0
+}
+
+test "a blow that leaves exactly 60 cells gets the ordinary forecast" {
+  (blow, name) = each((Move.kick, "Kick"), (:stomp, "Stomp"))
+  var seen = 0
+  wear_down(1, voyage => {
+    var struck = copy voyage
+    struck.play(blow)
+    if voyage.berg.ice.size() > 60 and struck.berg.ice.size() == 60 {
+      lines = forecast_text(voyage).filter(line => line.starts_with(name))
+      is_forecast = blow is :kick and voyage.berg.roll.phase is not :rolling(_)
+      expect lines.size == if is_forecast { 1 } else { 0 }
+      expect not lines.has("{name}: too little ice!")
+      if voyage.berg.roll.phase is :steady { seen += 1 }
+    }
+  })
+
+  expect seen > 0
+}
+
+test "the warnings of too little ice are red, and the rest of the forecast isn't" {
+  var colors = Set<Bool>()
+  wear_down(19, voyage => {
+    var frame = Frame.new((80, 22))
+    draw_notices(edit frame, Picture.to_fill(frame), voyage, Effects.new(voyage))
+    for part in frame.runs().flat_map(row => row) {
+      if part.text.starts_with("Kick")
+          or part.text.starts_with("Stomp")
+          or part.text.starts_with("Sinks") {
+        is_red = part.style.color == :rgb(0xff, 0x6a, 0x5a)
+        expect is_red == part.text.contains("too little ice!")
+        colors.add(is_red)
+      }
+    }
+  })
+
+  expect colors.size == 2
 }

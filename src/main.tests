@@ -11,6 +11,13 @@ with Env = FakeEnv.new(),
   Stdout, Console = FakeStdout.new(),
   Terminal = FakeTerminal.new()
 
+// What was showing just before the terminal was put back.
+fn last_screen() -> Text {
+  var screen = tui.Pane.new(80, 24, 0)
+  _ = screen.push(Stdout.out[..Stdout.out.find_bytes("\x1b[?1049l") else panic("it's put back")])
+  screen.frame(0).text()
+}
+
 test "q quits, and the terminal is put back" {
   // If the q were lost, the program would rightly keep running.
   run_as_written()
@@ -25,9 +32,7 @@ test "the berg that's named on the command line is the one that's sailed" {
   Stdin.after(1s, "\rp")
   Stdin.after(2s, "q")
   expect main() == 0
-  var screen = tui.Pane.new(80, 24, 0)
-  _ = screen.push(Stdout.out[..Stdout.out.find_bytes("\x1b[?1049l") else panic("it's put back")])
-  expect screen.frame(0).text().contains("Paused") and screen.frame(0).text().contains("Berg 4321")
+  expect last_screen().contains("Paused") and last_screen().contains("Berg 4321")
 }
 
 test "Ctrl-C isn't a success" {
@@ -54,4 +59,27 @@ test "a terminal with few colors gets a picture in plain characters" {
   Env.vars["TERM"] = term
   Stdin.after(1s, "q")
   expect main() == 0 and Stdout.out.contains("░") == is_plain
+}
+
+test "with NO_COLOR, a stomp that would leave too little ice is still warned of" {
+  run_as_written()
+  set_time_limit(120s)
+  Env.arguments = ["81"]
+  Env.vars["TERM"] = "xterm-256color"
+  Env.vars["NO_COLOR"] = "1"
+
+  // Each key comes halfway between two beats. The q is in place of the stomp at tick 200.
+  Stdin.after(1025ms, "\rs")
+  for tick in 1..=200 {
+    if tick % 20 == 0 {
+      Stdin.after(1025ms + 50ms * tick, if tick < 200 { "s" } else { "q" })
+    }
+
+    if tick % 40 == 12 {
+      Stdin.after(1025ms + 50ms * tick, if tick % 80 == 12 { "a" } else { "d" })
+    }
+  }
+
+  expect main() == 0 and Stdout.out.contains("░")
+  expect last_screen().contains("Stomp: too little ice!")
 }

@@ -192,8 +192,9 @@ test "the screen says when a kick would leave too little ice, in place of the ro
   expect screen.contains("Kick: too little ice!") and not screen.contains("Kick: no roll yet")
 
   app.obey(:play(:kick))
+  expect app.voyage.berg.ice.size() == 59
   app.tick()
-  expect app.voyage.berg.ice.size() == 59 and app.voyage.ending == :too_little_ice
+  expect app.voyage.ending == :too_little_ice
 }
 
 test "the screen says when a stomp would leave too little ice, and not of one that leaves plenty" {

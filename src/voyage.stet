@@ -179,9 +179,11 @@ pub fn Voyage.play(edit self, move: Move) {
   }
 }
 
+pub fn Voyage.can_strike(self) -> Bool { @ending is none and @fox.can_strike() }
+
 // The ice that a kick would break off now.
 pub fn Voyage.ledge(self) -> List<Cell> {
-  if @ending is none and @fox.can_strike() { kick.ledge(@berg, @fox) } else { [] }
+  if @can_strike() { kick.ledge(@berg, @fox) } else { [] }
 }
 
 fn Voyage.strike(edit self, broken: [Cell]) {

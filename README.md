@@ -57,6 +57,8 @@ For every tick and every move of a voyage:
   the largest of all if it has no footing. The footing is ice straight down from its paws, and a fox
   that's standing on ice always has one. That it's the first ice on the way down, and that a fox in
   the air finds it, are only tested.
+- **The forecast says "too little ice" of a blow exactly when the fox can make it,** and it would
+  leave fewer than 60 cells. That's proved of the forecast's lines. Drawing them is only tested.
 - **A fish is caught exactly when it's above the water,** and either within six cells of the fox or
   in the ice that was just struck. Otherwise it's lost exactly when its ice is gone. Once it's
   caught or lost it stays so. The score counts each caught fish once, at 1, 3 or 5, and never falls.
@@ -70,7 +72,7 @@ For every tick and every move of a voyage:
 These proofs take the berg's place in the world and the fox's paws as they find them. Working out
 where a cell is in the world, and so whether it's above the water or under a paw, is only tested.
 So are the fox's movement and when it can strike, where the coast is, carving a berg and placing its
-fish, the kick's forecast, the keys and the screen.
+fish, the rest of the forecast, the keys and the screen.
 
 The proofs are about calls that return. Indexes and arithmetic that aren't proved safe are checked
 at run time, and so is that a new berg is thick enough to hold its fish.

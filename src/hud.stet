@@ -116,6 +116,9 @@ data Line { text: Text, color: Color = amber }
 
 // What a blow would do, from the bottom line up.
 fn forecast_lines(voyage: Voyage) -> List<Line> {
+  claim result.any(line => line.text == "Kick: too little ice!") == voyage.is_stranded_by(:kick)
+  claim result.any(line => line.text == "Stomp: too little ice!") == voyage.is_stranded_by(:stomp)
+
   if not voyage.can_strike() { return [] }
 
   var lines = kick_forecast(voyage)

@@ -102,6 +102,11 @@ spec fn Voyage.struck_by(self, move: Move) -> [Cell] {
   }
 }
 
+// Making this blow now would leave fewer than 60 cells, as `play` claims.
+pub spec fn Voyage.is_stranded_by(self, blow: Move) -> Bool {
+  @can_strike() and @berg.remains(@struck_by(blow), @fox.paws).size() < 60
+}
+
 // The ice that the next tick will melt. Only claims and tests look ahead like this.
 fn Voyage.melting(self) -> List<Cell> {
   claim every cell in result { melt.is_exposed(@berg, cell) }
@@ -164,6 +169,7 @@ pub fn Voyage.play(edit self, move: Move) {
   claim @fox.is_in_sea == old @fox.is_in_sea
 
   claim if old @ending is none { keeps_foxs_piece(old self, self, (old self).struck_by(move)) }
+  claim (old self).is_stranded_by(move) == ((old self).can_strike() and @berg.ice.size() < 60)
   claim if old @ending is none and move is :kick | :stomp and (old @fox).can_strike() {
     settles_every_fish(old self, self, (old self).struck_by(move))
   } else {

@@ -3,8 +3,8 @@ import extra/tui { Frame }
 import ./players
 import ./voyage { Move, Voyage }
 
-fn render(edit session: ui.Session, edit app: App) -> Frame {
-  session.render((edit provider) => with ui.View = edit provider { show(edit app) })
+fn render(edit session: ui.Session, edit app: App, has_colors: Bool = true) -> Frame {
+  session.render((edit provider) => with ui.View = edit provider { show(edit app, has_colors) })
 }
 
 test "a screen of any size can be drawn" {
@@ -168,9 +168,9 @@ test "a fox that cuts itself off is told why the boat came, and which fish it lo
   expect screen.contains("There's too little ice left to carry a fox.")
 }
 
-fn screen_of(edit app: App) -> Text {
+fn screen_of(edit app: App, has_colors: Bool = true) -> Text {
   var session = ui.Session.new((80, 24))
-  render(edit session, edit app).text()
+  render(edit session, edit app, has_colors).text()
 }
 
 // Sets sail, and plays until just before the key of this tick.
@@ -208,4 +208,18 @@ test "the screen says when a stomp would leave too little ice, and not of one th
   expect app.voyage.berg.ice.size() == left
   app.tick()
   expect app.voyage.ending == if is_warned { some(voyage.Ending.too_little_ice) } else { none }
+}
+
+test "two seconds after a rescue, and from then on, the last of the ice is in the sea" {
+  var app = sailed_to(81, 201, players.stomping_move)
+  expect app.mode == :over and app.voyage.berg.ice.size() == 6
+  for _ in 0..40 { app.tick() }
+  for _ in 0..60 {
+    // The sea's surface is at the bottom of row 11.
+    rows = screen_of(edit app, has_colors: false).lines().map(row => "{row}")
+    expect not rows[..11].any(row => row.contains("▒"))
+    expect rows[11..14].any(row => row.contains("░"))
+    expect rows.any(row => row.contains("0 of 7 fish, for 0 points."))
+    app.tick()
+  }
 }

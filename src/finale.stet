@@ -6,7 +6,7 @@ import ./balance { Direction }
 import ./camera { Camera }
 import ./effects { Effects }
 import ./picture { Picture, mix }
-import ./pose { Point }
+import ./pose { Point, Pose }
 import ./sprites
 import ./voyage { Voyage }
 
@@ -39,6 +39,9 @@ pub fn paint_shore(edit picture: Picture, camera: Camera, voyage: Voyage, second
     sprites.stamp(edit picture, camera, sprites.spruce, ground_at(voyage, inland), :right)
   }
 }
+
+// Where the berg is drawn.
+pub fn berg_pose(voyage: Voyage, _effects: Effects) -> Pose { voyage.berg.pose }
 
 // The boat comes from the open sea behind the fox, and stops beside it.
 fn boat_side(voyage: Voyage) -> Direction {

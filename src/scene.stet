@@ -36,10 +36,11 @@ pub fn paint(edit picture: Picture, voyage: Voyage, effects: Effects) {
     paint_ice(edit picture, camera, effects, floe.ice, floe.pose, opacity: fading)
   }
 
-  paint_ice(edit picture, camera, effects, voyage.berg.ice, voyage.berg.pose, ledge: voyage.ledge())
+  berg_pose = finale.berg_pose(voyage, effects)
+  paint_ice(edit picture, camera, effects, voyage.berg.ice, berg_pose, ledge: voyage.ledge())
   for fish in voyage.fishes {
     if fish.fate is not :frozen { continue }
-    base = voyage.berg.pose.place_of(fish.cell) - vec2(0.0, 1.0)
+    base = berg_pose.place_of(fish.cell) - vec2(0.0, 1.0)
     sprites.stamp(edit picture, camera, sprites.fish(fish.kind), base, :right)
   }
 

@@ -48,4 +48,5 @@ None.
 - Reaching the shore scores nothing. Only fish score, and the fox keeps them after a rescue.
 - Once no fish are left in the ice, the berg drifts four times as fast.
 - The best score lasts until the program exits. Nothing is saved.
-- When a voyage ends, the ice stops where it is, even a piece that was still falling.
+- When a voyage ends, the ice that's left drops or rises to float within two seconds, with its fish
+  and a fox that's on it. It doesn't finish a roll. That's only for show, and changes no score.

@@ -72,7 +72,7 @@ For every tick and every move of a voyage:
 These proofs take the berg's place in the world and the fox's paws as they find them. Working out
 where a cell is in the world, and so whether it's above the water or under a paw, is only tested.
 So are the fox's movement and when it can strike, where the coast is, carving a berg and placing its
-fish, the rest of the forecast, the keys and the screen.
+fish, the rest of the forecast, the ice that settles after the end, the keys and the screen.
 
 The proofs are about calls that return. Indexes and arithmetic that aren't proved safe are checked
 at run time, and so is that a new berg is thick enough to hold its fish.

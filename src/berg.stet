@@ -180,6 +180,15 @@ pub fn Berg.tick(edit self) {
   @pose = glided(@pose, balance.radians(@roll.attitude) + tilt(@roll.phase), @floating_height)
 }
 
+// The pose, once it has gone this share of the way to floating at the berg's attitude.
+pub fn Berg.settled_pose(self, share: F64) -> Pose {
+  Pose {
+    ..@pose,
+    position: @pose.position.mix(vec2(@pose.position.x, @floating_height), share),
+    rotation: @pose.rotation.mix(unit(balance.radians(@roll.attitude)), share).normalize_or_zero(),
+  }
+}
+
 // The berg dips toward the roll that's coming, and rocks a little as it does.
 fn tilt(phase: roll.Phase) -> F64 {
   :warning(way, shown) = phase else return 0.0

@@ -1,8 +1,9 @@
-// The shore coming into view, the rescue boat, and the fox's last hop onto one of them.
+// The shore coming into view, the ice settling, the rescue boat, and the fox's last hop to safety.
 import math { pi }
 import vectors { vec2 }
 import ./backdrop
 import ./balance { Direction }
+import ./berg { wading_depth }
 import ./camera { Camera }
 import ./effects { Effects }
 import ./picture { Picture, mix }
@@ -13,6 +14,8 @@ import ./voyage { Voyage }
 const snowfield = 0xe6eefa
 const rock = 0x3c3550
 
+// The ice has settled by the time that the boat comes.
+const settling_ticks = 14
 const boat_ticks = 24
 const hop_ticks = 16
 
@@ -40,8 +43,20 @@ pub fn paint_shore(edit picture: Picture, camera: Camera, voyage: Voyage, second
   }
 }
 
-// Where the berg is drawn.
-pub fn berg_pose(voyage: Voyage, _effects: Effects) -> Pose { voyage.berg.pose }
+// Where the berg is drawn. A voyage can end with its ice in mid-air or deep in the sea, and then
+// nothing moves it, so it settles only in the picture.
+pub fn berg_pose(voyage: Voyage, effects: Effects) -> Pose {
+  if voyage.ending is none { return voyage.berg.pose }
+  voyage.berg.settled_pose(share(effects.ticks_after_end, settling_ticks).powi(2))
+}
+
+// Where the fox is drawn until it hops off. One that's on the ice goes with it, down to the water.
+pub fn fox_paws(voyage: Voyage, effects: Effects) -> Point {
+  fox = voyage.fox
+  if voyage.ending is none or fox.stance is :airborne | :swimming { return fox.paws }
+  carried = berg_pose(voyage, effects).to_world(voyage.berg.pose.to_grid(fox.paws))
+  vec2(carried.x, max(carried.y, -wading_depth))
+}
 
 // The boat comes from the open sea behind the fox, and stops beside it.
 fn boat_side(voyage: Voyage) -> Direction {
@@ -80,7 +95,7 @@ pub fn escaping_fox(voyage: Voyage, effects: Effects) -> Figure? {
   if effects.ticks_after_end < wait { return none }
   flown = share(effects.ticks_after_end - wait, hop_ticks)
   ahead: Direction = if landing.x < voyage.fox.paws.x { :left } else { :right }
-  paws = voyage.fox.paws.mix(landing, flown) + vec2(0.0, 8.0 * (flown * pi).sin())
+  paws = fox_paws(voyage, effects).mix(landing, flown) + vec2(0.0, 8.0 * (flown * pi).sin())
   if flown < 1.0 {
     Figure { sprite: sprites.fox_leaping, paws, facing: ahead }
   } else {

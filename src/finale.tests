@@ -1,4 +1,3 @@
-import random
 import ./players
 import ./voyage { Move }
 
@@ -34,23 +33,25 @@ test "a rescued fox ends up in the boat" {
     and (fox.paws - boat_place(voyage, effects)).length() < 4.0
 }
 
-test "however a voyage ends, the ice is afloat two seconds later, and stays so" (seed: u32) {
-  set_time_limit(120s)
-  moves: List<Move> = [:run(:left), :run(:right), :jump, :kick, :stomp, :stomp, :stomp, :stomp]
-  var voyage = Voyage.new(seed), keys = random.stream(seed, each(1..=4))
-  while voyage.ending is none {
-    if keys.chance(0.3) and keys.choice(moves) is some(move) { voyage.play(move) }
-    voyage.tick()
-  }
-
+fn expect_afloat(voyage: Voyage) {
   var effects = Effects.new(voyage)
   for _ in 0..40 { effects.tick(voyage) }
   afloat = berg_pose(voyage, effects)
 
-  // The ice may have been turning, so it's only near the 62% that it has at rest.
+  // The balance rounds its sines, which can put a lone cell out by a 70th of its height.
   sunk = voyage.berg.ice.cells().sum(cell => (0.5 - afloat.place_of(cell).y).clamp(0.0, 1.0))
-  expect (sunk / F64(voyage.berg.ice.size())).is_near(0.62, 0.05)
+  expect (sunk / F64(voyage.berg.ice.size())).is_near(0.62, 0.02)
+  expect fox_paws(voyage, effects).y >= -1.0
 
   for _ in 0..100 { effects.tick(voyage) }
   expect berg_pose(voyage, effects) == afloat
+}
+
+test "however a voyage ends, the ice is afloat two seconds later, and stays so" (seed: u32) {
+  set_time_limit(120s)
+  expect_afloat(players.stomped_about(seed, each(1..=4)))
+}
+
+test "a piece that was tilted or turning at the end floats properly too" {
+  expect_afloat(players.stomped_about(each(u32(581), 1537, 2027)))
 }

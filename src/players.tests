@@ -1,4 +1,5 @@
 // Players of different skill, for tests that sail whole voyages.
+import random
 import ./balance { Direction }
 import ./fox { Fox }
 import ./ice { Ice }
@@ -105,4 +106,16 @@ pub fn stomping_move(voyage: Voyage) -> Move? {
     52 | 132 => :run(:right)
     else => if voyage.ticks % 20 == 0 { :stomp } else { none }
   }
+}
+
+// A voyage that has ended, after random keys of which half were stomps.
+pub fn stomped_about(seed: u32, stream: Int = 1) -> Voyage {
+  moves: List<Move> = [:run(:left), :run(:right), :jump, :kick, :stomp, :stomp, :stomp, :stomp]
+  var voyage = Voyage.new(seed), keys = random.stream(seed, stream)
+  while voyage.ending is none {
+    if keys.chance(0.3) and keys.choice(moves) is some(move) { voyage.play(move) }
+    voyage.tick()
+  }
+
+  voyage
 }

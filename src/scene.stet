@@ -64,9 +64,9 @@ fn paint_warning(edit picture: Picture, camera: Camera, phase: roll.Phase) {
 }
 
 fn fox_figure(voyage: Voyage, effects: Effects) -> Figure {
-  fox = voyage.fox
+  (fox, paws) = (voyage.fox, finale.fox_paws(voyage, effects))
   finale.escaping_fox(voyage, effects)
-    else Figure { sprite: fox_sprite(fox, voyage.ticks), paws: fox.paws, facing: fox.facing }
+    else Figure { sprite: fox_sprite(fox, voyage.ticks), paws, facing: fox.facing }
 }
 
 fn fox_sprite(fox: Fox, ticks: Size) -> Str {

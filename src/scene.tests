@@ -151,3 +151,38 @@ test "the arrows go when a voyage ends during a warning" {
 
   expect seen > 0
 }
+
+test "the fox rides the last of the ice down to the sea, and hops to the boat from there" {
+  var voyage = Voyage.new(81)
+  while voyage.ending is none {
+    if players.stomping_move(voyage) is some(move) { voyage.play(move) }
+    voyage.tick()
+  }
+
+  var effects = Effects.new(voyage), last = voyage.fox.paws
+  expect last.y > 8.0
+  for tick in 1..=40 {
+    effects.tick(voyage)
+    paws = fox_figure(voyage, effects).paws
+    expect (paws - last).length() < 2.5
+    if tick <= 24 {
+      on_grid = finale.berg_pose(voyage, effects).to_grid(paws)
+      expect (on_grid - voyage.berg.pose.to_grid(voyage.fox.paws)).length() < 0.001
+    }
+
+    last = paws
+  }
+}
+
+test "a fish in the last of the ice settles with it" {
+  voyage = players.stomped_about(239)
+  left = voyage.fishes.first_where(each => each.fate is :frozen) else panic("one is left")
+  var effects = Effects.new(voyage), picture = Picture.to_fill(Frame.new((columns, rows)))
+  for _ in 0..40 { effects.tick(voyage) }
+  paint(edit picture, voyage, effects)
+
+  place = finale.berg_pose(voyage, effects).place_of(left.cell)
+  expect (place - voyage.berg.pose.place_of(left.cell)).length() > 3.0
+  (x, y) = camera_for(picture, voyage, effects).pixel_at(place)
+  expect [-1, 0, 1].any(down => picture.get(x, y + down) == sprites.color_of(left.kind))
+}

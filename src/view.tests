@@ -218,7 +218,7 @@ test "two seconds after a rescue, and from then on, the last of the ice is in th
     // The sea's surface is at the bottom of row 11.
     rows = screen_of(edit app, has_colors: false).lines().map(row => "{row}")
     expect not rows[..11].any(row => row.contains("▒"))
-    expect rows[11..14].any(row => row.contains("░"))
+    expect rows[12].contains("░") or rows[12].contains("▒")  // It's dry in a wave's trough.
     expect rows.any(row => row.contains("0 of 7 fish, for 0 points."))
     app.tick()
   }

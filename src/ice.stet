@@ -235,10 +235,9 @@ proof fn on_one_side(whole: Ice, piece: Ice, start: Cell, other: Ice) {
     if piece.has(cell) { other.has(cell) == other.has(start) }
   }
 
+  // If `other` doesn't have the start, the rest does, and so it has the whole piece.
   rest = whole.without(other.cells())
   prove every cell: Cell { rest.has(cell) == (whole.has(cell) and not other.has(cell)) }
-  prove rest.is_broken_cleanly_from(whole)
-  prove if not other.has(start) { piece.is_within(rest) }
 }
 
 // A piece is the same from any of its cells.
@@ -251,10 +250,6 @@ proof fn same_from(whole: Ice, piece: Ice, start: Cell, cell: Cell, limit: Int) 
   } by {
     on_one_side(whole, piece, start, other)
   }
-
-  prove piece.is_piece_of(whole, cell)
-
-  measured_once(whole, piece, cell)
 }
 
 // Returns every piece of fewer than `min_size` cells, or nothing if there are no others.
@@ -283,8 +278,6 @@ pub fn Ice.crumbs(self, min_size: Size) -> List<Cell> {
       same_from(self, @piece_at(cell), cell, seen, min_size - 1)
     }
 
-    prove piece.has(cell) and every seen in piece { @has(seen) }
-
     unseen.remove(piece)
     if piece.size < min_size { crumbs.extend(piece) } else { has_large_piece = true }
   }
@@ -299,8 +292,6 @@ proof fn only_large_left(whole: Ice, left: Ice, piece: Ice, start: Cell, min_siz
   claim piece.size() >= min_size
 
   prove piece.is_broken_cleanly_from(whole)
-
-  measured_once(whole, piece, start)
 }
 
 // There's some ice, and each piece of it has `min_size` cells or more.

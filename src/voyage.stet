@@ -232,6 +232,10 @@ pub fn Voyage.tick(edit self) {
     @berg.lose(with_crumbs(@berg.ice, melted), @fox.paws)
   }
 
+  // The claim on too little ice takes a long search without this step.
+  spec cut = (old @berg.ice).without((old self).melting())
+  prove every cell: Cell { @berg.ice.size() >= 60 or cut.piece_fits(cell, 59) }
+
   was = @berg.pose
   @berg.tick()
   @fox.tick(@berg, was)

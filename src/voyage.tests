@@ -210,11 +210,21 @@ fn Voyage.underfoot(self) -> List<Cell> {
     .filter(cell => @berg.is_dry(cell))
 }
 
-// Takes a step, and checks that it didn't take the ground from under the fox.
-fn Voyage.keeping_ground(edit self, step: fn(edit Voyage)) {
+// Makes a move, and checks that it didn't take the ground from under the fox.
+fn Voyage.play_keeping_ground(edit self, move: Move) {
   ground = @underfoot()
-  step(edit self)
+  @play(move)
   expect ground.is_empty() or ground.any(cell => @berg.ice.has(cell))
+}
+
+// A tick may take that ground only if it's a crumb, and if what's left can carry the fox.
+fn Voyage.tick_keeping_ground(edit self) {
+  (before, ground) = (self, @underfoot())
+  @tick()
+  if ground.is_empty() or ground.any(cell => @berg.ice.has(cell)) { return }
+
+  cut = before.berg.ice.without(before.melting())
+  expect ground.all(cell => cut.piece_at(cell).size() < 60) and @berg.ice.size() >= 60
 }
 
 // Sails to the end, and checks at each tick what the player can see for themselves.
@@ -224,11 +234,11 @@ fn sail(seed: u32, choose: fn(Voyage) -> Move?) -> Voyage {
     (before, score) = (voyage.berg, fish.score(voyage.fishes))
     if choose(voyage) is some(move) {
       glowing = if move is :kick { voyage.ledge() } else { [] }
-      voyage.keeping_ground((edit now) => now.play(move))
+      voyage.play_keeping_ground(move)
       if move is not :stomp { expect voyage.berg.ice == before.ice.without(glowing) }
     }
 
-    voyage.keeping_ground((edit now) => now.tick())
+    voyage.tick_keeping_ground()
     expect fish.score(voyage.fishes) >= score
     expect voyage.fox.paws.y >= -1.0 and voyage.fox.paws.y < 45.0
 
@@ -261,12 +271,20 @@ test "a patient player reaches the shore, and one who plans kicks gets there wit
   expect planned_score >= 30 and planned_score >= patient_score + 10
 }
 
-test "the rules hold whatever keys are pressed" (seed: u32) {
-  set_time_limit(120s)
+fn sail_at_random(seed: u32) -> Voyage {
   moves: List<Move> = [:run(:left), :run(:right), :run(:left), :run(:right), :jump, :kick, :stomp]
   var keys = random.stream(seed, 1)
-  ended = sail(seed, _ => if keys.chance(0.5) { keys.choice(moves) } else { none })
-  expect ended.ticks <= 2400
+  sail(seed, _ => if keys.chance(0.5) { keys.choice(moves) } else { none })
+}
+
+test "the rules hold whatever keys are pressed" (seed: u32) {
+  set_time_limit(120s)
+  expect sail_at_random(seed).ticks <= 2400
+}
+
+test "the voyage goes on when the dry ice that the fox stands on crumbles" {
+  // Six cells melt loose under the fox in the 171st tick.
+  expect sail_at_random(511).ticks > 171
 }
 
 test "a fair wind blows once no fish are left in the ice" {

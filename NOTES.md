@@ -15,6 +15,12 @@ None.
 7. **Melting never ends my voyage for too little ice** while it leaves a piece that could carry the
    fox.
 8. **The forecast says "too little ice" of a blow exactly when it would leave fewer than 60 cells.**
+9. **Each leg of an expedition is sailed once and counted once.** My total is exactly its legs'
+   points, and no key takes back a leg or a rescue.
+10. **An entry leaves the logbook only when five others rank above it,** even if the game is killed
+    or two are running. A logbook that's damaged, or can't be read or written, is left untouched.
+11. **Rules 1 to 8 hold on every leg,** and a single berg plays the same as if there were no
+    expeditions.
 
 ## Other rules
 - The berg floats with 62% of its ice under the water, and a new one starts at rest.
@@ -47,6 +53,18 @@ None.
   the fox swims or jumps to the coast.
 - Reaching the shore scores nothing. Only fish score, and the fox keeps them after a rescue.
 - Once no fish are left in the ice, the berg drifts four times as fast.
-- The best score lasts until the program exits. Nothing is saved.
+- The best score is that of one berg or one leg, and lasts until the program exits. Only the logbook
+  is saved.
 - When a voyage ends, the ice that's left drops or rises to float within two seconds, with its fish
   and a fox that's on it. It doesn't finish a roll. That's only for show, and changes no score.
+- A leg's head start moves the shore and warms the water. Its currents start as its berg's always do.
+- After berg 4294967295 comes berg 0, in an expedition too.
+- The total that I see as I sail counts this leg's fish as they're caught.
+- Only Enter leaves the card between two legs. E does nothing on an expedition's last card.
+- Every expedition that ends is offered to the logbook, even with no points, or the same as another.
+- L reads the logbook afresh each time, so it shows what another game has saved.
+- A save waits up to two seconds for another game's. One that fails isn't tried again.
+- In a warning and a roll, the alarm names the way to run, which is toward the rising side, and its
+  arrows point that way. The forecast's arrow points the way that the berg would roll.
+- At 80 by 24 or more, the title card hides no fish.
+- In 256 colors, the sky and the sea are blue or violet, and only the aurora is greener.

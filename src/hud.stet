@@ -164,9 +164,13 @@ fn alarm(voyage: Voyage) -> Text? {
   match voyage.berg.roll.phase {
     :warning(way, shown) => {
       seconds = (warning_ticks - shown) / ticks_per_second + 1
-      between_arrows(way, "TILTING {way.name.upper_ascii()}! It rolls in {seconds}")
+      rising = way.opposite()
+      between_arrows(
+        rising,
+        "TILTING {way.name.upper_ascii()}! Run {rising.name}. It rolls in {seconds}",
+      )
     }
-    :rolling(way) => between_arrows(way, "ROLLING! Run {way.opposite().name}")
+    :rolling(way) => between_arrows(way.opposite(), "ROLLING! Run {way.opposite().name}")
     :steady if voyage.fox.is_in_sea => "Brrr! Swim back to the ice"
     :steady if voyage.berg.ice.size() < 2 * min_cells => "There isn't much ice left"
     :steady => none

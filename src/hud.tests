@@ -34,8 +34,8 @@ test "a kick does what its forecast said" {
 
   voyage.tick()
   expect alarm(voyage) == match forecast[0] {
-    "Kick: rolls left ◄" => some("◄◄◄ TILTING LEFT! It rolls in 3 ◄◄◄")
-    "Kick: rolls right ►" => some("►►► TILTING RIGHT! It rolls in 3 ►►►")
+    "Kick: rolls left ◄" => some("►►► TILTING LEFT! Run right. It rolls in 3 ►►►")
+    "Kick: rolls right ►" => some("◄◄◄ TILTING RIGHT! Run left. It rolls in 3 ◄◄◄")
     else => none
   }
 }
@@ -108,8 +108,12 @@ test "during a warning, the forecast says whether a kick would call it off" {
 
 test "the alarm counts down, names the side that's going down, and sends the fox to the other" {
   (way, tilting, rolling) = each(
-    (Direction.left, "◄◄◄ TILTING LEFT! It rolls in N ◄◄◄", "◄◄◄ ROLLING! Run right ◄◄◄"),
-    (:right, "►►► TILTING RIGHT! It rolls in N ►►►", "►►► ROLLING! Run left ►►►"),
+    (
+      Direction.left,
+      "►►► TILTING LEFT! Run right. It rolls in N ►►►",
+      "►►► ROLLING! Run right ►►►",
+    ),
+    (:right, "◄◄◄ TILTING RIGHT! Run left. It rolls in N ◄◄◄", "◄◄◄ ROLLING! Run left ◄◄◄"),
   )
   var voyage = players.tipped(way)
   for (seconds, ticks) in [("3", 10), ("2", 20), ("1", 20)] {

@@ -88,11 +88,13 @@ test "the screen tells the story of a voyage" {
   _ = render(edit session, edit app)
   for _ in 0..50 {
     app.tick()
-    expect render(edit session, edit app).text().contains("TILTING LEFT")
+    expect render(edit session, edit app)
+      .text()
+      .contains("►►► TILTING LEFT! Run right. It rolls in")
   }
 
   app.tick()
-  expect render(edit session, edit app).text().contains("ROLLING! Run right")
+  expect render(edit session, edit app).text().contains("►►► ROLLING! Run right ►►►")
 
   while app.mode is :sailing {
     app.obey(:play(:run(:left)))

@@ -7,16 +7,7 @@ import ./voyage { Ending }
 
 pub fn draw(edit frame: Frame, app: App) {
   match app.mode {
-    :title => draw_card(
-      edit frame,
-      "STAY ON THE ICEBERG",
-      [
-        "Old fish are frozen under your berg. Kick off the glowing ledge",
-        "to roll them out of the water, and run over them to dig them out.",
-        "When it tilts, head for the rising side. The sea is very cold.",
-      ],
-      "Press Enter to set sail",
-    )
+    :title => draw_title(edit frame, app)
     :sailing => {}
     :paused => draw_card(edit frame, "Paused", [], "Berg {app.voyage.seed}")
     :over => if app.voyage.ending is some(ending) {
@@ -32,6 +23,26 @@ pub fn draw(edit frame: Frame, app: App) {
   }
 }
 
+// These stay in the sky on each side of the fox, since the fish start under the water.
+fn draw_title(edit frame: Frame, app: App) {
+  draw_card(
+    edit frame,
+    "STAY ON THE ICEBERG",
+    [
+      "Old fish are frozen under",
+      "your berg. Kick off the",
+      "glowing ledge to roll them",
+      "out of the water, and run",
+      "over them to dig them out.",
+      "When it tilts, head for",
+      "the rising side.",
+    ],
+    "The sea is very cold.",
+    :top_left,
+  )
+  draw_card(edit frame, "Berg {app.voyage.seed}", [], "Press Enter to set sail", :top_right)
+}
+
 table headline(ending: Ending) -> Str {
   :shore                       => "LAND!"
   :too_cold or :too_little_ice => "A SOGGY RESCUE"
@@ -43,14 +54,20 @@ table story(ending: Ending) -> Str {
   :too_little_ice => "There's too little ice left to carry a fox."
 }
 
-fn draw_card(edit frame: Frame, title: Str, body: [Str], footer: Str) {
+type Spot = bottom | top_left | top_right
+
+fn draw_card(edit frame: Frame, title: Str, body: [Str], footer: Str, spot: Spot = :bottom) {
   var lines: List<Run> = [Run { text: title, style: Style { ..on_panel(amber), bold: true } }]
   for text in body { lines.push(Run { text, style: on_panel(bright) }) }
   lines.push(Run { text: footer, style: on_panel(faint) })
 
   var width = 0
   for line in lines { width = max(width, line.text.char_count() + 4) }
-  (left, top) = ((frame.columns - width) / 2 - 1, frame.rows - lines.size - 2)
+  (left, top) = match spot {
+    :bottom => ((frame.columns - width) / 2 - 1, frame.rows - lines.size - 2)
+    :top_left => (0, 0)
+    :top_right => (frame.columns - width - 2, 0)
+  }
 
   border = on_panel(faint)
   frame.put(left, top, "╭{"─".repeat(width)}╮", border)

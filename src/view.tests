@@ -1,6 +1,8 @@
 // A Session runs the view with no terminal.
 import extra/tui { Frame }
+import ./fish
 import ./players
+import ./sprites
 import ./voyage { Move, Voyage }
 
 fn render(edit session: ui.Session, edit app: App, has_colors: Bool = true) -> Frame {
@@ -224,4 +226,41 @@ test "two seconds after a rescue, and from then on, the last of the ice is in th
     expect rows.any(row => row.contains("0 of 7 fish, for 0 points."))
     app.tick()
   }
+}
+
+// Each character of the sea, with its colors.
+fn sea_cells(edit app: App, size: (Int, Int)) -> List<List<(Char, tui.Style)>> {
+  var session = ui.Session.new(size)
+  rows = render(edit session, edit app).runs()
+  rows[1..rows.size - 1].map(row => {
+    row.flat_map(run => run.text.char_list().map(letter => (letter, run.style)))
+  })
+}
+
+fn expect_title_hides_no_fish(seed: u32, size: (Int, Int)) {
+  var app = App.new(seed), sailing = sailed_to(seed, 0, _ => none)
+  (title, open_sea) = (sea_cells(edit app, size), sea_cells(edit sailing, size))
+  colors = fish.Kind.all.map(kind => picture.terminal_color(sprites.color_of(kind)))
+  var seen = 0
+  for row, cells in open_sea {
+    for column, (letter, style) in cells {
+      if colors.has(style.color) or colors.has(style.background) {
+        expect title[row][column] == (letter, style)
+        seen += 1
+      }
+    }
+  }
+
+  expect seen >= 7 * 5
+}
+
+test "all seven fish can be seen along with the title card" {
+  var app = App.new(2)
+  screen = screen_of(edit app)
+  expect screen.contains("STAY ON THE ICEBERG") and screen.contains("Berg 2")
+  expect_title_hides_no_fish(2, each((80, 24), (80, 50), (200, 24), (131, 45)))
+}
+
+test "the title card hides no fish on any berg" (seed: u32) {
+  expect_title_hides_no_fish(seed, (80, 24))
 }

@@ -29,7 +29,8 @@ in plain characters. On a huge screen, such as 480 by 135, holding a key can slo
   of a kick or a stomp that would leave too little ice, though you can still make it.
 - When the balance gauge fills, you get two and a half seconds of warning. Head for the rising side.
 - Get near a fish that's above the water to dig it out, or kick it loose. A herring (green) scores
-  1, a salmon (pink) 3 and the golden cod 5. Don't dawdle, since they melt out too.
+  1, a salmon (pink) 3 and the golden cod 5. Don't dawdle, since they melt out too. Without color
+  they're drawn in the letters h, s and c, and the top line has a capital for each one that's caught.
 - When the berg splits, you keep the piece beneath the fox, however small. Mind where you stomp.
   But a melted-off piece that's too small to carry the fox just crumbles, if a large one is left.
 - The boat comes if the fox's warmth runs out in the sea, or there's too little ice to carry it.

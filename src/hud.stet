@@ -30,12 +30,12 @@ pub fn draw_bar(edit frame: Frame, runs: [Run]) {
   frame.put_row(1, 0, runs)
 }
 
-pub fn status(voyage: Voyage, columns: Size) -> List<Run> {
+pub fn status(voyage: Voyage, columns: Size, has_colors: Bool = true) -> List<Run> {
   var runs: List<Run> = [
     run("Score ", faint),
     run("{fish.score(voyage.fishes)}".pad_end(3), bright),
   ]
-  runs.extend(voyage.fishes.map(fish_mark))
+  runs.extend(voyage.fishes.map(each => fish_mark(each, has_colors)))
 
   warmth = 1.0 - F64(voyage.chill) / F64(max_chill)
   runs.push(run("  Warmth ", faint))
@@ -46,10 +46,11 @@ pub fn status(voyage: Voyage, columns: Size) -> List<Run> {
   runs
 }
 
-fn fish_mark(fish: Fish) -> Run {
+fn fish_mark(fish: Fish, has_colors: Bool) -> Run {
+  (letter, color) = (sprites.tone_of(fish.kind).glyph, sprites.color_of(fish.kind))
   match fish.fate {
-    :frozen => run("○", sprites.color_of(fish.kind))
-    :caught => run("●", sprites.color_of(fish.kind))
+    :frozen => run(if has_colors { "○" } else { letter }, color)
+    :caught => if has_colors { run("●", color) } else { run(letter.upper_ascii(), color) }
     :lost => run("·", faint)
   }
 }

@@ -315,3 +315,12 @@ test "the warnings of too little ice are red, and the rest of the forecast isn't
 
   expect colors.size == 2
 }
+
+test "without color, the status line tells the fish apart by their letters" {
+  (wait, ticks, line) = each((120, 5, "Score 1  hhscshH"), (0, 12, "Score 0  hhscsh·"))
+  var voyage = players.tipped(:left)
+  for _ in 0..wait { voyage.tick() }
+  voyage.run_for(:right, ticks)
+  voyage.play(:kick)
+  expect status(voyage, 80, has_colors: false).map(part => part.text).join("").starts_with(line)
+}

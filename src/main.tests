@@ -83,3 +83,15 @@ test "with NO_COLOR, a stomp that would leave too little ice is still warned of"
   expect main() == 0 and Stdout.out.contains("░")
   expect last_screen().contains("Stomp: too little ice!")
 }
+
+test "with NO_COLOR, a herring, a salmon and the cod each look different beside the title card" {
+  run_as_written()
+  Env.arguments = ["2"]
+  Env.vars["TERM"] = "xterm-256color"
+  Env.vars["NO_COLOR"] = "1"
+  Stdin.after(1s, "q")
+  expect main() == 0
+  for text in ["STAY ON THE ICEBERG", "hhscshh", "hhhh", "ssss", "cccc"] {
+    expect last_screen().contains(text)
+  }
+}

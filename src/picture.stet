@@ -26,6 +26,9 @@ pub table Tone | glyph: Str {
   sunken       | "░"
   ground       | "▒"
   marked       | "/"
+  herring      | "h"
+  salmon       | "s"
+  golden_cod   | "c"
   figure       | "█"
 }
 

@@ -23,4 +23,5 @@ test plain_glyph {
   :marked, :sunken => "/"
   :figure, :ground => "▀"
   :open, :figure   => "▄"
+  :salmon, :marked => "s"
 }

@@ -41,7 +41,8 @@ pub fn paint(edit picture: Picture, voyage: Voyage, effects: Effects) {
   for fish in voyage.fishes {
     if fish.fate is not :frozen { continue }
     base = berg_pose.place_of(fish.cell) - vec2(0.0, 1.0)
-    sprites.stamp(edit picture, camera, sprites.fish(fish.kind), base, :right)
+    tone = sprites.tone_of(fish.kind)
+    sprites.stamp(edit picture, camera, sprites.fish(fish.kind), base, :right, tone)
   }
 
   if voyage.ending is none { paint_warning(edit picture, camera, voyage.berg.roll.phase) }

@@ -69,7 +69,7 @@ test "the picture shows the ice where it is, before, during and after a roll" {
   for row, line in frame.text().lines() {
     for column, glyph in line.pad_end(columns).char_list() {
       // A sprite may hide the ice, and the ice's edge and the waves may fall either way.
-      if "█▀▄".contains("{glyph}") { continue }
+      if "█▀▄hsc".contains("{glyph}") { continue }
       middle = vec2(F64(column) - 39.5, 21.0 - 2.0 * F64(row))
       around = List
         .filled_by(25, at => {
@@ -185,4 +185,22 @@ test "a fish in the last of the ice settles with it" {
   expect (place - voyage.berg.pose.place_of(left.cell)).length() > 3.0
   (x, y) = camera_for(picture, voyage, effects).pixel_at(place)
   expect [-1, 0, 1].any(down => picture.get(x, y + down) == sprites.color_of(left.kind))
+}
+
+test "without color, each kind of fish is drawn in its own letter, and nothing else is" {
+  var frame = Frame.new((columns, rows))
+  picture = painted(Voyage.new(2))
+  picture.draw(edit frame, has_colors: false)
+  (kind, letter) = each((fish.Kind.herring, 'h'), (:salmon, 's'), (:golden_cod, 'c'))
+  inks = [sprites.color_of(kind), 0x2a1410]  // The second is its eye.
+  var seen = 0
+  for row, line in frame.text().lines() {
+    for column, glyph in line.char_list() {
+      if glyph != Char(letter) { continue }
+      expect [0, 1].any(half => inks.any(ink => picture.get(column, 2 * row + half) == ink))
+      seen += 1
+    }
+  }
+
+  expect seen >= 6
 }

@@ -2,13 +2,20 @@
 import ./balance { Direction }
 import ./camera { Camera }
 import ./fish { Kind }
-import ./picture { Color, Picture }
+import ./picture { Color, Picture, Tone }
 import ./pose { Point, whole }
 
 pub table color_of(kind: Kind) -> Color {
   :herring    => 0x52e070
   :salmon     => 0xff5d78
   :golden_cod => 0xffc400
+}
+
+// Without color, each kind of fish is drawn in a letter of its own.
+pub table tone_of(kind: Kind) -> Tone {
+  :herring    => :herring
+  :salmon     => :salmon
+  :golden_cod => :golden_cod
 }
 
 table ink(letter: u8) -> Color? {
@@ -130,7 +137,14 @@ pub const spruce = """
   """
 
 // Stands a sprite on `base`, which is the middle of its bottom edge.
-pub fn stamp(edit picture: Picture, camera: Camera, sprite: Str, base: Point, facing: Direction) {
+pub fn stamp(
+  edit picture: Picture,
+  camera: Camera,
+  sprite: Str,
+  base: Point,
+  facing: Direction,
+  tone: Tone = :figure,
+) {
   scale = max(whole(camera.zoom + 0.5), 1)
   rows = sprite.lines()
   (middle, bottom) = camera.pixel_at(base)
@@ -140,7 +154,7 @@ pub fn stamp(edit picture: Picture, camera: Camera, sprite: Str, base: Point, fa
       left = middle + facing.sign * (column - letters.size / 2) * scale - scale / 2
       top = bottom + 1 - (rows.size - row) * scale
       for y in top..top + scale {
-        for x in left..left + scale { picture.set(x, y, color, :figure) }
+        for x in left..left + scale { picture.set(x, y, color, tone) }
       }
     }
   }

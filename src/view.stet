@@ -24,7 +24,7 @@ pub fn show(edit app: App, has_colors: Bool = true) {
   })
 
   ui.canvas(height: :fixed(1), (edit frame) => {
-    hud.draw_bar(edit frame, hud.status(app.voyage, frame.columns))
+    hud.draw_bar(edit frame, hud.status(app.voyage, frame.columns, has_colors))
   })
 
   ui.canvas((edit frame) => draw_sea(edit frame, app, has_colors))

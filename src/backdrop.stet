@@ -1,7 +1,7 @@
 // Paints the polar night and the sea.
 import shading
 import ./camera { Camera }
-import ./picture { Color, Picture, mix }
+import ./picture { Color, Picture, difference, mix }
 import ./pose { Point, whole }
 
 const zenith = 0x0a1030
@@ -11,6 +11,16 @@ const starlight = 0xaab6e0
 const shallows = 0x0e2e68
 const depths = 0x04122b
 const foam = 0x6fb3d2
+
+// Of a terminal's 256 colors, the nearest to a dark blue is a grey. So the sky and the sea choose
+// from just these: two blues, three violets and the aurora's teal.
+const night_colors: List<Color> = [0x00005f, 0x000087, 0x5f0087, 0x5f5faf, 0x8787d7, 0x005f5f]
+
+// Even the darkest of those is bright for the night, so a color is made bluer before it's matched.
+pub fn in_256_colors(color: Color) -> Color {
+  bluer = mix(color, 0x0000ff, 0.12)
+  night_colors.min_by(each => difference(each, bluer)) else panic("there are six")
+}
 
 pub fn paint(edit picture: Picture, camera: Camera, seconds: F64) {
   for x in 0..picture.width {

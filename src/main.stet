@@ -23,14 +23,13 @@ const time_to_stop = 5s
 // Takes over the terminal, runs the view until it ends, and then puts the terminal back.
 fn run_on_screen(edit app: App) -> ui.Ending {
   (ending, received) = terminal.full_screen(time_to_stop, screen => with ScreenIo = screen.io() {
-    // Sixteen colors can't tell the sunken ice from the sea, so the picture does better with none.
-    has_colors = ScreenIo.palette() is :ansi256 | :true_color
-    palette: ColorSupport? = if has_colors { none } else { :no_color }
+    offered = ScreenIo.palette()
+    palette: ColorSupport? = if view.has_colors(offered) { none } else { :no_color }
     ui.run(
       edit app,
       ui.Options { uses_mouse: false, uses_alt: false, palette },
       (edit draft, edit provider) => with ui.View = edit provider {
-        view.show(edit draft, has_colors)
+        view.show(edit draft, offered)
       },
     )
   })

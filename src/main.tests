@@ -12,11 +12,13 @@ with Env = FakeEnv.new(),
   Terminal = FakeTerminal.new()
 
 // What was showing just before the terminal was put back.
-fn last_screen() -> Text {
+fn last_frame() -> tui.Frame {
   var screen = tui.Pane.new(80, 24, 0)
   _ = screen.push(Stdout.out[..Stdout.out.find_bytes("\x1b[?1049l") else panic("it's put back")])
-  screen.frame(0).text()
+  screen.frame(0)
 }
+
+fn last_screen() -> Text { last_frame().text() }
 
 test "q quits, and the terminal is put back" {
   // If the q were lost, the program would rightly keep running.
@@ -94,4 +96,34 @@ test "with NO_COLOR, a herring, a salmon and the cod each look different beside 
   for text in ["STAY ON THE ICEBERG", "hhscshh", "hhhh", "ssss", "cccc"] {
     expect last_screen().contains(text)
   }
+}
+
+// The background of each row of the picture, at its right edge.
+fn backgrounds() -> List<tui.Color> {
+  last_frame().runs()[1..23].map(row => (row.last() else panic("it's painted")).style.background)
+}
+
+test "in 256 colors, the sky and the deep sea are blue or violet" {
+  run_as_written()
+  Env.arguments = ["2"]
+  Env.vars["TERM"] = "xterm-256color"
+  Stdin.after(500ms, "\r")
+  Stdin.after(each(1s, 3s), "q")
+  expect main() == 0
+  for row, background in backgrounds() {
+    // Colors 16 to 231 have six levels each of red, green and blue, and the rest are greys.
+    :numbered(number) = background else panic("row {row} isn't in 256 colors")
+    expect 16 <= number <= 231
+    (red, green, blue) = ((number - 16) / 36, (number - 16) / 6 % 6, (number - 16) % 6)
+    is_aurora = row < 6 and (red, green, blue) == (0, 1, 1)
+    expect (blue > red and blue > green) or is_aurora
+  }
+}
+
+test "with all colors, the deep sea keeps its own dark blue" {
+  run_as_written()
+  Env.vars["TERM"] = "xterm-256color"
+  Env.vars["COLORTERM"] = "truecolor"
+  Stdin.after(1s, "q")
+  expect main() == 0 and backgrounds()[21] == :rgb(4, 20, 48)
 }

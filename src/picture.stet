@@ -15,6 +15,11 @@ pub fn mix(from: Color, to: Color, amount: F64) -> Color {
   mixed
 }
 
+// The square of how far apart two colors are.
+pub fn difference(one: Color, other: Color) -> Int {
+  [16, 8, 0].sum(shift => (Int(u8.wrap(one >> shift)) - Int(u8.wrap(other >> shift))).pow(2))
+}
+
 pub fn terminal_color(color: Color) -> tui.Color {
   :rgb(u8.wrap(color >> 16), u8.wrap(color >> 8), u8.wrap(color))
 }
@@ -56,6 +61,13 @@ pub fn Picture.blend(edit self, x: Int, y: Int, color: Color, tone: Tone, opacit
   edit pixel = @pixels[y * @width + x]
   pixel.color = mix(pixel.color, color, opacity)
   if opacity > 0.5 { pixel.tone = tone }
+}
+
+// Repaints the sky and the sea, and leaves what's in front of them.
+pub fn Picture.recolor_open(edit self, recolor: fn(Color) -> Color) {
+  for edit pixel in @pixels {
+    if pixel.tone is :open { pixel.color = recolor(pixel.color) }
+  }
 }
 
 pub fn Picture.draw(self, edit frame: Frame, has_colors: Bool) {

@@ -1,7 +1,9 @@
 // What the screen shows, and what each key does.
+import colors { ColorSupport }
 import extra/term_ui as ui
 import extra/tui { Frame, Key }
 import ./app { App, Command, Mode }
+import ./backdrop
 import ./cards
 import ./hud
 import ./picture { Picture }
@@ -9,7 +11,7 @@ import ./scene
 import ./voyage { ticks_per_second }
 
 // This runs again after every key or timer, so it changes the state only inside a handler.
-pub fn show(edit app: App, has_colors: Bool = true) {
+pub fn show(edit app: App, palette: ColorSupport = :true_color) {
   // The game ticks only on a timer of 50 ms, and once for each beat, so 50 ticks of warning take
   // two and a half seconds.
   claim before App.tick(_) { last ui.every(_, period) returned true and period == 50ms }
@@ -24,15 +26,18 @@ pub fn show(edit app: App, has_colors: Bool = true) {
   })
 
   ui.canvas(height: :fixed(1), (edit frame) => {
-    hud.draw_bar(edit frame, hud.status(app.voyage, frame.columns, has_colors))
+    hud.draw_bar(edit frame, hud.status(app.voyage, frame.columns, has_colors(palette)))
   })
 
-  ui.canvas((edit frame) => draw_sea(edit frame, app, has_colors))
+  ui.canvas((edit frame) => draw_sea(edit frame, app, palette))
   ui.canvas(
     height: :fixed(1),
     (edit frame) => hud.draw_bar(edit frame, hud.key_list(key_help(app.mode))),
   )
 }
+
+// Sixteen colors can't tell the sunken ice from the sea, so the picture does better with none.
+pub fn has_colors(palette: ColorSupport) -> Bool { palette is :ansi256 | :true_color }
 
 fn command_for(key: Key) -> Command? {
   match key {
@@ -63,10 +68,11 @@ fn key_help(mode: Mode) -> List<(Str, Str)> {
   }
 }
 
-fn draw_sea(edit frame: Frame, app: App, has_colors: Bool) {
+fn draw_sea(edit frame: Frame, app: App, palette: ColorSupport) {
   var picture = Picture.to_fill(frame)
   scene.paint(edit picture, app.voyage, app.effects)
-  picture.draw(edit frame, has_colors)
+  if palette is :ansi256 { picture.recolor_open(backdrop.in_256_colors) }
+  picture.draw(edit frame, has_colors(palette))
   if app.mode is not :title {
     hud.draw_notices(edit frame, picture, app.voyage, app.effects)
   }

@@ -6,7 +6,8 @@ import ./sprites
 import ./voyage { Move, Voyage }
 
 fn render(edit session: ui.Session, edit app: App, has_colors: Bool = true) -> Frame {
-  session.render((edit provider) => with ui.View = edit provider { show(edit app, has_colors) })
+  palette: ColorSupport = if has_colors { :true_color } else { :no_color }
+  session.render((edit provider) => with ui.View = edit provider { show(edit app, palette) })
 }
 
 test "a screen of any size can be drawn" {
@@ -240,11 +241,11 @@ fn sea_cells(edit app: App, size: (Int, Int)) -> List<List<(Char, tui.Style)>> {
 fn expect_title_hides_no_fish(seed: u32, size: (Int, Int)) {
   var app = App.new(seed), sailing = sailed_to(seed, 0, _ => none)
   (title, open_sea) = (sea_cells(edit app, size), sea_cells(edit sailing, size))
-  colors = fish.Kind.all.map(kind => picture.terminal_color(sprites.color_of(kind)))
+  inks = fish.Kind.all.map(kind => picture.terminal_color(sprites.color_of(kind)))
   var seen = 0
   for row, cells in open_sea {
     for column, (letter, style) in cells {
-      if colors.has(style.color) or colors.has(style.background) {
+      if inks.has(style.color) or inks.has(style.background) {
         expect title[row][column] == (letter, style)
         seen += 1
       }

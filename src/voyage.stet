@@ -26,12 +26,16 @@ pub const max_chill = 6 * ticks_per_second * chill_per_swim_tick
 // A berg with fewer cells than this can't carry the fox.
 pub const min_cells = 60
 
+// How far along its way a berg starts.
+pub type HeadStart = Size where it < distance_to_shore
+
 pub type Ending = shore | too_cold | too_little_ice
 
 pub type Move = run(Direction) | jump | kick | stomp
 
 pub type Voyage {
   pub readonly seed: u32,
+  pub readonly head_start: HeadStart = 0,
   pub readonly berg: Berg,
   pub readonly fox: Fox,
   pub readonly fishes: List<Fish>,
@@ -41,15 +45,17 @@ pub type Voyage {
   pub readonly ending: Ending? = none,
   rng: Rng,
 }
-  // Every voyage is over within two minutes.
-  claim @ticks <= @distance and (@distance < 2400 or @ending is not none)
+  // Every voyage is over within two minutes, less its head start.
+  claim @head_start + @ticks <= @distance <= 2400 and (@distance < 2400 or @ending is not none)
   // No fish is left waiting in ice that's gone.
   claim every each in @fishes { each.fate is not :frozen or @berg.ice.has(each.cell) }
   claim every method { is_fair_change(old self, self) }
 
 // What any tick or move may do. These are the rules in NOTES.md.
 spec fn is_fair_change(before: Voyage, after: Voyage) -> Bool {
-  after.berg.ice.is_within(before.berg.ice)
+  after.seed == before.seed
+    and after.head_start == before.head_start
+    and after.berg.ice.is_within(before.berg.ice)
     and (after.berg.roll == before.berg.roll
       or (roll.is_fairly_warned(before.berg.roll, after.berg.roll)
         and after.berg.follows_its_ice(before.berg.roll)))
@@ -133,11 +139,11 @@ fn with_crumbs(ice: Ice, melted: [Cell]) -> List<Cell> {
   if melted.is_empty() { [] } else { melted + ice.without(melted).crumbs(min_cells) }
 }
 
-pub fn Voyage.new(seed: u32) -> Voyage {
+pub fn Voyage.new(seed: u32, head_start: HeadStart = 0) -> Voyage {
   var rng = random.new(seed)
   berg = Berg.new(shape.carve(edit rng))
   fishes = fish.freeze_into(berg, edit rng)
-  Voyage { seed, fox: Fox.new(berg, 0.0), berg, fishes, rng }
+  Voyage { seed, head_start, distance: head_start, fox: Fox.new(berg, 0.0), berg, fishes, rng }
 }
 
 pub fn Voyage.seconds(self) -> F64 { F64(@ticks) / F64(ticks_per_second) }

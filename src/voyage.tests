@@ -453,3 +453,24 @@ test "an idle fox outlasts the crumb on each of the other bergs where it didn't"
   for _ in 0..ticks { voyage.tick() }
   expect voyage.ending is none and voyage.berg.ice.size() > 300
 }
+
+test "a head start leaves the berg, its fish and its currents as they are, but the sea is warmer" {
+  (plain, ahead) = (Voyage.new(4), Voyage.new(4, each(300, 1200)))
+  expect ahead.berg.ice == plain.berg.ice and ahead.fishes == plain.fishes
+  expect ahead.current() == plain.current() and ahead.fox == plain.fox and ahead.chill == 0
+
+  var later = copy plain
+  for _ in 0..ahead.head_start { later.tick() }
+  expect ahead.warmth() == later.warmth() and ahead.warmth() > plain.warmth()
+  expect ahead.coast_x() == later.coast_x()
+}
+
+test "a voyage with a head start reaches the shore that much sooner" {
+  var voyage = Voyage.new(4, 600)
+  while voyage.ending is none {
+    if players.patient_move(voyage) is some(move) { voyage.play(move) }
+    voyage.tick()
+  }
+
+  expect voyage.ending == :shore and voyage.ticks == 1800
+}

@@ -1,25 +1,47 @@
 // The state of the whole program, and what each command does to it. It knows nothing about the
 // screen.
 import ./effects { Effects }
+import ./expedition { Expedition, Leg }
 import ./fish
 import ./voyage { Move, Voyage }
 
-pub type Mode = title | sailing | paused | over
+// `over` is the end of a single berg. An expedition's legs end in one of the last two.
+pub type Mode = title | sailing | paused | over | between_legs | expedition_over
 
-// `proceed` sets sail, resumes or goes on to the next berg. `retry` starts the same berg again.
-pub type Command = play(Move) | pause | proceed | retry
+// `proceed` sets sail, resumes or goes on from a card. `retry` starts the same berg or expedition
+// again, and `embark` starts an expedition.
+pub type Command = play(Move) | pause | proceed | retry | embark
 
 pub type App {
   pub readonly mode: Mode = :title,
   pub readonly voyage: Voyage,
   pub readonly effects: Effects,
+  // The one that the voyage is a leg of.
+  pub readonly expedition: Expedition? = none,
   // Of the voyages that have ended since the program started.
   pub readonly best_score: Int = 0,
 }
-  // The end card is up exactly when the voyage is over, and its score has been counted by then.
-  claim (@mode is :over) == (@voyage.ending is not none)
-  claim @mode is not :over or @best_score >= fish.haul(@voyage.fishes)
+  // An end card is up exactly when the voyage is over, and its score has been counted by then.
+  claim (@mode is :over | :between_legs | :expedition_over) == (@voyage.ending is not none)
+  claim @voyage.ending is none or @best_score >= fish.haul(@voyage.fishes)
   claim every method { @best_score >= old @best_score }
+  claim match @expedition {
+    none => @voyage.head_start == 0 and @mode is not :between_legs | :expedition_over
+    some(expedition) => @mode is not :title | :over
+      and (@mode is :expedition_over) == (expedition.outcome is not none)
+      and is_latest_leg(@voyage, expedition)
+  }
+
+// The voyage is the leg after those that are counted until it ends, and then it's the last of them.
+spec fn is_latest_leg(voyage: Voyage, expedition: Expedition) -> Bool {
+  earlier = expedition.legs.size - if voyage.ending is none { 0 } else { 1 }
+  earlier >= 0
+    and Int(voyage.seed) == (Int(expedition.first_berg) + earlier) % 4294967296
+    and voyage.head_start == 300 * earlier
+    and (voyage.ending is none
+      or (voyage.ending == expedition.legs[earlier].ending
+        and fish.haul(voyage.fishes) == expedition.legs[earlier].points))
+}
 
 pub fn App.new(seed: u32) -> App {
   voyage = Voyage.new(seed)
@@ -43,8 +65,21 @@ pub fn App.obey(edit self, command: Command) {
   // Only a move touches a voyage that's under way, and no command uses up its time.
   claim match (old @mode, command) {
     (:sailing, :play(move)) => identical(@voyage, after_move(old @voyage, move))
-    (:over, :proceed) | (:over | :paused, :retry) => @voyage.ticks == 0 and @mode is :sailing
+    (:paused, :retry) if old @expedition is not none => identical(self, old self)
+    (:over | :between_legs, :proceed)
+      | (:over | :paused | :expedition_over, :retry)
+      | (:title | :over, :embark) => @voyage.ticks == 0 and @mode is :sailing
+    (:expedition_over, :proceed) => @mode is :title and @voyage.seed == old @voyage.seed +% 1
     else => identical(@voyage, old @voyage)
+  }
+
+  // No key takes back a leg or a rescue, and a new expedition has none.
+  claim match (old @mode, command) {
+    (:title | :over, :embark) => @expedition == Expedition.new(old @voyage.seed)
+    (:expedition_over, :retry) =>
+      @expedition == (old @expedition).map(was => Expedition.new(was.first_berg))
+    (:expedition_over, :proceed) => @expedition is none
+    else => @expedition == old @expedition
   }
 
   match (@mode, command) {
@@ -55,7 +90,16 @@ pub fn App.obey(edit self, command: Command) {
     (:sailing, :pause) => @mode = :paused
     (:title, :proceed | :play(:jump)) | (:paused, :proceed | :pause) => @mode = :sailing
     (:over, :proceed) => @set_sail(@voyage.seed +% 1)
-    (:over | :paused, :retry) => @set_sail(@voyage.seed)
+    (:over | :paused, :retry) if @expedition is none => @set_sail(@voyage.seed)
+    (:title | :over, :embark) => @sail_next_leg(Expedition.new(@voyage.seed))
+    (:between_legs, :proceed) => if @expedition is some(expedition) { @sail_next_leg(expedition) }
+    (:expedition_over, :retry) => if @expedition is some(expedition) {
+      @sail_next_leg(Expedition.new(expedition.first_berg))
+    }
+    (:expedition_over, :proceed) => self = App {
+      ..App.new(@voyage.seed +% 1),
+      best_score: @best_score,
+    }
     else => {}
   }
 }
@@ -64,20 +108,45 @@ fn App.set_sail(edit self, seed: u32) {
   self = App { ..App.new(seed), mode: :sailing, best_score: @best_score }
 }
 
+fn App.sail_next_leg(edit self, expedition: Expedition) {
+  voyage = expedition.next_voyage()
+  self = App {
+    mode: :sailing,
+    effects: Effects.new(voyage),
+    voyage,
+    expedition,
+    best_score: @best_score,
+  }
+}
+
 pub fn App.tick(edit self) {
   claim identical(
     @voyage,
     if old @mode is :sailing { after_tick(old @voyage) } else { old @voyage },
   )
   claim @best_score == old @best_score
-    or (@mode is :over and @best_score == fish.haul(@voyage.fishes))
+    or (@voyage.ending is not none and @best_score == fish.haul(@voyage.fishes))
+
+  // A leg is counted in the tick that ends it, and in no other.
+  claim match (old @expedition, @expedition) {
+    (some(was), some(now)) if old @mode is :sailing and @voyage.ending is not none => now.first_berg
+        == was.first_berg
+      and now.legs.size == was.legs.size + 1
+      and now.legs[..was.legs.size] == was.legs
+    else => @expedition == old @expedition
+  }
 
   if @mode is :paused { return }
   if @mode is :sailing { @voyage.tick() }
   @effects.tick(@voyage)
 
-  if @voyage.ending is not none {
+  if @mode is :sailing and @voyage.ending is some(ending) {
+    points = fish.score(@voyage.fishes)
+    @best_score = max(@best_score, points)
     @mode = :over
-    @best_score = max(@best_score, fish.score(@voyage.fishes))
+    if edit @expedition is some(expedition) {
+      expedition.finish_leg(Leg { ending, points })
+      @mode = if expedition.outcome is none { :between_legs } else { :expedition_over }
+    }
   }
 }

@@ -1,6 +1,7 @@
 // The cards that lie over the sea before a voyage, in a pause and at the end.
 import extra/tui { Frame, Run, Style }
 import ./app { App }
+import ./expedition { goal_after, leg_count }
 import ./fish
 import ./hud { amber, bright, faint, on_panel }
 import ./voyage { Ending }
@@ -10,16 +11,36 @@ pub fn draw(edit frame: Frame, app: App) {
     :title => draw_title(edit frame, app)
     :sailing => {}
     :paused => draw_card(edit frame, "Paused", [], "Berg {app.voyage.seed}")
-    :over => if app.voyage.ending is some(ending) {
-      fishes = app.voyage.fishes
-      haul = "{fish.count(fishes, :caught)} of {fishes.size} fish, for {fish.score(fishes).with_noun("point", "points")}."
-      draw_card(
-        edit frame,
-        headline(ending),
-        [story(ending), haul],
-        "Berg {app.voyage.seed}   Best score {app.best_score}",
-      )
+    :over | :between_legs | :expedition_over => if app.voyage.ending is some(ending) {
+      draw_end(edit frame, app, ending)
     }
+  }
+}
+
+fn draw_end(edit frame: Frame, app: App, ending: Ending) {
+  fishes = app.voyage.fishes
+  haul = "{fish.count(fishes, :caught)} of {fishes.size} fish, for {fish.score(fishes).with_noun("point", "points")}."
+  footer = "Berg {app.voyage.seed}   Best score {app.best_score}"
+  trip = app.expedition
+    else return draw_card(edit frame, headline(ending), [story(ending), haul], footer)
+
+  (sailed, total) = (trip.legs.size, trip.total())
+  if trip.outcome is some(outcome) {
+    points = trip.legs.map(leg => "{leg.points}").join(" + ")
+    draw_card(
+      edit frame,
+      outcome.headline,
+      [story(ending), "Legs: {points}", "Total {total}"],
+      footer,
+    )
+  } else {
+    next = "Total {total}. The goal after leg {sailed + 1} is {goal_after(sailed + 1)}."
+    draw_card(
+      edit frame,
+      "Leg {sailed} of {leg_count}: {headline(ending)}",
+      [story(ending), haul, next],
+      footer,
+    )
   }
 }
 
@@ -40,7 +61,13 @@ fn draw_title(edit frame: Frame, app: App) {
     "The sea is very cold.",
     :top_left,
   )
-  draw_card(edit frame, "Berg {app.voyage.seed}", [], "Press Enter to set sail", :top_right)
+  draw_card(
+    edit frame,
+    "Berg {app.voyage.seed}",
+    ["Press Enter to set sail,", "or E for an expedition"],
+    "of five bergs.",
+    :top_right,
+  )
 }
 
 table headline(ending: Ending) -> Str {

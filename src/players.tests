@@ -1,5 +1,6 @@
 // Players of different skill, for tests that sail whole voyages.
 import random
+import ./app { App }
 import ./balance { Direction }
 import ./fox { Fox }
 import ./ice { Ice }
@@ -118,4 +119,12 @@ pub fn stomped_about(seed: u32, stream: Int = 1) -> Voyage {
   }
 
   voyage
+}
+
+// Plays the app's voyage to its end.
+pub fn sail_out(edit app: App, choose: fn(Voyage) -> Move?) {
+  while app.mode is :sailing {
+    if choose(app.voyage) is some(move) { app.obey(:play(move)) }
+    app.tick()
+  }
 }

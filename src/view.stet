@@ -2,7 +2,7 @@
 import colors { ColorSupport }
 import extra/term_ui as ui
 import extra/tui { Frame, Key }
-import ./app { App, Command, Mode }
+import ./app { App, Command }
 import ./backdrop
 import ./cards
 import ./hud
@@ -32,7 +32,7 @@ pub fn show(edit app: App, palette: ColorSupport = :true_color) {
   ui.canvas((edit frame) => draw_sea(edit frame, app, palette))
   ui.canvas(
     height: :fixed(1),
-    (edit frame) => hud.draw_bar(edit frame, hud.key_list(key_help(app.mode))),
+    (edit frame) => hud.draw_bar(edit frame, hud.key_list(key_help(app))),
   )
 }
 
@@ -49,12 +49,13 @@ fn command_for(key: Key) -> Command? {
     :escape | :char('p' | 'P') => :pause
     :enter => :proceed
     :char('r' | 'R') => :retry
+    :char('e' | 'E') => :embark
     else => none
   }
 }
 
-fn key_help(mode: Mode) -> List<(Str, Str)> {
-  match mode {
+fn key_help(app: App) -> List<(Str, Str)> {
+  match app.mode {
     :title | :sailing => [
       ("← →", "run"),
       ("↑", "jump"),
@@ -63,8 +64,14 @@ fn key_help(mode: Mode) -> List<(Str, Str)> {
       ("P", "pause"),
       ("Q", "quit"),
     ]
+    :paused if app.expedition is not none => [
+      ("P", "carry on"),
+      ("Q", "quit, and abandon the expedition"),
+    ]
     :paused => [("P", "carry on"), ("R", "start this berg again"), ("Q", "quit")]
-    :over => [("Enter", "next berg"), ("R", "this berg again"), ("Q", "quit")]
+    :over => [("Enter", "next berg"), ("R", "this berg again"), ("E", "expedition"), ("Q", "quit")]
+    :between_legs => [("Enter", "next leg"), ("Q", "quit, and abandon the expedition")]
+    :expedition_over => [("Enter", "title card"), ("R", "this expedition again"), ("Q", "quit")]
   }
 }
 

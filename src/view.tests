@@ -58,6 +58,8 @@ test command_for {
   :enter     => :proceed
   :char('r') => :retry
   :char('R') => :retry
+  :char('e') => :embark
+  :char('E') => :embark
   :char('z') => none
 }
 
@@ -264,4 +266,42 @@ test "all seven fish can be seen along with the title card" {
 
 test "the title card hides no fish on any berg" (seed: u32) {
   expect_title_hides_no_fish(seed, (80, 24))
+}
+
+// Types these keys, and returns the screen.
+fn press(edit app: App, keys: Str) -> Text {
+  var session = ui.Session.new((80, 24))
+  session.send_keys(keys)
+  render(edit session, edit app).text()
+}
+
+fn expect_all(screen: Str, texts: [Str]) {
+  for text in texts { expect screen.contains(text) }
+}
+
+fn key_line(screen: Str) -> Text { screen.lines()[23].trim() }
+
+test "the cards tell of an expedition on which the chipping player is rescued twice" {
+  var app = App.new(2)
+  expect press(edit app, "").contains("E for an expedition")
+  _ = press(edit app, "e")
+  players.sail_out(edit app, players.chipping_move)
+  var screen = press(edit app, "")
+  expect_all(screen, [
+    "Leg 1 of 5: A SOGGY RESCUE",
+    "fish, for 10 points.",
+    "Total 10. The goal after leg 2 is 12.",
+  ])
+  expect key_line(screen) == "Enter next leg   Q quit, and abandon the expedition"
+
+  screen = press(edit app, "\rp")
+  expect_all(screen, ["Paused", "Berg 3"])
+  expect key_line(screen) == "P carry on   Q quit, and abandon the expedition"
+
+  _ = press(edit app, "p")
+  players.sail_out(edit app, players.chipping_move)
+  screen = press(edit app, "")
+  expect_all(screen, ["RESCUED TWICE", "Legs: 10 + 13 ", "Total 23", "Best score 13"])
+  expect key_line(screen) == "Enter title card   R this expedition again   Q quit"
+  expect_all(press(edit app, "\r"), ["STAY ON THE ICEBERG", "Berg 4 "])
 }

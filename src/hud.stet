@@ -3,6 +3,7 @@ import extra/tui { Frame, Run, Style }
 import ./balance { Direction, Lean }
 import ./berg
 import ./effects { Effects }
+import ./expedition { Expedition, goal_after, leg_count }
 import ./fish { Fish }
 import ./ice { Ice }
 import ./kick
@@ -93,6 +94,29 @@ pub fn draw_notices(edit frame: Frame, picture: Picture, voyage: Voyage, effects
     style = Style { ..on_panel(amber), bold: true, reverse: true }
     frame.put((frame.columns - text.char_count()) / 2 - 1, 0, " {text} ", style)
   }
+}
+
+// This goes in the top left corner, below the row that the alarm takes.
+pub fn draw_expedition(edit frame: Frame, expedition: Expedition, voyage: Voyage) {
+  for row, line in expedition_lines(expedition, voyage) {
+    frame.put(0, 1 + row, " {line.text}".pad_end(15), on_panel(line.color))
+  }
+}
+
+// For a leg that's under way, whose fish aren't in the expedition's total yet.
+fn expedition_lines(expedition: Expedition, voyage: Voyage) -> List<Line> {
+  leg = expedition.legs.size + 1
+  (total, goal) = (expedition.total() + fish.score(voyage.fishes), goal_after(leg))
+  [
+    Line { text: "Leg {leg} of {leg_count}", color: bright },
+    Line { text: "Total {total}", color: bright },
+    Line { text: "Goal {goal}", color: if total < goal { amber } else { faint } },
+    if expedition.rescues() == 0 {
+      Line { text: "No rescue yet", color: faint }
+    } else {
+      Line { text: "Rescued once", color: red }
+    },
+  ]
 }
 
 // The bar reaches an arrow at the lean that starts a warning.

@@ -84,5 +84,9 @@ fn draw_sea(edit frame: Frame, app: App, palette: ColorSupport) {
     hud.draw_notices(edit frame, picture, app.voyage, app.effects)
   }
 
+  if app.mode is :sailing | :paused and app.expedition is some(expedition) {
+    hud.draw_expedition(edit frame, expedition, app.voyage)
+  }
+
   cards.draw(edit frame, app)
 }

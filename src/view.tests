@@ -305,3 +305,32 @@ test "the cards tell of an expedition on which the chipping player is rescued tw
   expect key_line(screen) == "Enter title card   R this expedition again   Q quit"
   expect_all(press(edit app, "\r"), ["STAY ON THE ICEBERG", "Berg 4 "])
 }
+
+test "on a leg, the screen shows the leg, the total so far, the goal and any rescue" {
+  var app = App.new(2)
+  expect_all(press(edit app, "e"), ["Leg 1 of 5", "Total 0 ", "Goal 5 ", "No rescue yet"])
+  players.sail_out(edit app, players.chipping_move)
+  expect_all(press(edit app, "\r"), ["Leg 2 of 5", "Total 10 ", "Goal 12 ", "Rescued once"])
+
+  while fish.score(app.voyage.fishes) == 0 {
+    if players.chipping_move(app.voyage) is some(move) { app.obey(:play(move)) }
+    app.tick()
+  }
+
+  total = "Total {10 + fish.score(app.voyage.fishes)} "
+  expect_all(press(edit app, each("", "p")), ["Leg 2 of 5", total, "Goal 12 ", "Rescued once"])
+}
+
+test "a leg looks like a single berg, but for the expedition's corner" {
+  var single = App.new(2), leg = App.new(2)
+  single.obey(:proceed)
+  leg.obey(:embark)
+  expect not press(edit single, "x").contains("Leg") and press(edit leg, "x").contains("Leg")
+  single.tick()
+  leg.tick()
+  (plain, with_corner) = (sea_cells(edit single, (80, 24)), sea_cells(edit leg, (80, 24)))
+  for row in 0..22 {
+    from = if 1 <= row <= 4 { 15 } else { 0 }
+    expect plain[row][from..] == with_corner[row][from..]
+  }
+}

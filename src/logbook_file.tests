@@ -1,0 +1,114 @@
+import file_details
+import sim
+import system { FakeDisk, FakeEnv, FakeLog }
+import tasks
+
+const path = "/home/fox/.local/state/stay-on-the-iceberg/logbook.json"
+
+fn env_with_home() -> FakeEnv {
+  var env = FakeEnv.new()
+  env.vars["HOME"] = "/home/fox"
+  env
+}
+
+with Env = env_with_home(), Log = FakeLog.new(), Fs, Disk, FileInfo, FileControl = FakeDisk.new()
+
+fn lost(total: logbook.Total, first_berg: u32 = 2) -> Entry {
+  Entry { total, first_berg, legs: 3, outcome: :too_hungry }
+}
+
+fn totals() -> List<Int> {
+  (read() else panic("it can't be read")).entries.map(entry => Int(entry.total))
+}
+
+// Later versions have to read this too.
+const sample = `{"entries":[{"total":19,"first_berg":2,"legs":3,"outcome":"too_hungry"}]}`
+
+test "a missing logbook is an empty one, and reading it makes nothing" {
+  expect totals().is_empty() and Fs.changes_tried == 0
+}
+
+test "an entry is saved in the home folder, and read back" {
+  expect record(lost(19)) == :placed(1)
+  expect io.read_text(path) == "{sample}\n" and read()?.entries == [lost(19)]
+}
+
+test "XDG_STATE_HOME is honored, unless it's empty or relative" {
+  (chosen, file) =
+    each(("/state", "/state/stay-on-the-iceberg/logbook.json"), ("", path), ("state", path))
+  Env.vars["XDG_STATE_HOME"] = chosen
+  expect record(lost(19)) == :placed(1) and totals() == [19]
+  expect Fs.files.keys() == [file]
+}
+
+test "with no home, the logbook can't be read or saved" {
+  Env.vars = Map()
+  expect read() is none and record(lost(19)) == :unsaved and Fs.changes_tried == 0
+}
+
+test "a sixth entry pushes the lowest out, or gets no place" {
+  for (total, berg) in [(54, 1), (40, 1), (23, 1), (19, 2), (19, 9)] {
+    _ = record(lost(total, u32(berg)))
+  }
+
+  expect record(lost(23, 5)) == :placed(4) and record(lost(19, 6)) == :unplaced
+  expect read()?.entries == [lost(54, 1), lost(40, 1), lost(23, 1), lost(23, 5), lost(19, 2)]
+}
+
+fn file_with(totals: [Int]) -> Text {
+  entry = sample.trim_prefix(`{"entries":[`).trim_suffix("]}")
+  `{"entries":[` + totals.map(total => entry.replace("19", "{total}")).join(",") + "]}"
+}
+
+test "a damaged logbook can't be read, and is left untouched" {
+  Fs.write_file(path, file_with([5, 4, 3, 2, 1]))
+  expect totals() == [5, 4, 3, 2, 1]
+
+  junk: Text = each<Text>(
+    "junk",
+    "",
+    "\{}",
+    sample[..40],
+    sample.replace("19", "76"),
+    sample.replace("19", "-1"),
+    sample.replace(":3", ":6"),
+    sample.replace("too_hungry", "eaten"),
+    sample.replace(`"legs"`, `"new_field":1,"legs"`),
+    file_with([1, 2]),
+    file_with([6, 5, 4, 3, 2, 1]),
+    "x".repeat(100_000),
+  )
+  Fs.write_file(path, junk)
+  expect read() is none and record(lost(54)) == :unsaved
+  expect io.read_text(path) == junk and Fs.files.size == 1
+}
+
+type Obstacle = unreadable | read_only | read_only_folder | full_disk
+
+test "a logbook that can't be read or written is left untouched" {
+  Fs.write_file(path, sample)
+  obstacle = each(Obstacle.all)
+  match obstacle {
+    :unreadable => file_details.chmod(path, 0o200)
+    :read_only => file_details.chmod(path, 0o400)
+    :read_only_folder => file_details.chmod(folder(), 0o500)
+    :full_disk => Fs.free_bytes = 0
+  }
+
+  expect record(lost(54)) == :unsaved and Fs.files.get(path) == sample.bytes
+  expect (read() is none) == (obstacle is :unreadable)
+}
+
+test "a power cut at any point of a save leaves the old logbook or the new one" {
+  for total in [50, 40, 30, 20, 10] { _ = record(lost(total)) }
+  Disk.power_loss_after = each(0..12)
+  filing = record(lost(35))
+  Disk.restart(each(0..10))
+  expect totals() == [50, 40, 35, 30, 20]
+    or (filing == :unsaved and totals() == [50, 40, 30, 20, 10])
+}
+
+test "games that save at once all get their entries in, once each" {
+  filings = simulate(only: [], () => tasks.map_index(3, at => record(lost(10 + at))))
+  expect filings.all(filing => filing is :placed(_)) and totals() == [12, 11, 10]
+}

@@ -3,6 +3,8 @@
 import ./effects { Effects }
 import ./expedition { Expedition, Leg }
 import ./fish
+import ./logbook
+import ./logbook_file { Filing }
 import ./voyage { Move, Voyage }
 
 // `over` is the end of a single berg. An expedition's legs end in one of the last two.
@@ -18,6 +20,8 @@ pub type App {
   pub readonly effects: Effects,
   // The one that the voyage is a leg of.
   pub readonly expedition: Expedition? = none,
+  // Set once the expedition is over.
+  pub readonly filing: Filing? = none,
   // Of the voyages that have ended since the program started.
   pub readonly best_score: Int = 0,
 }
@@ -25,6 +29,7 @@ pub type App {
   claim (@mode is :over | :between_legs | :expedition_over) == (@voyage.ending is not none)
   claim @voyage.ending is none or @best_score >= fish.haul(@voyage.fishes)
   claim every method { @best_score >= old @best_score }
+  claim (@filing is not none) == (@mode is :expedition_over)
   claim match @expedition {
     none => @voyage.head_start == 0 and @mode is not :between_legs | :expedition_over
     some(expedition) => @mode is not :title | :over
@@ -136,6 +141,13 @@ pub fn App.tick(edit self) {
     else => @expedition == old @expedition
   }
 
+  // An expedition goes to the logbook once, in the tick that ends it.
+  claim logbook_file.record.calls.size
+    == if old @mode is :sailing and @mode is :expedition_over { 1 } else { 0 }
+  claim every logbook_file.record(entry) returned _ {
+    @expedition is some(ended) and logbook.entry_for(ended) == entry
+  }
+
   if @mode is :paused { return }
   if @mode is :sailing { @voyage.tick() }
   @effects.tick(@voyage)
@@ -146,7 +158,10 @@ pub fn App.tick(edit self) {
     @mode = :over
     if edit @expedition is some(expedition) {
       expedition.finish_leg(Leg { ending, points })
-      @mode = if expedition.outcome is none { :between_legs } else { :expedition_over }
+      @mode = :between_legs
+      if logbook.entry_for(expedition) is some(entry) {
+        (@mode, @filing) = (:expedition_over, logbook_file.record(entry))
+      }
     }
   }
 }

@@ -1,4 +1,8 @@
+import system { FakeDisk, FakeLog }
 import ./players { sail_out }
+import ./samples { env_with_home }
+
+with Env = env_with_home(), Log = FakeLog.new(), Fs, Disk, FileInfo, FileControl = FakeDisk.new()
 
 fn App.wait(edit self, ticks: Int) {
   for _ in 0..ticks { @tick() }
@@ -109,6 +113,8 @@ test "the planning player gets home from berg 2" {
 
   expect app.expedition?.legs == [10, 15, 10, 12, 7].map(points => Leg { ending: :shore, points })
   expect app.expedition?.outcome == :home and app.expedition?.total() == 54
+  expect logbook_file.read()?.entries
+    == [logbook.Entry { total: 54, first_berg: 2, legs: 5, outcome: :home }]
 
   app.obey(:proceed)
   expect app.mode == :title and is_same(app.voyage, Voyage.new(7)) and app.expedition is none
@@ -130,6 +136,8 @@ test "the patient player is too hungry after three legs, and R starts afresh" {
   app.obey(:retry)
   expect app.mode == :sailing and is_same(app.voyage, Voyage.new(2))
   expect app.expedition == Expedition.new(2)
+  expect logbook_file.read()?.entries
+    == [logbook.Entry { total: 19, first_berg: 2, legs: 3, outcome: :too_hungry }]
 }
 
 test "no key takes back a leg or a rescue" {
@@ -143,6 +151,7 @@ test "no key takes back a leg or a rescue" {
   app.try_all([:proceed, :retry, :embark, :proceed, :pause, :retry, :embark])
   expect app.mode == :paused and app.expedition == tally
   expect app.voyage.seed == 3 and app.voyage.ticks == 12
+  expect Fs.changes_tried == 0
 }
 
 test "E starts from the berg that has just ended, and does nothing during a single berg" {

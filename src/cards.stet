@@ -4,6 +4,7 @@ import ./app { App }
 import ./expedition { goal_after, leg_count }
 import ./fish
 import ./hud { amber, bright, faint, on_panel }
+import ./logbook_file { Filing }
 import ./voyage { Ending }
 
 pub fn draw(edit frame: Frame, app: App) {
@@ -25,12 +26,12 @@ fn draw_end(edit frame: Frame, app: App, ending: Ending) {
     else return draw_card(edit frame, headline(ending), [story(ending), haul], footer)
 
   (sailed, total) = (trip.legs.size, trip.total())
-  if trip.outcome is some(outcome) {
+  if trip.outcome is some(outcome) and app.filing is some(filing) {
     points = trip.legs.map(leg => "{leg.points}").join(" + ")
     draw_card(
       edit frame,
       outcome.headline,
-      [story(ending), "Legs: {points}", "Total {total}"],
+      [story(ending), "Legs: {points}", "Total {total}", filing_line(filing)],
       footer,
     )
   } else {
@@ -41,6 +42,14 @@ fn draw_end(edit frame: Frame, app: App, ending: Ending) {
       [story(ending), haul, next],
       footer,
     )
+  }
+}
+
+fn filing_line(filing: Filing) -> Text {
+  match filing {
+    :placed(place) => "Number {place} in the logbook"
+    :unplaced => "No place in the logbook"
+    :unsaved => "Couldn't save to the logbook"
   }
 }
 

@@ -1,15 +1,8 @@
 import file_details
 import sim
-import system { FakeDisk, FakeEnv, FakeLog }
+import system { FakeDisk, FakeLog }
 import tasks
-
-const path = "/home/fox/.local/state/stay-on-the-iceberg/logbook.json"
-
-fn env_with_home() -> FakeEnv {
-  var env = FakeEnv.new()
-  env.vars["HOME"] = "/home/fox"
-  env
-}
+import ./samples { env_with_home, logbook_path }
 
 with Env = env_with_home(), Log = FakeLog.new(), Fs, Disk, FileInfo, FileControl = FakeDisk.new()
 
@@ -30,12 +23,15 @@ test "a missing logbook is an empty one, and reading it makes nothing" {
 
 test "an entry is saved in the home folder, and read back" {
   expect record(lost(19)) == :placed(1)
-  expect io.read_text(path) == "{sample}\n" and read()?.entries == [lost(19)]
+  expect io.read_text(logbook_path) == "{sample}\n" and read()?.entries == [lost(19)]
 }
 
 test "XDG_STATE_HOME is honored, unless it's empty or relative" {
-  (chosen, file) =
-    each(("/state", "/state/stay-on-the-iceberg/logbook.json"), ("", path), ("state", path))
+  (chosen, file) = each(
+    ("/state", "/state/stay-on-the-iceberg/logbook.json"),
+    ("", logbook_path),
+    ("state", logbook_path),
+  )
   Env.vars["XDG_STATE_HOME"] = chosen
   expect record(lost(19)) == :placed(1) and totals() == [19]
   expect Fs.files.keys() == [file]
@@ -61,7 +57,7 @@ fn file_with(totals: [Int]) -> Text {
 }
 
 test "a damaged logbook can't be read, and is left untouched" {
-  Fs.write_file(path, file_with([5, 4, 3, 2, 1]))
+  Fs.write_file(logbook_path, file_with([5, 4, 3, 2, 1]))
   expect totals() == [5, 4, 3, 2, 1]
 
   junk: Text = each<Text>(
@@ -78,24 +74,24 @@ test "a damaged logbook can't be read, and is left untouched" {
     file_with([6, 5, 4, 3, 2, 1]),
     "x".repeat(100_000),
   )
-  Fs.write_file(path, junk)
+  Fs.write_file(logbook_path, junk)
   expect read() is none and record(lost(54)) == :unsaved
-  expect io.read_text(path) == junk and Fs.files.size == 1
+  expect io.read_text(logbook_path) == junk and Fs.files.size == 1
 }
 
 type Obstacle = unreadable | read_only | read_only_folder | full_disk
 
 test "a logbook that can't be read or written is left untouched" {
-  Fs.write_file(path, sample)
+  Fs.write_file(logbook_path, sample)
   obstacle = each(Obstacle.all)
   match obstacle {
-    :unreadable => file_details.chmod(path, 0o200)
-    :read_only => file_details.chmod(path, 0o400)
+    :unreadable => file_details.chmod(logbook_path, 0o200)
+    :read_only => file_details.chmod(logbook_path, 0o400)
     :read_only_folder => file_details.chmod(folder(), 0o500)
     :full_disk => Fs.free_bytes = 0
   }
 
-  expect record(lost(54)) == :unsaved and Fs.files.get(path) == sample.bytes
+  expect record(lost(54)) == :unsaved and Fs.files.get(logbook_path) == sample.bytes
   expect (read() is none) == (obstacle is :unreadable)
 }
 

@@ -1,4 +1,5 @@
-// Shapes of ice that several modules' tests use.
+// Shapes of ice, and a home for the logbook, that several modules' tests use.
+import system { FakeEnv }
 import ./ice { Ice, side }
 
 // Reads a drawing in which # is ice. Its bottom left is the grid's.
@@ -13,4 +14,12 @@ pub fn block(width: Int, height: Int) -> Ice {
   Ice.new(cell => {
     (2 * (cell % side) + 1 - side).abs() < width and (2 * (cell / side) + 1 - side).abs() < height
   })
+}
+
+pub const logbook_path = "/home/fox/.local/state/stay-on-the-iceberg/logbook.json"
+
+pub fn env_with_home() -> FakeEnv {
+  var env = FakeEnv.new()
+  env.vars["HOME"] = "/home/fox"
+  env
 }

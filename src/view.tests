@@ -1,9 +1,13 @@
 // A Session runs the view with no terminal.
+import system { FakeDisk, FakeLog }
 import extra/tui { Frame }
 import ./fish
 import ./players
+import ./samples { env_with_home, logbook_path }
 import ./sprites
 import ./voyage { Move, Voyage }
+
+with Env = env_with_home(), Log = FakeLog.new(), Fs, Disk, FileInfo, FileControl = FakeDisk.new()
 
 fn render(edit session: ui.Session, edit app: App, has_colors: Bool = true) -> Frame {
   palette: ColorSupport = if has_colors { :true_color } else { :no_color }
@@ -301,7 +305,13 @@ test "the cards tell of an expedition on which the chipping player is rescued tw
   _ = press(edit app, "p")
   players.sail_out(edit app, players.chipping_move)
   screen = press(edit app, "")
-  expect_all(screen, ["RESCUED TWICE", "Legs: 10 + 13 ", "Total 23", "Best score 13"])
+  expect_all(screen, [
+    "RESCUED TWICE",
+    "Legs: 10 + 13 ",
+    "Total 23",
+    "Number 1 in the logbook",
+    "Best score 13",
+  ])
   expect key_line(screen) == "Enter title card   R this expedition again   Q quit"
   expect_all(press(edit app, "\r"), ["STAY ON THE ICEBERG", "Berg 4 "])
 }
@@ -333,4 +343,28 @@ test "a leg looks like a single berg, but for the expedition's corner" {
     from = if 1 <= row <= 4 { 15 } else { 0 }
     expect plain[row][from..] == with_corner[row][from..]
   }
+}
+
+test "the last card gives the place in the logbook, if there is one" {
+  var app = App.new(2)
+  for place in 1..=6 {
+    _ = press(edit app, if place == 1 { "e" } else { "r" })
+    players.sail_out(edit app, _ => :run(:right))
+    line = if place <= 5 { "Number {place} in the logbook" } else { "No place in the logbook" }
+    expect_all(press(edit app, ""), ["TOO HUNGRY TO GO ON", "Legs: 0 ", "Total 0 ", line])
+  }
+}
+
+test "with junk in the logbook's file, an expedition can be played but not saved" {
+  Fs.write_file(logbook_path, "junk")
+  var app = App.new(2)
+  _ = press(edit app, "e")
+  players.sail_out(edit app, _ => none)
+  expect_all(press(edit app, ""), [
+    "TOO HUNGRY TO GO ON",
+    "Legs: 0 ",
+    "Total 0 ",
+    "Couldn't save to the logbook",
+  ])
+  expect Fs.files.get(logbook_path) == "junk".bytes
 }

@@ -3,7 +3,7 @@
 import ./effects { Effects }
 import ./expedition { Expedition, Leg }
 import ./fish
-import ./logbook
+import ./logbook { Logbook }
 import ./logbook_file { Filing }
 import ./voyage { Move, Voyage }
 
@@ -12,7 +12,9 @@ pub type Mode = title | sailing | paused | over | between_legs | expedition_over
 
 // `proceed` sets sail, resumes or goes on from a card. `retry` starts the same berg or expedition
 // again, and `embark` starts an expedition.
-pub type Command = play(Move) | pause | proceed | retry | embark
+pub type Command = play(Move) | pause | proceed | retry | embark | toggle_logbook
+
+pub type LogbookPage = listing(Logbook) | unreadable
 
 pub type App {
   pub readonly mode: Mode = :title,
@@ -22,6 +24,8 @@ pub type App {
   pub readonly expedition: Expedition? = none,
   // Set once the expedition is over.
   pub readonly filing: Filing? = none,
+  // What the logbook held when it was opened, or none if it's closed.
+  pub readonly open_logbook: LogbookPage? = none,
   // Of the voyages that have ended since the program started.
   pub readonly best_score: Int = 0,
 }
@@ -29,6 +33,7 @@ pub type App {
   claim (@mode is :over | :between_legs | :expedition_over) == (@voyage.ending is not none)
   claim @voyage.ending is none or @best_score >= fish.haul(@voyage.fishes)
   claim every method { @best_score >= old @best_score }
+  claim @open_logbook is none or @mode is :title | :over | :expedition_over
   claim (@filing is not none) == (@mode is :expedition_over)
   claim match @expedition {
     none => @voyage.head_start == 0 and @mode is not :between_legs | :expedition_over
@@ -67,8 +72,17 @@ fn after_tick(voyage: Voyage) -> Voyage {
 }
 
 pub fn App.obey(edit self, command: Command) {
+  // No key saves anything, and an open logbook heeds only the one that closes it.
+  claim never uses files except [files.read]
+  claim if old @open_logbook is not none {
+    identical(self, App {
+      ..old self,
+      open_logbook: if command is :toggle_logbook { none } else { old @open_logbook },
+    })
+  }
+
   // Only a move touches a voyage that's under way, and no command uses up its time.
-  claim match (old @mode, command) {
+  claim old @open_logbook is not none or match (old @mode, command) {
     (:sailing, :play(move)) => identical(@voyage, after_move(old @voyage, move))
     (:paused, :retry) if old @expedition is not none => identical(self, old self)
     (:over | :between_legs, :proceed)
@@ -79,12 +93,17 @@ pub fn App.obey(edit self, command: Command) {
   }
 
   // No key takes back a leg or a rescue, and a new expedition has none.
-  claim match (old @mode, command) {
+  claim old @open_logbook is not none or match (old @mode, command) {
     (:title | :over, :embark) => @expedition == Expedition.new(old @voyage.seed)
     (:expedition_over, :retry) =>
       @expedition == (old @expedition).map(was => Expedition.new(was.first_berg))
     (:expedition_over, :proceed) => @expedition is none
     else => @expedition == old @expedition
+  }
+
+  if @open_logbook is not none {
+    if command is :toggle_logbook { @open_logbook = none }
+    return
   }
 
   match (@mode, command) {
@@ -104,6 +123,9 @@ pub fn App.obey(edit self, command: Command) {
     (:expedition_over, :proceed) => self = App {
       ..App.new(@voyage.seed +% 1),
       best_score: @best_score,
+    }
+    (:title | :over | :expedition_over, :toggle_logbook) => {
+      @open_logbook = if logbook_file.read() is some(book) { :listing(book) } else { :unreadable }
     }
     else => {}
   }

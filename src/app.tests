@@ -145,12 +145,12 @@ test "no key takes back a leg or a rescue" {
   app.obey(:embark)
   sail_out(edit app, players.chipping_move)
   (tally, ended) = (app.expedition, app.voyage)
-  app.try_all([:retry, :embark, :pause, :play(:jump), :play(:kick)])
+  app.try_all([:retry, :embark, :toggle_logbook, :pause, :play(:jump), :play(:kick)])
   expect app.mode == :between_legs and app.expedition == tally and is_same(app.voyage, ended)
 
-  app.try_all([:proceed, :retry, :embark, :proceed, :pause, :retry, :embark])
+  app.try_all([:proceed, :retry, :embark, :proceed, :pause, :retry, :embark, :toggle_logbook])
   expect app.mode == :paused and app.expedition == tally
-  expect app.voyage.seed == 3 and app.voyage.ticks == 12
+  expect app.voyage.seed == 3 and app.voyage.ticks == 12 and app.open_logbook is none
   expect Fs.changes_tried == 0
 }
 

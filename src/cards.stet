@@ -1,13 +1,15 @@
-// The cards that lie over the sea before a voyage, in a pause and at the end.
+// The cards that lie over the sea before a voyage, in a pause and at the end, and the logbook.
 import extra/tui { Frame, Run, Style }
-import ./app { App }
+import ./app { App, LogbookPage }
 import ./expedition { goal_after, leg_count }
 import ./fish
 import ./hud { amber, bright, faint, on_panel }
+import ./logbook { Entry }
 import ./logbook_file { Filing }
 import ./voyage { Ending }
 
 pub fn draw(edit frame: Frame, app: App) {
+  if app.open_logbook is some(page) { return draw_logbook(edit frame, page) }
   match app.mode {
     :title => draw_title(edit frame, app)
     :sailing => {}
@@ -53,6 +55,27 @@ fn filing_line(filing: Filing) -> Text {
   }
 }
 
+fn draw_logbook(edit frame: Frame, page: LogbookPage) {
+  lines: List<Text> = match page {
+    :unreadable => ["The logbook can't be read."]
+    :listing(book) if book.entries.is_empty() => ["It's empty so far."]
+    :listing(book) => entry_lines(book.entries)
+  }
+
+  draw_card(edit frame, "LOGBOOK", lines.map(line => line[..]), "Your five best expeditions")
+}
+
+// They're all as long as each other, so the columns line up when they're centered.
+fn entry_lines(entries: [Entry]) -> List<Text> {
+  var lines: List<Text> = ["    Total  First berg  Legs  {"Outcome".pad_end(19)}"]
+  for index, Entry { total, first_berg, legs, outcome } in entries {
+    numbers = "{total}".pad_start(7) + "{first_berg}".pad_start(12) + "{legs}".pad_start(6)
+    lines.push("{index + 1}.{numbers}  {outcome.headline.pad_end(19)}")
+  }
+
+  lines
+}
+
 // These stay in the sky on each side of the fox, since the fish start under the water.
 fn draw_title(edit frame: Frame, app: App) {
   draw_card(
@@ -73,8 +96,8 @@ fn draw_title(edit frame: Frame, app: App) {
   draw_card(
     edit frame,
     "Berg {app.voyage.seed}",
-    ["Press Enter to set sail,", "or E for an expedition"],
-    "of five bergs.",
+    ["Press Enter to set sail", "E for an expedition"],
+    "L for the logbook",
     :top_right,
   )
 }

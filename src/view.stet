@@ -21,7 +21,12 @@ pub fn show(edit app: App, palette: ColorSupport = :true_color) {
   ui.intercept_keys(event => {
     :key(key, :plain | :shift) = event else return false
     if key is :char('q' | 'Q') { ui.quit() }
-    if command_for(key) is some(command) { app.obey(command) }
+    if key is :escape and app.open_logbook is not none {
+      app.obey(:toggle_logbook)
+    } else if command_for(key) is some(command) {
+      app.obey(command)
+    }
+
     true
   })
 
@@ -50,11 +55,13 @@ fn command_for(key: Key) -> Command? {
     :enter => :proceed
     :char('r' | 'R') => :retry
     :char('e' | 'E') => :embark
+    :char('l' | 'L') => :toggle_logbook
     else => none
   }
 }
 
 fn key_help(app: App) -> List<(Str, Str)> {
+  if app.open_logbook is not none { return [("L or Esc", "close the logbook"), ("Q", "quit")] }
   match app.mode {
     :title | :sailing => [
       ("← →", "run"),
@@ -69,9 +76,20 @@ fn key_help(app: App) -> List<(Str, Str)> {
       ("Q", "quit, and abandon the expedition"),
     ]
     :paused => [("P", "carry on"), ("R", "start this berg again"), ("Q", "quit")]
-    :over => [("Enter", "next berg"), ("R", "this berg again"), ("E", "expedition"), ("Q", "quit")]
+    :over => [
+      ("Enter", "next berg"),
+      ("R", "this berg again"),
+      ("E", "expedition"),
+      ("L", "logbook"),
+      ("Q", "quit"),
+    ]
     :between_legs => [("Enter", "next leg"), ("Q", "quit, and abandon the expedition")]
-    :expedition_over => [("Enter", "title card"), ("R", "this expedition again"), ("Q", "quit")]
+    :expedition_over => [
+      ("Enter", "title card"),
+      ("R", "this expedition again"),
+      ("L", "logbook"),
+      ("Q", "quit"),
+    ]
   }
 }
 

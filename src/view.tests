@@ -2,6 +2,8 @@
 import system { FakeDisk, FakeLog }
 import extra/tui { Frame }
 import ./fish
+import ./logbook { Entry }
+import ./logbook_file
 import ./players
 import ./samples { env_with_home, logbook_path }
 import ./sprites
@@ -64,6 +66,8 @@ test command_for {
   :char('R') => :retry
   :char('e') => :embark
   :char('E') => :embark
+  :char('l') => :toggle_logbook
+  :char('L') => :toggle_logbook
   :char('z') => none
 }
 
@@ -275,7 +279,7 @@ test "the title card hides no fish on any berg" (seed: u32) {
 // Types these keys, and returns the screen.
 fn press(edit app: App, keys: Str) -> Text {
   var session = ui.Session.new((80, 24))
-  session.send_keys(keys)
+  session.send_keys(keys, uses_alt: false)
   render(edit session, edit app).text()
 }
 
@@ -312,7 +316,7 @@ test "the cards tell of an expedition on which the chipping player is rescued tw
     "Number 1 in the logbook",
     "Best score 13",
   ])
-  expect key_line(screen) == "Enter title card   R this expedition again   Q quit"
+  expect key_line(screen) == "Enter title card   R this expedition again   L logbook   Q quit"
   expect_all(press(edit app, "\r"), ["STAY ON THE ICEBERG", "Berg 4 "])
 }
 
@@ -358,7 +362,8 @@ test "the last card gives the place in the logbook, if there is one" {
 test "with junk in the logbook's file, an expedition can be played but not saved" {
   Fs.write_file(logbook_path, "junk")
   var app = App.new(2)
-  _ = press(edit app, "e")
+  expect press(edit app, "l").contains("The logbook can't be read.")
+  _ = press(edit app, "le")
   players.sail_out(edit app, _ => none)
   expect_all(press(edit app, ""), [
     "TOO HUNGRY TO GO ON",
@@ -366,5 +371,53 @@ test "with junk in the logbook's file, an expedition can be played but not saved
     "Total 0 ",
     "Couldn't save to the logbook",
   ])
+  expect press(edit app, "l").contains("The logbook can't be read.")
   expect Fs.files.get(logbook_path) == "junk".bytes
+}
+
+test "L opens the logbook on three cards, and then only L and Esc close it" {
+  var app = App.new(2)
+  _ = press(edit app, each("", "\r", "e"))
+  players.sail_out(edit app, _ => :run(:right))
+  (card, mode) = (press(edit app, ""), app.mode)
+  expect card.contains(if mode is :title { "L for the logbook" } else { "L logbook   Q quit" })
+  expect mode is not :over or key_line(card).contains("E expedition")
+
+  opened = press(edit app, "l")
+  expect_all(opened, [
+    "LOGBOOK",
+    if mode is :expedition_over { "TOO HUNGRY" } else { "It's empty" },
+  ])
+  expect key_line(opened) == "L or Esc close the logbook   Q quit"
+  for key in ["\r", " ", "e", "r", "p", "x"] { expect press(edit app, key) == opened }
+  expect press(edit app, each("l", "\x1b")) == card and app.mode == mode
+}
+
+test "L does nothing during a voyage" {
+  var app = App.new(2)
+  screen = press(edit app, each("\r", "\rp", "e", "ep"))
+  expect press(edit app, "l") == screen
+}
+
+test "the logbook lists what's in the file when it's opened, and the longest entries fit" {
+  var app = App.new(2)
+  expect press(edit app, "l").contains("It's empty so far.")
+  for entry in [
+    Entry { total: 19, first_berg: 2, legs: 3, outcome: :too_hungry },
+    Entry { total: 75, first_berg: 4294967295, legs: 5, outcome: :home },
+    Entry { total: 23, first_berg: 9, legs: 2, outcome: :rescued_twice },
+    Entry { total: 0, first_berg: 4294967295, legs: 1, outcome: :too_hungry },
+    Entry { total: 19, first_berg: 0, legs: 3, outcome: :too_hungry },
+  ] {
+    _ = logbook_file.record(entry)
+  }
+
+  expect_all(press(edit app, "ll"), [
+    "│      Total  First berg  Legs  Outcome              │",
+    "│  1.     75  4294967295     5  HOME!                │",
+    "│  2.     23           9     2  RESCUED TWICE        │",
+    "│  3.     19           2     3  TOO HUNGRY TO GO ON  │",
+    "│  4.     19           0     3  TOO HUNGRY TO GO ON  │",
+    "│  5.      0  4294967295     1  TOO HUNGRY TO GO ON  │",
+  ])
 }

@@ -6,8 +6,10 @@ import tasks
 import extra/tui
 
 // Plays the program's output on `screen`, which is a terminal emulator, until that shows `text`.
-fn wait_for(terminal: net.Conn, edit screen: tui.Pane, text: Str) {
+// The key in `holding` repeats meanwhile.
+fn wait_for(terminal: net.Conn, edit screen: tui.Pane, text: Str, holding: Str = "") {
   while not screen.frame(0).text().contains(text) {
+    if not holding.is_empty() { terminal.add(holding.bytes) }
     output = tasks.limit_waits(10s, () => terminal.next()) catch _ { none }
     _ = screen.push(output else panic("it didn't show {text}, but {screen.frame(0).text()}"))
   }
@@ -20,6 +22,10 @@ fn main() {
     output: :terminal,
     rows: 24,
     columns: 80,
+    settings: [
+      exec.EnvVar { name: "HOME", value: "." },
+      exec.EnvVar { name: "XDG_STATE_HOME", value: "" },
+    ],
     input_permit: exec.any_input(),
   }
 
@@ -35,6 +41,13 @@ fn main() {
   // A slow machine can only make this longer. The tests of the view have its exact length.
   warned = Clock.monotonic() - kicked
   if warned < 2400ms { panic("the warning lasted only {warned}") }
+
+  // The fox swims away from this berg, and then from the first leg of an expedition.
+  wait_for(terminal, edit screen, "A SOGGY RESCUE", holding: "a")
+  terminal.add("e".bytes)
+  wait_for(terminal, edit screen, "Number 1 in the logbook", holding: "d")
+  terminal.add("l".bytes)
+  wait_for(terminal, edit screen, "2     1  TOO HUNGRY TO GO ON")
   terminal.add("q".bytes)
 
   // Read to the end, since it can't end while the terminal's buffer is full.

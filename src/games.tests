@@ -1,0 +1,108 @@
+// These tests run the real main as several games on one simulated machine.
+import extra/tui
+import server/scenarios { HostProcess, read_file, start_command, wait }
+import ./fish
+import ./main
+import ./players
+import ./voyage { Voyage }
+
+fn screen_of(game: HostProcess) -> Text {
+  var screen = tui.Pane.new(80, 24, 0)
+  _ = screen.push(game.terminal_output().bytes)
+  screen.frame(0).text()
+}
+
+fn press(game: HostProcess, keys: Str, expected: Str) {
+  game.type_text(keys)
+  wait(200ms)
+  expect screen_of(game).contains(expected)
+}
+
+fn start_game(berg: Int) -> HostProcess {
+  game = start_command("{berg}", has_terminal: true)
+  press(game, "", "STAY ON THE ICEBERG")
+  game
+}
+
+// Each game's fox runs into the sea and swims away, until the boat comes.
+fn swim_away(games: [HostProcess]) {
+  for _ in 0..45 {
+    for game in games { game.type_text("d") }
+    wait(200ms)
+  }
+}
+
+test "two games that started on an empty logbook both get into it, though they're then killed"
+    with scenarios {
+  set_time_limit(120s)
+  run_as_written()
+  scenarios.run(main.main, autostart: false, settings: ["XDG_STATE_HOME=/state"], () => {
+    games = [start_game(4321), start_game(8765)]
+    for game in games { press(game, "l", "It's empty so far.") }
+    for game in games { game.type_text("le") }
+    swim_away(games)
+    places = games.map(game => screen_of(game).contains("Number 1 in the logbook"))
+    expect places[0] != places[1]
+    for game in games {
+      press(game, "", "TOO HUNGRY TO GO ON")
+      game.signal(:kill)
+    }
+
+    restarted = start_game(2)
+    press(restarted, "l", "LOGBOOK")
+    screen = screen_of(restarted)
+    expect screen.count("4321") == 1
+      and screen.count("8765") == 1
+      and screen.count("TOO HUNGRY") == 2
+
+    // Q works with the logbook open.
+    restarted.type_text("q")
+    expect restarted.wait_for_exit(1s) == 0
+  })
+}
+
+// Starts an expedition from berg 2, catches enough for the first goal, and swims away. The keys
+// come halfway between two beats, so a voyage of the test's own can show which to press.
+fn sail_a_short_leg(game: HostProcess) {
+  var mirror = Voyage.new(2)
+  wait(25ms)
+  game.type_text("e")
+  while mirror.ending is none {
+    move = if fish.score(mirror.fishes) < 5 { players.chipping_move(mirror) } else { :run(:right) }
+    if move is some(made) {
+      mirror.play(made)
+      game.type_text(match made {
+        :run(:left) => "a"
+        :run(:right) => "d"
+        :jump => "w"
+        :kick => "x"
+        :stomp => "s"
+      })
+    }
+
+    mirror.tick()
+    wait(50ms)
+  }
+}
+
+test "quitting in the second leg leaves the logbook as it was" with scenarios {
+  set_time_limit(120s)
+  run_as_written()
+  path = "/state/stay-on-the-iceberg/logbook.json"
+  saved = `{"entries":[{"total":1,"first_berg":2,"legs":1,"outcome":"too_hungry"}]}`
+  scenarios.run(
+    main.main,
+    autostart: false,
+    settings: ["XDG_STATE_HOME=/state"],
+    files: [(path, saved)],
+    () => {
+      game = start_game(2)
+      sail_a_short_leg(game)
+      press(game, "rel", "The goal after leg 2 is 12.")
+      press(game, "\rprel", "Paused")
+      press(game, "", "Leg 2 of 5")
+      game.type_text("q")
+      expect game.wait_for_exit(1s) == 0 and read_file(path) == saved
+    },
+  )
+}

@@ -1,4 +1,5 @@
 // Keeps the logbook between runs. This is all that the game does with files.
+import file_details
 import io
 import json
 import settings
@@ -33,11 +34,14 @@ pub fn read() -> Logbook? {
   claim never uses files except [files.read]
 
   {
-    saved = io.read("{folder()}/logbook.json", max_bytes) catch io.Error { reason: :missing, .. } {
+    // `io.read` would wait forever on a named pipe, with the screen frozen.
+    file = file_details.open_regular_file(
+      "{folder()}/logbook.json"
+    ) catch io.Error { reason: :missing, .. } {
       return Logbook.new()
     }
 
-    decode(saved)
+    decode(file.read_all(max_bytes))
   } catch _ {
     none
   }

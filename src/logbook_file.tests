@@ -108,3 +108,9 @@ test "games that save at once all get their entries in, once each" {
   filings = simulate(only: [], () => tasks.map_index(3, at => record(lost(10 + at))))
   expect filings.all(filing => filing is :placed(_)) and totals() == [12, 11, 10]
 }
+
+test "a named pipe in the logbook's place doesn't hold the game up" {
+  io.make_folders(folder())
+  file_details.make_pipe(logbook_path, 0o600)
+  expect read() is none and record(lost(54)) == :unsaved
+}

@@ -1,4 +1,6 @@
 import system { FakeDisk, FakeLog }
+import extra/tui { Frame }
+import ./cards
 import ./players { sail_out }
 import ./samples { env_with_home }
 
@@ -82,6 +84,12 @@ fn is_same(one: Voyage, other: Voyage) -> Bool {
     and one.fishes == other.fishes
 }
 
+fn card(app: App) -> Text {
+  var frame = Frame.new((80, 22))
+  cards.draw(edit frame, app)
+  frame.text()
+}
+
 // Presses these keys, and lets some time pass after each.
 fn App.try_all(edit self, commands: [Command]) {
   for command in commands {
@@ -116,7 +124,12 @@ test "the planning player gets home from berg 2" {
   expect logbook_file.read()?.entries
     == [logbook.Entry { total: 54, first_berg: 2, legs: 5, outcome: :home }]
 
+  for text in ["HOME!", "10 + 15 + 10 + 12 + 7", "Total 54", "Number 1 in the logbook"] {
+    expect card(app).contains(text)
+  }
+
   app.obey(:proceed)
+  expect card(app).contains("Berg 7 ")
   expect app.mode == :title and is_same(app.voyage, Voyage.new(7)) and app.expedition is none
   expect app.best_score == 15
 }

@@ -33,7 +33,7 @@ fn draw_end(edit frame: Frame, app: App, ending: Ending) {
     draw_card(
       edit frame,
       outcome.headline,
-      [story(ending), "Legs: {points}", "Total {total}", filing_line(filing)],
+      [story(ending), "Points by leg: {points}", "Total {total}", filing_line(filing)],
       footer,
     )
   } else {

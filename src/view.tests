@@ -311,7 +311,7 @@ test "the cards tell of an expedition on which the chipping player is rescued tw
   screen = press(edit app, "")
   expect_all(screen, [
     "RESCUED TWICE",
-    "Legs: 10 + 13 ",
+    "Points by leg: 10 + 13 ",
     "Total 23",
     "Number 1 in the logbook",
     "Best score 13",
@@ -355,7 +355,7 @@ test "the last card gives the place in the logbook, if there is one" {
     _ = press(edit app, if place == 1 { "e" } else { "r" })
     players.sail_out(edit app, _ => :run(:right))
     line = if place <= 5 { "Number {place} in the logbook" } else { "No place in the logbook" }
-    expect_all(press(edit app, ""), ["TOO HUNGRY TO GO ON", "Legs: 0 ", "Total 0 ", line])
+    expect_all(press(edit app, ""), ["TOO HUNGRY TO GO ON", "Points by leg: 0 ", "Total 0 ", line])
   }
 }
 
@@ -367,7 +367,7 @@ test "with junk in the logbook's file, an expedition can be played but not saved
   players.sail_out(edit app, _ => none)
   expect_all(press(edit app, ""), [
     "TOO HUNGRY TO GO ON",
-    "Legs: 0 ",
+    "Points by leg: 0 ",
     "Total 0 ",
     "Couldn't save to the logbook",
   ])

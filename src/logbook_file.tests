@@ -114,3 +114,22 @@ test "a named pipe in the logbook's place doesn't hold the game up" {
   file_details.make_pipe(logbook_path, 0o600)
   expect read() is none and record(lost(54)) == :unsaved
 }
+
+test "whatever fails while two games save, only the outranked are lost, and none is doubled" {
+  for total in [50, 40, 20, 10] { _ = record(lost(total)) }
+  filings = simulate(() => tasks.map_index(2, at => record(lost(30 + at))))
+
+  // A save that failed at its very last step may still have been made.
+  added = [31, 30].filter(total => totals().has(total))
+  expect totals() == ([50, 40] + added + [20, 10]).first_items(5)
+  for at, filing in filings { expect filing == :unsaved or added.has(30 + at) }
+}
+
+test "a save goes through though its task has been told to stop" {
+  filing = tasks.limit_waits(1ms, () => {
+    _ = tasks.sleep(1s)
+    record(lost(19))
+  })
+
+  expect filing == :placed(1) and totals() == [19]
+}

@@ -146,6 +146,12 @@ fn App.sail_next_leg(edit self, expedition: Expedition) {
   }
 }
 
+spec fn has_one_more_leg(before: Expedition, after: Expedition) -> Bool {
+  after.first_berg == before.first_berg
+    and after.legs.size == before.legs.size + 1
+    and after.legs[..before.legs.size] == before.legs
+}
+
 pub fn App.tick(edit self) {
   claim identical(
     @voyage,
@@ -156,10 +162,8 @@ pub fn App.tick(edit self) {
 
   // A leg is counted in the tick that ends it, and in no other.
   claim match (old @expedition, @expedition) {
-    (some(was), some(now)) if old @mode is :sailing and @voyage.ending is not none => now.first_berg
-        == was.first_berg
-      and now.legs.size == was.legs.size + 1
-      and now.legs[..was.legs.size] == was.legs
+    (some(was), some(now)) if old @mode is :sailing and @voyage.ending is not none =>
+      has_one_more_leg(was, now)
     else => @expedition == old @expedition
   }
 

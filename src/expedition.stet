@@ -46,7 +46,11 @@ spec fn due_outcome(legs: [Leg]) -> Outcome? {
   if legs.size == 5 { :home } else { none }
 }
 
-pub fn Expedition.new(first_berg: u32) -> Expedition { Expedition { first_berg } }
+pub fn Expedition.new(first_berg: u32) -> Expedition {
+  claim result.first_berg == first_berg and result.legs.is_empty()
+
+  Expedition { first_berg }
+}
 
 // The points of the legs that have ended.
 pub fn Expedition.total(self) -> Int { total_of(@legs) }

@@ -64,6 +64,9 @@ None.
 - Every expedition that ends is offered to the logbook, even with no points, or the same as another.
 - L reads the logbook afresh each time, so it shows what another game has saved.
 - A save waits up to two seconds for another game's. One that fails isn't tried again.
+- A logbook's file is damaged unless it's five entries at most, in order, each with a total from 0 to
+  75 and one to five legs. An empty file is damaged too, and so is one of over 64 KB.
+- The logbook can't be read or saved through a link that leads out of its folder.
 - In a warning and a roll, the alarm names the way to run, which is toward the rising side, and its
   arrows point that way. The forecast's arrow points the way that the berg would roll.
 - At 80 by 24 or more, the title card hides no fish.

@@ -3,6 +3,7 @@
 A game for the terminal. A fox is adrift on a melting iceberg, with seven old fish frozen into its
 underside. Kick ledges off to make the berg roll, stay on top as it turns, and dig out the fish
 that come up. The voyage ends at the shore within two minutes, or sooner with a soggy rescue.
+Sail a single berg, or an expedition of five that you can lose.
 
     stet build
     tmp/main        # a random berg
@@ -20,14 +21,17 @@ in plain characters. On a huge screen, such as 480 by 135, holding a key can slo
 | X or K | Kick off the glowing ledge |
 | ↓ or S | Stomp a crack straight down. A few in one place split the berg |
 | P or Esc | Pause |
-| Enter | Set sail, or go on to the next berg |
-| R | Start this berg again, when it's paused or over |
+| Enter | Set sail, or go on from a card |
+| E | Start an expedition from this berg, on the title card or a single berg's end card |
+| R | Start a single berg again when it's paused or over, or an expedition when it's over |
+| L | Open or close the logbook, on the title card or a last card. Esc closes it too |
 | Q | Quit |
 
 - The side that you kick tends to rise, and a narrow berg rolls more readily than a wide one. The
   bottom right corner says what a kick would do, and whether it would sink any fish. It warns in red
   of a kick or a stomp that would leave too little ice, though you can still make it.
-- When the balance gauge fills, you get two and a half seconds of warning. Head for the rising side.
+- When the balance gauge fills, you get two and a half seconds of warning. Head for the rising side,
+  as the alarm's arrows point.
 - Get near a fish that's above the water to dig it out, or kick it loose. A herring (green) scores
   1, a salmon (pink) 3 and the golden cod 5. Don't dawdle, since they melt out too. Without color
   they're drawn in the letters h, s and c, and the top line has a capital for each one that's caught.
@@ -35,9 +39,32 @@ in plain characters. On a huge screen, such as 480 by 135, holding a key can slo
   But a melted-off piece that's too small to carry the fox just crumbles, if a large one is left.
 - The boat comes if the fox's warmth runs out in the sea, or there's too little ice to carry it.
 
+## Expeditions
+
+An expedition has five legs: the berg that you start from, and the next four. Each starts with a
+warm fox, but 15 seconds nearer the shore than the last, where the water is warmer. Your total is
+the points of every fish that you catch, even on a leg that ends in a rescue.
+
+| Leg | 1 | 2 | 3 | 4 | 5 |
+|-|-|-|-|-|-|
+| Seconds, at most | 120 | 105 | 90 | 75 | 60 |
+| Goal for your total | 5 | 12 | 22 | 35 | 50 |
+
+After each leg, a second rescue ends it: "RESCUED TWICE". Failing that, so does a total under the
+goal: "TOO HUNGRY TO GO ON". Get through the fifth, and you're "HOME!" You can't start a leg again,
+and quitting abandons the expedition.
+
+The logbook keeps your five best expeditions, won or lost, and the older wins a tie. It's in
+
+    $XDG_STATE_HOME/stay-on-the-iceberg/logbook.json
+
+or in `~/.local/state/stay-on-the-iceberg/` if XDG_STATE_HOME isn't set to an absolute path. The game
+has no access to files outside those two folders. A damaged logbook is left as it is, and nothing is
+saved until you mend or remove it.
+
 ## What's proved
 
-For every tick and every move of a voyage:
+For every tick and every move of a voyage, whether it's a single berg or a leg:
 
 - **Ice is only ever lost.** Only exposed ice under the water melts. A kick breaks 12% of the ice
   at most, and a stomp nine cells, besides what that splits off. Which cells they take, and how
@@ -63,12 +90,26 @@ For every tick and every move of a voyage:
 - **A fish is caught exactly when it's above the water,** and either within six cells of the fox or
   in the ice that was just struck. Otherwise it's lost exactly when its ice is gone. Once it's
   caught or lost it stays so. The score counts each caught fish once, at 1, 3 or 5, and never falls.
-- **A voyage is over within 2,400 ticks,** and then nothing changes it. It ends at the shore as
-  soon as the berg or the fox gets there, or else as soon as a tick finds fewer than 60 cells or no
-  warmth left. Each tick in the sea takes a 120th of the fox's warmth, even in a jump, and each tick
-  out of it gives back a fifth as much.
-- **A voyage is replaced only when it's paused or over.** The best score never falls, and counts
-  each voyage that ends.
+- **A voyage is over within 2,400 ticks,** less 300 for each earlier leg, and then nothing changes
+  it. It ends at the shore as soon as the berg or the fox gets there, or else as soon as a tick finds
+  fewer than 60 cells or no warmth left. Each tick in the sea takes a 120th of the fox's warmth, even
+  in a jump, and each tick out of it gives back a fifth as much.
+- **A voyage that's under way is replaced only when it's paused, and never if it's a leg.** The best
+  score never falls, and counts each voyage that ends.
+
+And for every expedition:
+
+- **Each leg is sailed once and counted once.** It has the next berg's number, and it's counted in
+  the tick that ends it, with its own ending and the points of its fish. No key changes the legs
+  that are counted until the expedition is over.
+- **The outcome follows the rules above.** Nobody gets home with under 50 points or before the fifth
+  leg, or sails on after a second rescue.
+- **It's handed to the logbook once, in the tick that ends it,** with its first berg, legs sailed and
+  outcome, and a total that's exactly its legs' points. The game's commands write to no file.
+- **Adding an entry drops another only when five rank above that one.** The new one goes below every
+  total that's as high, and above the rest. That's proved of the logbook in memory. That its file
+  survives a kill, a power cut, a failing disk and two games at once, and that a damaged one is left
+  untouched, are only tested. So are the totals on the screen.
 
 These proofs take the berg's place in the world and the fox's paws as they find them. Working out
 where a cell is in the world, and so whether it's above the water or under a paw, is only tested.
@@ -79,5 +120,6 @@ The proofs are about calls that return. Indexes and arithmetic that aren't prove
 at run time, and so is that a new berg is thick enough to hold its fish.
 
 The tests sail whole voyages, with random keys and with a player who plans its kicks. They read the
-warning off the screen for a roll each way, and time it. test/run.stet plays the built program on a
-terminal.
+warning off the screen for a roll each way, and time it. They sail expeditions to each outcome, and
+run two games on one simulated disk. test/run.stet plays the built program on a terminal, as far as
+an entry in the logbook.

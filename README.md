@@ -105,7 +105,7 @@ And for every expedition:
 - **The outcome follows the rules above.** Nobody gets home with under 50 points or before the fifth
   leg, or sails on after a second rescue.
 - **It's handed to the logbook once, in the tick that ends it,** with its first berg, legs sailed and
-  outcome, and a total that's exactly its legs' points. The game's commands write to no file.
+  outcome, and a total that's exactly its legs' points. Obeying a key never writes to a file.
 - **Adding an entry drops another only when five rank above that one.** The new one goes below every
   total that's as high, and above the rest. That's proved of the logbook in memory. That its file
   survives a kill, a power cut, a failing disk and two games at once, and that a damaged one is left

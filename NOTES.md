@@ -1,7 +1,10 @@
 # Notes
 
 ## Open questions
-None.
+- **Should a nap be allowed to sleep through a roll's warning?** The ticket asks for ten seconds,
+  cut short only by the sea or the end. But then the berg could warn and roll unseen, against rule 2.
+  So the rule wins: the fox wakes just before such a warning, and N does nothing during it. On berg 2,
+  a fourth N from the start wakes it at tick 610, and not 800. None of the ticket's cases is affected.
 
 ## Rules that must always hold
 1. **Ice is only ever lost.** Nothing brings a cell back, or moves it within the berg.
@@ -21,6 +24,9 @@ None.
     or two are running. A logbook that's damaged, or can't be read or written, is left untouched.
 11. **Rules 1 to 8 hold on every leg,** and a single berg plays the same as if there were no
     expeditions.
+12. **A nap changes only how long I wait.** The voyage comes out tick for tick as if I'd pressed no
+    key for that time. If I never nap, it plays as if there were no naps.
+13. **A leg that ends in a nap is counted once,** and an expedition that ends in one is saved once.
 
 ## Other rules
 - The berg floats with 62% of its ice under the water, and a new one starts at rest.
@@ -48,6 +54,10 @@ None.
 - No ice cuts a jump short. The fox grabs hold only once it's rising no faster than it climbs.
 - The fox can be in the sea for six seconds, and warms up again at a fifth of that rate. It's in the
   sea from when it falls in until it's back on the ice, so it chills in a jump from the water too.
+- A nap passes a warning only if all of it is over within the nap, with no roll: it's called off, or
+  the voyage ends. Otherwise the fox wakes a tick before it, or can't nap if it has begun.
+- A fox that's on its feet can nap in a roll, or as it runs. A nap that can't start shows no "Zzz".
+- "Zzz" follows the fox, stays up in a pause, and goes when the voyage ends.
 - The berg needs 60 cells to carry the fox.
 - The voyage ends at the shore when the berg gets there, even if the fox is swimming, or sooner if
   the fox swims or jumps to the coast.

@@ -5,6 +5,7 @@ import ./expedition { Expedition, Leg }
 import ./fish
 import ./logbook { Logbook }
 import ./logbook_file { Filing }
+import ./nap
 import ./voyage { Move, Voyage }
 
 // `over` is the end of a single berg. An expedition's legs end in one of the last two.
@@ -12,7 +13,7 @@ pub type Mode = title | sailing | paused | over | between_legs | expedition_over
 
 // `proceed` sets sail, resumes or goes on from a card. `retry` starts the same berg or expedition
 // again, and `embark` starts an expedition.
-pub type Command = play(Move) | pause | proceed | retry | embark | toggle_logbook
+pub type Command = play(Move) | nap | pause | proceed | retry | embark | toggle_logbook
 
 pub type LogbookPage = listing(Logbook) | unreadable
 
@@ -72,8 +73,9 @@ fn after_tick(voyage: Voyage) -> Voyage {
 }
 
 pub fn App.obey(edit self, command: Command) {
-  // No key saves anything, and an open logbook heeds only the one that closes it.
-  claim never uses files except [files.read]
+  // No key but a nap's saves anything, and an open logbook heeds only the one that closes it.
+  claim never uses files except [files.read, App.take_nap]
+  claim App.take_nap.calls.size == if old @mode is :sailing and command is :nap { 1 } else { 0 }
   claim if old @open_logbook is not none {
     identical(self, App {
       ..old self,
@@ -81,9 +83,10 @@ pub fn App.obey(edit self, command: Command) {
     })
   }
 
-  // Only a move touches a voyage that's under way, and no command uses up its time.
+  // Only a move or a nap touches a voyage that's under way, and only a nap uses up its time.
   claim old @open_logbook is not none or match (old @mode, command) {
     (:sailing, :play(move)) => identical(@voyage, after_move(old @voyage, move))
+    (:sailing, :nap) => @voyage.ticks == old @voyage.ticks + nap.length(old @voyage)
     (:paused, :retry) if old @expedition is not none => identical(self, old self)
     (:over | :between_legs, :proceed)
       | (:over | :paused | :expedition_over, :retry)
@@ -98,6 +101,7 @@ pub fn App.obey(edit self, command: Command) {
     (:expedition_over, :retry) =>
       @expedition == (old @expedition).map(was => Expedition.new(was.first_berg))
     (:expedition_over, :proceed) => @expedition is none
+    (:sailing, :nap) => counts_an_ended_leg(old self, self)
     else => @expedition == old @expedition
   }
 
@@ -111,6 +115,7 @@ pub fn App.obey(edit self, command: Command) {
       @voyage.play(move)
       @effects.watch(@voyage)
     }
+    (:sailing, :nap) => @take_nap()
     (:sailing, :pause) => @mode = :paused
     (:title, :proceed | :play(:jump)) | (:paused, :proceed | :pause) => @mode = :sailing
     (:over, :proceed) => @set_sail(@voyage.seed +% 1)
@@ -152,6 +157,15 @@ spec fn has_one_more_leg(before: Expedition, after: Expedition) -> Bool {
     and after.legs[..before.legs.size] == before.legs
 }
 
+// If a leg has ended between these two, it's been counted once. Otherwise the tally is the same.
+spec fn counts_an_ended_leg(before: App, after: App) -> Bool {
+  match (before.expedition, after.expedition) {
+    (some(was), some(now)) if before.mode is :sailing and after.voyage.ending is not none =>
+      has_one_more_leg(was, now)
+    else => after.expedition == before.expedition
+  }
+}
+
 pub fn App.tick(edit self) {
   claim identical(
     @voyage,
@@ -161,11 +175,7 @@ pub fn App.tick(edit self) {
     or (@voyage.ending is not none and @best_score == fish.haul(@voyage.fishes))
 
   // A leg is counted in the tick that ends it, and in no other.
-  claim match (old @expedition, @expedition) {
-    (some(was), some(now)) if old @mode is :sailing and @voyage.ending is not none =>
-      has_one_more_leg(was, now)
-    else => @expedition == old @expedition
-  }
+  claim counts_an_ended_leg(old self, self)
 
   // An expedition goes to the logbook once, in the tick that ends it.
   claim logbook_file.record.calls.size
@@ -190,4 +200,8 @@ pub fn App.tick(edit self) {
       }
     }
   }
+}
+
+fn App.take_nap(edit self) {
+  for _ in 0..nap.length(@voyage) { @tick() }
 }

@@ -1,3 +1,4 @@
+import random
 import system { FakeDisk, FakeLog }
 import extra/tui { Frame }
 import ./cards
@@ -176,4 +177,45 @@ test "E starts from the berg that has just ended, and does nothing during a sing
   app.obey(:embark)
   expect app.mode == :sailing and is_same(app.voyage, Voyage.new(2))
   expect app.expedition == Expedition.new(2)
+}
+
+// Beside a player who naps sails one who makes the same moves, and waits instead.
+test "naps leave a voyage just as waiting would, and hide none of a roll's warning" (seed: u32) {
+  set_time_limit(120s)
+  var app = App.new(seed), awake = App.new(seed), keys = random.new(seed), beats_of_warning = 0
+  start: Command = if keys.chance(0.5) { :proceed } else { :embark }
+  app.obey(start)
+  awake.obey(start)
+  while app.mode is :sailing {
+    if keys.chance(0.1) {
+      app.obey(:nap)
+      slept = app.voyage.ticks - awake.voyage.ticks
+      expect 0 <= slept <= 200
+      for _ in 0..slept {
+        expect awake.mode == :sailing and not awake.voyage.fox.is_in_sea
+        was_rolling = awake.voyage.berg.roll.phase is :rolling(_)
+        awake.tick()
+        expect was_rolling or awake.voyage.berg.roll.phase is not :rolling(_)
+      }
+
+      if slept > 0 { beats_of_warning = 0 }
+    } else {
+      move = if keys.chance(0.05) { :kick } else { players.patient_move(app.voyage) }
+      if move is some(made) {
+        app.obey(:play(made))
+        awake.obey(:play(made))
+      }
+
+      was_rolling = app.voyage.berg.roll.phase is :rolling(_)
+      app.tick()
+      awake.tick()
+      phase = app.voyage.berg.roll.phase
+      expect was_rolling or phase is not :rolling(_) or beats_of_warning >= 50
+      beats_of_warning = if phase is :warning(_, _) { beats_of_warning + 1 } else { 0 }
+    }
+
+    expect is_same(app.voyage, awake.voyage)
+    expect (app.mode, app.expedition, app.best_score)
+      == (awake.mode, awake.expedition, awake.best_score)
+  }
 }

@@ -12,12 +12,11 @@ import ./voyage { ticks_per_second }
 
 // This runs again after every key or timer, so it changes the state only inside a handler.
 pub fn show(edit app: App, palette: ColorSupport = :true_color) {
-  // The game ticks only on a timer of 50 ms, and once for each beat, so 50 ticks of warning take
-  // two and a half seconds.
-  claim before App.tick(_) { last ui.every(_, period) returned true and period == 50ms }
-  claim App.tick.calls.size <= 1
+  // Outside a nap, the game ticks only on the beat.
+  claim never uses App.tick except [keep_time, App.take_nap]
+  claim keep_time.calls.size <= 1
 
-  if ui.every("tick", 1s / ticks_per_second) { app.tick() }
+  keep_time(edit app)
   ui.intercept_keys(event => {
     :key(key, :plain | :shift) = event else return false
     if key is :char('q' | 'Q') { ui.quit() }
@@ -41,6 +40,15 @@ pub fn show(edit app: App, palette: ColorSupport = :true_color) {
   )
 }
 
+fn keep_time(edit app: App) {
+  // It ticks only on a timer of 50 ms, and once for each beat, so 50 ticks of warning take two and
+  // a half seconds.
+  claim before App.tick(_) { last ui.every(_, period) returned true and period == 50ms }
+  claim App.tick.calls.size <= 1
+
+  if ui.every("tick", 1s / ticks_per_second) { app.tick() }
+}
+
 // Sixteen colors can't tell the sunken ice from the sea, so the picture does better with none.
 pub fn has_colors(palette: ColorSupport) -> Bool { palette is :ansi256 | :true_color }
 
@@ -51,6 +59,7 @@ fn command_for(key: Key) -> Command? {
     :up | :char('w' | 'W' | ' ') => :play(:jump)
     :down | :char('s' | 'S') => :play(:stomp)
     :char('x' | 'X' | 'k' | 'K') => :play(:kick)
+    :char('n' | 'N') => :nap
     :escape | :char('p' | 'P') => :pause
     :enter => :proceed
     :char('r' | 'R') => :retry

@@ -1,6 +1,7 @@
 // A Session runs the view with no terminal.
 import system { FakeDisk, FakeLog }
 import extra/tui { Frame }
+import ./expedition
 import ./fish
 import ./logbook { Entry }
 import ./logbook_file
@@ -58,6 +59,8 @@ test command_for {
   :char('W') => :play(:jump)
   :char('S') => :play(:stomp)
   :char('K') => :play(:kick)
+  :char('n') => :nap
+  :char('N') => :nap
   :escape    => :pause
   :char('p') => :pause
   :char('P') => :pause
@@ -420,4 +423,104 @@ test "the logbook lists what's in the file when it's opened, and the longest ent
     "│  4.     19           0     3  TOO HUNGRY TO GO ON  │",
     "│  5.      0  4294967295     1  TOO HUNGRY TO GO ON  │",
   ])
+}
+
+// Lets this many beats of the timer go by, and returns the screen.
+fn let_pass(edit session: ui.Session, edit app: App, beats: Int, has_colors: Bool = true) -> Text {
+  var screen = render(edit session, edit app, has_colors)
+  for _ in 0..beats {
+    session.advance(50ms)
+    screen = render(edit session, edit app, has_colors)
+  }
+
+  screen.text()
+}
+
+test "N skips ten seconds at once, and then the game goes on at its usual pace" {
+  var app = App.new(2), session = ui.Session.new((80, 24))
+  session.send_keys(each("\rn", "\rN"))
+  _ = let_pass(edit session, edit app, 0)
+  expect app.voyage.ticks == 200 and app.voyage.berg.ice.size() == 714
+  _ = let_pass(edit session, edit app, 20)
+  expect app.voyage.ticks == 220
+}
+
+test "each press is one nap, and a fish that melts out in one is lost" {
+  var app = App.new(2)
+  top_line = "{press(edit app, "\rnnn").lines()[0]}"
+  expect app.voyage.ticks == 600 and app.voyage.berg.ice.size() == 659
+  expect app.voyage.fishes.filter(fish => fish.fate is :lost).map(fish => fish.kind) == [:herring]
+  expect top_line.contains("Score 0 ") and top_line.count("·") == 1 and top_line.count("○") == 6
+}
+
+test "a fox that falls into the sea wakes at once, and can't nap there" {
+  var app = sailed_to(12, 1200, _ => none)
+  expect app.voyage.chill == 0
+  for _ in 0..2 {
+    expect press(edit app, "n").contains("Brrr! Swim back to the ice")
+    expect app.voyage.ticks == 1310 and app.voyage.chill == 5
+  }
+}
+
+test "a leg that ends in a nap is counted once, and gets its usual card" {
+  var app = App.new(3), planner = players.Planner.new()
+  app.obey(:embark)
+  for _ in 0..930 {
+    if planner.move(app.voyage) is some(move) { app.obey(:play(move)) }
+    app.tick()
+  }
+
+  card = press(edit app, "n")
+  expect_all(card, ["Leg 1 of 5: LAND!", "for 15 points.", "Total 15. "])
+  expect press(edit app, "n") == card and app.voyage.ticks == 968
+  expect app.expedition?.legs == [expedition.Leg { ending: :shore, points: 15 }]
+
+  expect press(edit app, "\r").contains("Leg 2 of 5")
+  expect app.voyage.seed == 4 and app.voyage.ticks == 0
+}
+
+test "an expedition that ends in a nap is saved once" {
+  var app = App.new(11)
+  app.obey(:embark)
+  for _ in 0..2300 { app.tick() }
+  for _ in 0..2 {
+    expect_all(press(edit app, "n"), ["TOO HUNGRY TO GO ON", "Total 0 ", "Number 1 in the logbook"])
+    expect app.voyage.ticks == 2400 and app.voyage.ending == :shore
+    app.tick()
+  }
+
+  expect logbook_file.read()?.entries
+    == [Entry { total: 0, first_berg: 11, legs: 1, outcome: :too_hungry }]
+}
+
+test "N does nothing on the title card, in the logbook, in the air or in a pause, then or later" {
+  var app = App.new(2), session = ui.Session.new((80, 24))
+  for keys in ["", "l", "l\rw"] {
+    screen = press(edit app, keys)
+    expect press(edit app, "n") == screen and app.voyage.ticks == 0
+  }
+
+  expect app.voyage.fox.stance == :airborne
+  _ = let_pass(edit session, edit app, 30)
+  expect app.voyage.fox.stance == :standing and app.voyage.ticks == 30
+
+  expect press(edit app, "pn").contains("Paused") and app.voyage.ticks == 30
+  _ = press(edit app, "p")
+  _ = let_pass(edit session, edit app, 1)
+  expect app.voyage.ticks == 31
+}
+
+test "a warning is on the screen for two and a half seconds, even if N is held down" {
+  var app = App.new(2), session = ui.Session.new((40, 12)), shown = 0s
+  attitude = app.voyage.berg.roll.attitude
+  session.send_keys("\r")
+  for _ in 0..300 {
+    session.send_keys("nn")
+    screen = render(edit session, edit app).text()
+    if app.voyage.berg.roll.attitude != attitude { break }
+    if screen.contains("TILTING LEFT") { shown += 10ms }
+    session.advance(10ms)
+  }
+
+  expect shown == 2500ms and app.voyage.berg.roll.attitude != attitude
 }

@@ -203,5 +203,7 @@ pub fn App.tick(edit self) {
 }
 
 fn App.take_nap(edit self) {
-  for _ in 0..nap.length(@voyage) { @tick() }
+  length = nap.length(@voyage)
+  for _ in 0..length { @tick() }
+  if length > 0 { @effects.wake_fox() }
 }

@@ -14,6 +14,7 @@ const min_floe_cells = 8
 
 pub const floe_ticks = 45
 const notice_ticks = 35
+const drowsy_ticks = voyage.ticks_per_second
 const gravity = 0.12
 
 // Ice that has broken off, and tumbles away as it fades.
@@ -32,6 +33,8 @@ pub type Effects {
   pub readonly floes: List<Floe> = [],
   pub readonly specks: List<Speck> = [],
   pub readonly notices: List<Notice> = [],
+  // The fox looks drowsy for a moment after a nap.
+  pub readonly drowsy_ticks_left: Size = 0,
   // How many ticks each cell has been dry for, up to `ticks_to_frost`.
   frost: List<Int>,
   last_seen: Voyage,
@@ -48,6 +51,8 @@ pub fn Effects.seconds(self) -> F64 { F64(@ticks) / F64(voyage.ticks_per_second)
 
 // From 0 for a fresh blue face to 1 for a white one.
 pub fn Effects.frost_on(self, cell: Cell) -> F64 { F64(@frost[cell]) / F64(ticks_to_frost) }
+
+pub fn Effects.wake_fox(edit self) { @drowsy_ticks_left = drowsy_ticks }
 
 // Starts an effect for each thing that has happened since the last call.
 pub fn Effects.watch(edit self, now: Voyage) {
@@ -95,6 +100,7 @@ pub fn Effects.tick(edit self, now: Voyage) {
   @watch(now)
   @ticks += 1
   if now.ending is not none { @ticks_after_end += 1 }
+  if @drowsy_ticks_left > 0 { @drowsy_ticks_left -= 1 }
   for cell in now.berg.ice.cells() {
     @frost[cell] = if now.berg.is_dry(cell) { min(@frost[cell] + 1, ticks_to_frost) } else { 0 }
   }

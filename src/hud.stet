@@ -1,4 +1,5 @@
 // The words and gauges around the picture.
+import vectors { vec2 }
 import extra/tui { Frame, Run, Style }
 import ./balance { Direction, Lean }
 import ./berg
@@ -82,6 +83,12 @@ pub fn draw_notices(edit frame: Frame, picture: Picture, voyage: Voyage, effects
   }
 
   if voyage.ending is not none { return }
+
+  if effects.drowsy_ticks_left > 0 {
+    // It's beside the fox's ears, but stays below the row that the alarm takes.
+    (x, y) = camera.pixel_at(voyage.fox.paws + vec2(5.0, sprites.fox_height))
+    frame.put(x, max(y / 2, 1), "Zzz", on_panel(bright))
+  }
 
   bottom = frame.rows - 1
   picture.write(edit frame, 1, bottom - 1, "    Balance", faint)

@@ -127,3 +127,16 @@ test "with all colors, the deep sea keeps its own dark blue" {
   Stdin.after(1s, "q")
   expect main() == 0 and backgrounds()[21] == :rgb(4, 20, 48)
 }
+
+test "with or without NO_COLOR, the keys fit the bottom line, and Zzz can be read after a nap" {
+  run_as_written()
+  Env.arguments = ["2"]
+  Env.vars["TERM"] = "xterm-256color"
+  if each(false, true) { Env.vars["NO_COLOR"] = "1" }
+  Stdin.after(500ms, "\rn")
+  (quit, is_drowsy) = each((1400ms, true), (1600ms, false))
+  Stdin.after(quit, "q")
+  expect main() == 0 and last_screen().contains("Zzz") == is_drowsy
+  expect last_screen().lines()[23].trim()
+    == "← → run   ↑ jump   X kick   ↓ stomp a crack   N nap   P pause   Q quit"
+}

@@ -69,17 +69,15 @@ fn command_for(key: Key) -> Command? {
   }
 }
 
+fn move_keys() -> List<(Str, Str)> {
+  [("← →", "run"), ("↑", "jump"), ("X", "kick"), ("↓", "stomp a crack")]
+}
+
 fn key_help(app: App) -> List<(Str, Str)> {
   if app.open_logbook is not none { return [("L or Esc", "close the logbook"), ("Q", "quit")] }
   match app.mode {
-    :title | :sailing => [
-      ("← →", "run"),
-      ("↑", "jump"),
-      ("X", "kick"),
-      ("↓", "stomp a crack"),
-      ("P", "pause"),
-      ("Q", "quit"),
-    ]
+    :title => move_keys() + [("P", "pause"), ("Q", "quit")]
+    :sailing => move_keys() + [("N", "nap"), ("P", "pause"), ("Q", "quit")]
     :paused if app.expedition is not none => [
       ("P", "carry on"),
       ("Q", "quit, and abandon the expedition"),

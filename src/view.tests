@@ -524,3 +524,62 @@ test "a warning is on the screen for two and a half seconds, even if N is held d
 
   expect shown == 2500ms and app.voyage.berg.roll.attitude != attitude
 }
+
+test "the bottom line offers a nap while sailing, and not on the title card" {
+  var app = App.new(2)
+  moves = "← → run   ↑ jump   X kick   ↓ stomp a crack"
+  expect key_line(press(edit app, "")) == "{moves}   P pause   Q quit"
+  expect key_line(press(edit app, each("\r", "e"))) == "{moves}   N nap   P pause   Q quit"
+}
+
+test "Zzz shows for a second after a nap, and doesn't hold up the keys" {
+  var app = App.new(2), session = ui.Session.new((80, 24))
+  has_colors = each(true, false)
+  session.send_keys("\r")
+  expect not let_pass(edit session, edit app, 0, has_colors).contains("Zzz")
+  session.send_keys("nw")
+  expect let_pass(edit session, edit app, 0, has_colors).contains("Zzz")
+  expect app.voyage.fox.stance == :airborne
+  for beat in 1..=25 {
+    expect let_pass(edit session, edit app, 1, has_colors).contains("Zzz") == (beat < 20)
+  }
+}
+
+// Without color, only the fox is drawn in full blocks, unless there's a warning or a shore.
+fn expect_zzz_near_fox(screen: Str) {
+  rows = screen.lines()
+  row = rows.find_where(line => line.contains("Zzz")) else panic("there's no Zzz in {screen}")
+  column = rows[row].cut_text("Zzz").0.char_count()
+  expect rows[row - 1..=row + 2].any(
+    line => line.pad_end(80).char_list()[column - 9..column].has('█')
+  )
+}
+
+test "Zzz follows the fox through a jump, on a leg of any berg" (seed: u32) {
+  var app = App.new(seed)
+  app.obey(:embark)
+  app.obey(:nap)
+  app.obey(:play(:jump))
+  for _ in 0..10 {
+    expect_zzz_near_fox(screen_of(edit app, has_colors: false))
+    app.tick()
+  }
+}
+
+test "Zzz follows a fox that wakes in the sea, and stays up in a pause" {
+  var app = sailed_to(12, 1200, _ => none)
+  app.obey(:nap)
+  expect_zzz_near_fox(screen_of(edit app, has_colors: false))
+  app.obey(:pause)
+  for _ in 0..40 { app.tick() }
+  expect_all(screen_of(edit app), ["Paused", "Zzz"])
+  expect not press(edit app, "r").contains("Zzz")
+}
+
+test "there's no Zzz if the fox couldn't nap, or once the voyage is over" {
+  (seed, tick, keys, text) =
+    each((u32(2), 620, "n", "TILTING"), (11, 2300, "n", "LAND!"), (157, 2100, "nn", "LAND!"))
+  var app = sailed_to(seed, tick, _ => none)
+  screen = press(edit app, keys)
+  expect screen.contains(text) and not screen.contains("Zzz")
+}

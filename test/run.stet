@@ -42,9 +42,10 @@ fn main() {
   warned = Clock.monotonic() - kicked
   if warned < 2400ms { panic("the warning lasted only {warned}") }
 
-  // The fox swims away from this berg, and then from the first leg of an expedition.
+  // The fox swims away from this berg, and then, after a nap, from an expedition's first leg.
   wait_for(terminal, edit screen, "A SOGGY RESCUE", holding: "a")
-  terminal.add("e".bytes)
+  terminal.add("en".bytes)
+  wait_for(terminal, edit screen, "Zzz")
   wait_for(terminal, edit screen, "Number 1 in the logbook", holding: "d")
   terminal.add("l".bytes)
   wait_for(terminal, edit screen, "2     1  TOO HUNGRY TO GO ON")

@@ -86,7 +86,7 @@ pub fn App.obey(edit self, command: Command) {
   // Only a move or a nap touches a voyage that's under way, and only a nap uses up its time.
   claim old @open_logbook is not none or match (old @mode, command) {
     (:sailing, :play(move)) => identical(@voyage, after_move(old @voyage, move))
-    (:sailing, :nap) => @voyage.ticks == old @voyage.ticks + nap.length(old @voyage)
+    (:sailing, :nap) => has_waited(old @voyage, @voyage, nap.length(old @voyage))
     (:paused, :retry) if old @expedition is not none => identical(self, old self)
     (:over | :between_legs, :proceed)
       | (:over | :paused | :expedition_over, :retry)
@@ -202,8 +202,30 @@ pub fn App.tick(edit self) {
   }
 }
 
+spec fn has_waited(before: Voyage, after: Voyage, ticks: Int) -> Bool {
+  nap.after_waiting(before, ticks) is some(waited)
+    and identical(after, waited)
+    and after.ticks == before.ticks + ticks
+}
+
 fn App.take_nap(edit self) {
+  proved require @mode is :sailing
+  claim has_waited(old @voyage, @voyage, nap.length(old @voyage))
+  claim counts_an_ended_leg(old self, self)
+
+  // It saves only as a tick does, and just once if it ends an expedition.
+  claim never uses files except [App.tick]
+  claim logbook_file.record.calls.size == if @mode is :expedition_over { 1 } else { 0 }
+
   length = nap.length(@voyage)
-  for _ in 0..length { @tick() }
+  for slept in 0..length {
+    invariant has_waited(old @voyage, @voyage, slept) and counts_an_ended_leg(old self, self)
+    invariant @best_score >= old @best_score and @mode is not :title | :paused
+    invariant logbook_file.record.calls.size == if @mode is :expedition_over { 1 } else { 0 }
+
+    prove nap.can_sleep_through(old @voyage, slept)
+    @tick()
+  }
+
   if length > 0 { @effects.wake_fox() }
 }

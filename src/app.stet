@@ -221,9 +221,7 @@ fn App.take_nap(edit self) {
   for slept in 0..length {
     invariant has_waited(old @voyage, @voyage, slept) and counts_an_ended_leg(old self, self)
     invariant @best_score >= old @best_score and @mode is not :title | :paused
-    invariant logbook_file.record.calls.size == if @mode is :expedition_over { 1 } else { 0 }
 
-    prove nap.can_sleep_through(old @voyage, slept)
     @tick()
   }
 

@@ -20,6 +20,7 @@ in plain characters. On a huge screen, such as 480 by 135, holding a key can slo
 | ↑, W or Space | Jump |
 | X or K | Kick off the glowing ledge |
 | ↓ or S | Stomp a crack straight down. A few in one place split the berg |
+| N | Nap, to skip ten seconds |
 | P or Esc | Pause |
 | Enter | Set sail, or go on from a card |
 | E | Start an expedition from this berg, on the title card or a single berg's end card |
@@ -37,6 +38,9 @@ in plain characters. On a huge screen, such as 480 by 135, holding a key can slo
   they're drawn in the letters h, s and c, and the top line has a capital for each one that's caught.
 - When the berg splits, you keep the piece beneath the fox, however small. Mind where you stomp.
   But a melted-off piece that's too small to carry the fox just crumbles, if a large one is left.
+- A nap passes as if you'd pressed no key, and the fox has to be standing on the ice. It wakes early
+  if it lands in the sea or the voyage ends. It also wakes for a roll's warning, and won't nap again
+  until that's over, so you still get your two and a half seconds.
 - The boat comes if the fox's warmth runs out in the sea, or there's too little ice to carry it.
 
 ## Expeditions
@@ -70,9 +74,15 @@ For every tick and every move of a voyage, whether it's a single berg or a leg:
   at most, and a stomp nine cells, besides what that splits off. Which cells they take, and how
   fast the ice melts, are only tested.
 - **A roll starts only after 50 ticks of warning,** in that same direction, and the berg's attitude
-  changes only in a roll. No key adds a tick, and the game ticks only on the beat of a 50 ms timer,
-  at most once for each, and never in a pause. That it keeps up with the timer, that the alarm and
-  the arrows show the warning, and that the picture turns to match, are only tested.
+  changes only in a roll. Only a nap adds ticks. Otherwise the game ticks only on the beat of a
+  50 ms timer, at most once for each, and never in a pause. That it keeps up with the timer, that the
+  alarm and the arrows show the warning, and that the picture turns to match, are only tested.
+- **A nap leaves the voyage exactly as that many ticks with no key would.** The fox naps only while
+  you're sailing and it's standing. It sleeps for 200 ticks, unless the end, the sea or a warning
+  cuts that short, and never past the end or its landing in the sea.
+- **A nap hides none of a roll's warning.** No roll starts in a nap, and the fox never wakes partway
+  through a warning unless the voyage is over. That it does sleep through a warning that comes to
+  nothing is only tested.
 - **The ice that's left decides the roll.** A lean of 24° always starts a warning, which becomes a
   roll unless the lean falls below 8° or changes sides. The roll goes on for just as long as the ice
   pushes that way. The push comes from floating the ice with 62% of it under the water, and the
@@ -100,12 +110,13 @@ For every tick and every move of a voyage, whether it's a single berg or a leg:
 And for every expedition:
 
 - **Each leg is sailed once and counted once.** It has the next berg's number, and it's counted in
-  the tick that ends it, with its own ending and the points of its fish. No key changes the legs
-  that are counted until the expedition is over.
+  the tick that ends it, even in a nap, with its own ending and the points of its fish. Apart from
+  that, no key changes the legs that are counted until the expedition is over.
 - **The outcome follows the rules above.** Nobody gets home with under 50 points or before the fifth
   leg, or sails on after a second rescue.
 - **It's handed to the logbook once, in the tick that ends it,** with its first berg, legs sailed and
-  outcome, and a total that's exactly its legs' points. Obeying a key never writes to a file.
+  outcome, and a total that's exactly its legs' points. That holds in a nap too, and no other key
+  writes to a file.
 - **Adding an entry drops another only when five rank above that one.** The new one goes below every
   total that's as high, and above the rest. That's proved of the logbook in memory. That its file
   survives a kill, a power cut, a failing disk and two games at once, and that a damaged one is left
@@ -120,6 +131,7 @@ The proofs are about calls that return. Indexes and arithmetic that aren't prove
 at run time, and so is that a new berg is thick enough to hold its fish.
 
 The tests sail whole voyages, with random keys and with a player who plans its kicks. They read the
-warning off the screen for a roll each way, and time it. They sail expeditions to each outcome, and
-run two games on one simulated disk. test/run.stet plays the built program on a terminal, as far as
-an entry in the logbook.
+warning off the screen for a roll each way, and time it, with N held down too. They sail a player
+who naps beside one who waits. They sail expeditions to each outcome, and run two games on one
+simulated disk. test/run.stet plays the built program on a terminal, as far as an entry in the
+logbook.

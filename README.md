@@ -68,26 +68,28 @@ saved until you mend or remove it.
 
 ## What's proved
 
-For every tick and every move of a voyage, whether it's a single berg or a leg:
+The game runs in ticks, 20 to a second. For every tick and every move of a voyage, whether it's a
+single berg or a leg:
 
 - **Ice is only ever lost.** Only exposed ice under the water melts. A kick breaks 12% of the ice
   at most, and a stomp nine cells, besides what that splits off. Which cells they take, and how
   fast the ice melts, are only tested.
-- **A roll starts only after 50 ticks of warning,** in that same direction, and the berg's attitude
-  changes only in a roll. Only a nap adds ticks. Otherwise the game ticks only on the beat of a
-  50 ms timer, at most once for each, and never in a pause. That it keeps up with the timer, that the
-  alarm and the arrows show the warning, and that the picture turns to match, are only tested.
+- **A roll starts only after 50 ticks of warning,** and goes the way that was warned of. Apart from a
+  warning's slight tilt, the berg turns only in a roll. That the alarm and the arrows show the
+  warning, and that the picture turns to match, are only tested.
+- **Only a nap skips time.** Otherwise the game ticks at most once for each beat of a 50 ms timer,
+  and never in a pause. That it keeps up with the timer is only tested.
 - **A nap leaves the voyage exactly as that many ticks with no key would.** The fox naps only while
-  you're sailing and it's standing. It sleeps for 200 ticks, unless the end, the sea or a warning
-  cuts that short, and never past the end or its landing in the sea.
+  you're sailing and it's standing. It wakes after 200 ticks, or as soon as it lands in the sea or
+  the voyage ends. Only a warning can wake it sooner, or keep a standing fox from napping.
 - **A nap hides none of a roll's warning.** No roll starts in a nap, and the fox never wakes partway
   through a warning unless the voyage is over. That it does sleep through a warning that comes to
   nothing is only tested.
 - **The ice that's left decides the roll.** A lean of 24° always starts a warning, which becomes a
   roll unless the lean falls below 8° or changes sides. The roll goes on for just as long as the ice
   pushes that way. The push comes from floating the ice with 62% of it under the water, and the
-  side that the water lifts less goes down. Turning the cells to the berg's attitude for that sum is
-  only tested, against a textbook version.
+  side that the water lifts less goes down. Working out where each cell lies for that sum, once the
+  berg has turned, is only tested.
 - **Melting never ends a voyage for too little ice while it leaves a piece of 60 cells or more.** If
   it leaves one, all the smaller pieces crumble away in that tick. Nothing else crumbles.
 - **A split keeps the piece beneath the fox.** Once the melted, crumbled or struck cells are gone,
@@ -114,13 +116,15 @@ And for every expedition:
   that, no key changes the legs that are counted until the expedition is over.
 - **The outcome follows the rules above.** Nobody gets home with under 50 points or before the fifth
   leg, or sails on after a second rescue.
-- **It's handed to the logbook once, in the tick that ends it,** with its first berg, legs sailed and
-  outcome, and a total that's exactly its legs' points. That holds in a nap too, and no other key
-  writes to a file.
+- **The game tries to save it exactly once, in the tick that ends it,** even in a nap. The entry has
+  its first berg, legs sailed and outcome, and a total that's exactly its legs' points. No key but a
+  nap's can write to a file.
 - **Adding an entry drops another only when five rank above that one.** The new one goes below every
-  total that's as high, and above the rest. That's proved of the logbook in memory. That its file
-  survives a kill, a power cut, a failing disk and two games at once, and that a damaged one is left
-  untouched, are only tested. So are the totals on the screen.
+  total that's as high, and above the rest. That's proved of the logbook in memory.
+
+The save itself is only tested: that the entry reaches the file just once, that the file survives a
+kill, a power cut, a failing disk and two games at once, and that a damaged one is left untouched.
+So are the totals on the screen, and the place that the last card gives.
 
 These proofs take the berg's place in the world and the fox's paws as they find them. Working out
 where a cell is in the world, and so whether it's above the water or under a paw, is only tested.

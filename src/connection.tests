@@ -1,0 +1,163 @@
+// These tests run the real main on a terminal that can be slow or freeze, while a player watches it
+// and types. Time is simulated.
+import sim
+import sockets { FakeSignals }
+import system { FakeDisk, FakeLog, FakeStdin }
+import tasks
+import unix { FakeTerminal }
+import extra/tui
+import ./main
+import ./samples { env_with_home }
+
+shared type Connection {
+  bytes_per_second: Int? = none,
+  thaws_at: MonotonicTime? = none,
+  pane: tui.Pane = tui.Pane.new(80, 24, 0),
+  // The text of each whole frame that has been sent.
+  frames: List<Text> = [],
+}
+
+Connection is Stdout {
+  fn write(edit self, _data: [u8]) {}
+
+  fn flush(self) -> Stdout.flush { :done }
+
+  fn write_unbuffered(edit self, data: [u8], _more_ms: Int) -> Stdout.write_unbuffered {
+    frozen_ms = if @thaws_at is some(time) { max((time - Clock.monotonic()).ms(), 0) } else { 0 }
+    Sim.delay(frozen_ms + if @bytes_per_second is some(rate) { data.size * 1000 / rate } else { 0 })
+    _ = @pane.push(data)
+    if not @pane.is_updating() { @frames.push(@pane.frame(0).text()) }
+    :done
+  }
+}
+
+with Env = env_with_home(),
+  Log = FakeLog.new(),
+  Fs, Disk, FileInfo, FileControl = FakeDisk.new(),
+  Signals = FakeSignals.new(),
+  Stdin = FakeStdin { input: [], stays_open: true },
+  Stdout = Connection {},
+  Terminal = FakeTerminal.new()
+
+// The player starts at the title card, halfway between two beats, and quits afterwards.
+fn play(berg: Int, player: fn()) {
+  run_as_written()
+  Env.arguments = ["{berg}"]
+  Env.vars["TERM"] = "xterm-256color"
+  Env.vars["COLORTERM"] = "truecolor"
+  (_, exit_code) = tasks.all(
+    () => {
+      wait(125ms)
+      player()
+      press("q")
+    },
+    () => main.main(),
+  )
+  expect exit_code == 0
+}
+
+fn wait(time: Duration) { expect tasks.sleep(time) == :woke }
+
+fn press(keys: Str) { Stdin.after(0s, keys) }
+
+// Returns once the terminal is back, and has had time to catch up.
+fn freeze(time: Duration) {
+  Stdout.thaws_at = Clock.monotonic() + time
+  wait(time + 200ms)
+}
+
+fn shows(text: Str) -> Bool { Stdout.frames.last() is some(frame) and frame.contains(text) }
+
+fn has_shown(text: Str) -> Bool { Stdout.frames.any(frame => frame.contains(text)) }
+
+// Returns how long it took. The keys in `holding` repeat meanwhile.
+fn wait_for(text: Str, holding: Str = "") -> Duration {
+  start = Clock.monotonic()
+  while not shows(text) {
+    expect Clock.monotonic() - start < 60s
+    if not holding.is_empty() { press(holding) }
+    wait(10ms)
+  }
+
+  Clock.monotonic() - start
+}
+
+test "a freeze before a warning pauses the game, and the whole warning comes after P" {
+  set_time_limit(120s)
+  play(11, () => {
+    press("\r")
+    wait(3s)
+    freeze(8s)
+    wait(1s)
+    expect shows("Paused") and not has_shown("TILTING")
+
+    press("p")
+    _ = wait_for("TILTING")
+    expect wait_for("ROLLING") == 2500ms
+  })
+}
+
+test "a freeze in a warning pauses the game, and the rest of the warning comes after P" {
+  set_time_limit(120s)
+  play(2, () => {
+    press("\rx")
+    freeze(4s)
+    expect shows("Paused") and shows("TILTING LEFT!")
+
+    press("p")
+    expect wait_for("ROLLING! Run right") >= 2400ms
+  })
+}
+
+test "a freeze leaves the title card, a pause and an end card as they were" {
+  set_time_limit(120s)
+  (keys, holding, card) =
+    each(("", "", "STAY ON THE ICEBERG"), ("\rp", "", "Paused"), ("\r", "d", "A SOGGY RESCUE"))
+  play(4321, () => {
+    press(keys)
+    _ = wait_for(card, holding)
+    freeze(4s)
+    expect shows(card) and has_shown("Paused") == (card == "Paused")
+
+    // Nor does it pause the voyage that comes next.
+    press("\r")
+    wait(1s)
+    expect shows("N nap")
+  })
+}
+
+test "after a freeze in a leg, R does nothing, and P carries on with the same leg and total" {
+  set_time_limit(120s)
+  play(2, () => {
+    press("ex")
+    wait(6s)
+    _ = wait_for("Total 1 ", holding: "d")
+    freeze(4s)
+    press("r")
+    wait(200ms)
+    expect shows("Paused") and shows("Leg 1 of 5") and shows("Total 1 ")
+
+    press("p")
+    wait(200ms)
+    expect not shows("Paused") and shows("Leg 1 of 5") and shows("Total 1 ")
+  })
+}
+
+test "eight naps at once don't pause the game" {
+  set_time_limit(120s)
+  play(4, () => {
+    press("\rnnnnnnnn")
+    wait(1s)
+    expect has_shown("Zzz") and not has_shown("Paused")
+  })
+}
+
+test "a terminal that's merely slow doesn't pause the game, even if a frame takes over a second" {
+  set_time_limit(120s)
+  Stdout.bytes_per_second = each(125_000, 10_000)
+  play(2, () => {
+    press("\rx")
+    _ = wait_for("ROLLING")
+    expect not has_shown("Paused")
+  })
+}

@@ -70,12 +70,14 @@ fn shows(text: Str) -> Bool { Stdout.frames.last() is some(frame) and frame.cont
 
 fn has_shown(text: Str) -> Bool { Stdout.frames.any(frame => frame.contains(text)) }
 
-// Returns how long it took. The keys in `holding` repeat meanwhile.
-fn wait_for(text: Str, holding: Str = "") -> Duration {
+// Returns how long it took. The keys in `holding` repeat meanwhile, and a player who `carries_on`
+// presses Enter in any pause.
+fn wait_for(text: Str, holding: Str = "", carries_on: Bool = false) -> Duration {
   start = Clock.monotonic()
   while not shows(text) {
-    expect Clock.monotonic() - start < 60s
+    expect Clock.monotonic() - start < 2m
     if not holding.is_empty() { press(holding) }
+    if carries_on and shows("Paused") { press("\r") }
     wait(10ms)
   }
 
@@ -159,5 +161,36 @@ test "a terminal that's merely slow doesn't pause the game, even if a frame take
     press("\rx")
     _ = wait_for("ROLLING")
     expect not has_shown("Paused")
+  })
+}
+
+type Millis = Int where 0 <= it <= 2500
+type Rate = Int where 10_000 <= it <= 200_000
+
+test "however the terminal lags or freezes, a roll follows 50 frames of its warning" (
+  start: Millis,
+  length: Millis,
+  rate: Rate?,
+) {
+  set_time_limit(120s)
+  Stdout.bytes_per_second = if rate is some(bytes) { bytes } else { none }
+  play(2, () => {
+    press("\rx")
+    wait(Duration.from_ms(start))
+    freeze(Duration.from_ms(length))
+    _ = wait_for("ROLLING", carries_on: true)
+    warnings = Stdout.frames.filter(frame => frame.contains("TILTING"))
+    expect warnings.count(frame => not frame.contains("Paused")) >= 50
+  })
+}
+
+test "a freeze pauses the game if it lasts over about half a second, and not otherwise" {
+  set_time_limit(120s)
+  (length, pauses) = each((400ms, false), (650ms, true))
+  play(11, () => {
+    press("\r")
+    wait(1s + 10ms * each(0..5))
+    freeze(length)
+    expect has_shown("Paused") == pauses
   })
 }

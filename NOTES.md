@@ -27,6 +27,8 @@
 12. **A nap changes only how long I wait.** The voyage comes out tick for tick as if I'd pressed no
     key for that time. If I never nap, it plays as if there were no naps.
 13. **A leg that ends in a nap is counted once,** and an expedition that ends in one is saved once.
+14. **A pause that the game makes changes only when things happen.** The same keys at the same ticks
+    give the same voyage, score and logbook, however slow the terminal is and whenever it freezes.
 
 ## Other rules
 - The berg floats with 62% of its ice under the water, and a new one starts at rest.
@@ -58,6 +60,9 @@
   the voyage ends. Otherwise the fox wakes a tick before it, or can't nap if it has begun.
 - A fox that's on its feet can nap in a roll, or as it runs. A nap that can't start shows no "Zzz".
 - "Zzz" follows the fox, stays up in a pause, and goes when the voyage ends.
+- The voyage waits for a slow terminal to take each frame, however long that is. When the terminal
+  freezes, one more tick passes before the pause, so that the screen shows what came of the last key.
+- Keys that are typed in a freeze count once it's over, so a P among them carries on from its pause.
 - The berg needs 60 cells to carry the fox.
 - The voyage ends at the shore when the berg gets there, even if the fox is swimming, or sooner if
   the fox swims or jumps to the coast.

@@ -10,7 +10,8 @@ Sail a single berg, or an expedition of five that you can lose.
     tmp/main 2      # berg number 2, which is a good one to learn on
 
 It's best at 80 by 24 or larger, with 256 colors or more. With fewer, or with NO_COLOR, it's drawn
-in plain characters. On a huge screen, such as 480 by 135, holding a key can slow the game down.
+in plain characters. A huge screen, such as 480 by 135, can slow the game down, and so can a slow
+connection, such as 1 Mbit a second. NO_COLOR helps, since it sends about a tenth as much.
 
 ## Playing
 
@@ -42,6 +43,10 @@ in plain characters. On a huge screen, such as 480 by 135, holding a key can slo
   if it lands in the sea or the voyage ends. It also wakes for a roll's warning, and won't nap again
   until that's over, so you still get your two and a half seconds.
 - The boat comes if the fox's warmth runs out in the sea, or there's too little ice to carry it.
+- If your terminal takes no output for about half a second while you're sailing, the game pauses
+  itself, just as P does, until you carry on. It can't know what you've seen, so output that's
+  accepted but never shown can still hide a warning. A slow terminal doesn't pause it, unless it's so
+  slow, at about 10 KB a second, that the system makes the game wait half a second between writes.
 
 ## Expeditions
 
@@ -79,6 +84,10 @@ single berg or a leg:
   warning, and that the picture turns to match, are only tested.
 - **Only a nap skips time.** Otherwise the game ticks at most once for each beat of a 50 ms timer,
   and never in a pause. That it keeps up with the timer is only tested.
+- **A frozen terminal pauses the game, and changes nothing else.** No beat sails on while a frame is
+  still being sent. If the terminal is frozen, the next beat is the last tick before a pause. No other
+  beat pauses the game, and none lifts a pause. Telling whether the terminal has taken a frame, is
+  slow or is frozen, is only tested.
 - **A nap leaves the voyage exactly as that many ticks with no key would.** The fox naps only while
   you're sailing and it's standing. It wakes after 200 ticks, or as soon as it lands in the sea or
   the voyage ends. Only a warning can wake it sooner, or keep a standing fox from napping.
@@ -137,5 +146,5 @@ at run time, and so is that a new berg is thick enough to hold its fish.
 The tests sail whole voyages, with random keys and with a player who plans its kicks. They read the
 warning off the screen for a roll each way, and time it, with N held down too. They sail a player
 who naps beside one who waits. They sail expeditions to each outcome, and run two games on one
-simulated disk. test/run.stet plays the built program on a terminal, as far as an entry in the
-logbook.
+simulated disk. They count the frames of a warning on terminals that lag and freeze. test/run.stet
+plays the built program on a terminal, through a freeze and as far as an entry in the logbook.

@@ -22,12 +22,19 @@ Connection is Stdout {
 
   fn flush(self) -> Stdout.flush { :done }
 
-  fn write_unbuffered(edit self, data: [u8], _more_ms: Int) -> Stdout.write_unbuffered {
-    frozen_ms = if @thaws_at is some(time) { max((time - Clock.monotonic()).ms(), 0) } else { 0 }
-    Sim.delay(frozen_ms + if @bytes_per_second is some(rate) { data.size * 1000 / rate } else { 0 })
-    _ = @pane.push(data)
+  fn write_unbuffered(edit self, data: [u8], more_ms: Int) -> Stdout.write_unbuffered {
+    if @thaws_at is some(time) and Clock.monotonic() < time { return :timed_out }
+
+    // A slow terminal takes 10 ms' worth, and as much more as the caller will wait for.
+    var size = data.size
+    if @bytes_per_second is some(rate) {
+      size = min(size, rate * (10 + more_ms) / 1000)
+      Sim.delay(size * 1000 / rate)
+    }
+
+    _ = @pane.push(data[..size])
     if not @pane.is_updating() { @frames.push(@pane.frame(0).text()) }
-    :done
+    if size < data.size { :torn(size) } else { :done }
   }
 }
 
@@ -101,8 +108,11 @@ test "a freeze before a warning pauses the game, and the whole warning comes aft
 
 test "a freeze in a warning pauses the game, and the rest of the warning comes after P" {
   set_time_limit(120s)
+
+  // The terminal freezes at 125 ms, which is just after the kick's first tick, or just before its
+  // frame.
+  Stdin.after(each(75ms, 130ms), "\rx")
   play(2, () => {
-    press("\rx")
     freeze(4s)
     expect shows("Paused") and shows("TILTING LEFT!")
 
@@ -193,4 +203,14 @@ test "a freeze pauses the game if it lasts over about half a second, and not oth
     freeze(length)
     expect has_shown("Paused") == pauses
   })
+}
+
+test "SIGTERM ends a game whose terminal is frozen" {
+  run_as_written()
+  Stdout.thaws_at = Clock.monotonic() + 1h
+  Signals.after(2s, :term)
+  start = Clock.monotonic()
+  _ = main.main()
+  expect Clock.monotonic() - start < 3s
+  expect Terminal.mode is :normal and Signals.exit_signal == :term
 }

@@ -6,17 +6,19 @@ import ./app { App, Command }
 import ./backdrop
 import ./cards
 import ./hud
+import ./nap
+import ./output { Flow }
 import ./picture { Picture }
 import ./scene
 import ./voyage { ticks_per_second }
 
 // This runs again after every key or timer, so it changes the state only inside a handler.
-pub fn show(edit app: App, palette: ColorSupport = :true_color) {
+pub fn show(edit app: App, palette: ColorSupport = :true_color, flow: Flow = :caught_up) {
   // Outside a nap, the game ticks only on the beat.
   claim never uses App.tick except [keep_time, App.take_nap]
   claim keep_time.calls.size <= 1
 
-  keep_time(edit app)
+  keep_time(edit app, flow)
   ui.intercept_keys(event => {
     :key(key, :plain | :shift) = event else return false
     if key is :char('q' | 'Q') { ui.quit() }
@@ -40,13 +42,34 @@ pub fn show(edit app: App, palette: ColorSupport = :true_color) {
   )
 }
 
-fn keep_time(edit app: App) {
+fn keep_time(edit app: App, flow: Flow) {
   // It ticks only on a timer of 50 ms, and once for each beat, so 50 ticks of warning take two and
   // a half seconds.
   claim before App.tick(_) { last ui.every(_, period) returned true and period == 50ms }
   claim App.tick.calls.size <= 1
 
-  if ui.every("tick", 1s / ticks_per_second) { app.tick() }
+  // The voyage doesn't sail on ahead of the terminal, and a beat never lifts a pause.
+  claim if flow is not :caught_up and app.mode is :sailing { identical(app, old app) }
+  claim if old app.mode is :paused { identical(app, old app) }
+
+  // Only a frozen terminal pauses the game, and it does so at the next beat.
+  claim if flow is not :frozen and old app.mode is not :paused { app.mode is not :paused }
+  claim if flow is :frozen and last ui.every(_, _) returned true { app.mode is not :sailing }
+
+  // Whatever the terminal does, a beat leaves the voyage as it was, or as a tick would.
+  claim identical(app.voyage, old app.voyage)
+    or identical(nap.ticked(old app.voyage), some(app.voyage))
+
+  if not ui.every("tick", 1s / ticks_per_second) { return }
+  match flow {
+    :caught_up => app.tick()
+    :behind => {}
+    :frozen => if app.mode is :sailing {
+      // One tick lets the paused screen show what came of the last key, such as a kick's warning.
+      app.tick()
+      app.obey(:pause)
+    }
+  }
 }
 
 // Sixteen colors can't tell the sunken ice from the sea, so the picture does better with none.

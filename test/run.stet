@@ -42,6 +42,15 @@ fn main() {
   warned = Clock.monotonic() - kicked
   if warned < 2400ms { panic("the warning lasted only {warned}") }
 
+  // The same again, but the terminal isn't read for longer than the warning lasts.
+  terminal.add("prx".bytes)
+  wait_for(terminal, edit screen, "TILTING LEFT")
+  _ = tasks.sleep(4s)
+  wait_for(terminal, edit screen, "Paused")
+  if not screen.frame(0).text().contains("TILTING LEFT") { panic("the freeze hid the warning") }
+  terminal.add("p".bytes)
+  wait_for(terminal, edit screen, "ROLLING")
+
   // The fox swims away from this berg, and then, after a nap, from an expedition's first leg.
   wait_for(terminal, edit screen, "A SOGGY RESCUE", holding: "a")
   terminal.add("en".bytes)

@@ -1,14 +1,12 @@
 # Notes
 
 ## Open questions
-- **Should a nap be allowed to sleep through a roll's warning?** The ticket asks for ten seconds,
-  cut short only by the sea or the end. But then the berg could warn and roll unseen, against rule 2.
-  So the rule wins: the fox wakes just before such a warning, and N does nothing during it. On berg 2,
-  a fourth N from the start wakes it at tick 610, and not 800. None of the ticket's cases is affected.
+None.
 
 ## Rules that must always hold
 1. **Ice is only ever lost.** Nothing brings a cell back, or moves it within the berg.
-2. **The berg never rolls without warning me first,** and it goes the way that the warning said.
+2. **The berg never rolls without warning me first,** and it goes the way that the warning said. A nap
+   never hides any of a roll's warning, however short that makes the nap.
 3. **The ice decides which way it rolls:** the side where its weight hangs beyond its submerged part
    goes down. Chance has no say.
 4. **When the berg splits, I keep the piece beneath the fox,** all of it, and nothing else. The

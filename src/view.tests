@@ -583,3 +583,25 @@ test "there's no Zzz if the fox couldn't nap, or once the voyage is over" {
   screen = press(edit app, keys)
   expect screen.contains(text) and not screen.contains("Zzz")
 }
+
+fn planned_to(seed: u32, tick: Int) -> App {
+  var planner = players.Planner.new()
+  sailed_to(seed, tick, now => planner.move(now))
+}
+
+test "the notices of fish that are caught close together can all be read" {
+  (seed, tick, one, other) =
+    each((u32(0), 1029, "+1 herring", "+3 salmon"), (9, 309, "+3 salmon", "+5 golden cod"))
+  var app = planned_to(seed, tick)
+  expect_all(screen_of(edit app, has_colors: each(true, false)), [one, other])
+}
+
+test "two herring get two notices" {
+  var app = planned_to(46, 725)
+  expect screen_of(edit app, has_colors: each(true, false)).count("+1 herring") == 2
+}
+
+test "the notices of fish that are lost close together can all be read" {
+  var app = sailed_to(16, 1812, now => if now.ticks == 10 { :kick } else { none })
+  expect_all(screen_of(edit app), ["golden cod lost", "salmon lost"])
+}

@@ -27,6 +27,7 @@ None.
 13. **A leg that ends in a nap is counted once,** and an expedition that ends in one is saved once.
 14. **A pause that the game makes changes only when things happen.** The same keys at the same ticks
     give the same voyage, score and logbook, however slow the terminal is and whenever it freezes.
+15. **No fish's notice ever covers another's.**
 
 ## Other rules
 - The berg floats with 62% of its ice under the water, and a new one starts at rest.
@@ -49,6 +50,9 @@ None.
   it would sink.
 - A fish in ice that melts, crumbles or splits off is lost. If it's above the water, and within six
   cells of the fox or in the very ice that was kicked or stomped, it's caught instead.
+- A fish's notice keeps clear of the others and of all other words, such as the alarm or a card. It
+  moves up to the nearest free row, or else down. At 80 by 24 or more there's always one, and on a
+  smaller screen a notice with no room isn't shown. The screen's edge can still cut one off.
 - A key press runs a short way. A standing fox only turns at the first press the other way, and a
   running jump carries on by itself. A fox that's behind the ice scrambles up its face.
 - No ice cuts a jump short. The fox grabs hold only once it's rising no faster than it climbs.

@@ -111,6 +111,9 @@ single berg or a leg:
 - **A fish is caught exactly when it's above the water,** and either within six cells of the fox or
   in the ice that was just struck. Otherwise it's lost exactly when its ice is gone. Once it's
   caught or lost it stays so. The score counts each caught fish once, at 1, 3 or 5, and never falls.
+- **No fish's notice is placed on or against another,** or moved off the screen. That's proved of the
+  rows that they're given. Drawing them there, finding the other words that they keep clear of, and
+  that each finds room near its fish, are only tested.
 - **A voyage is over within 2,400 ticks,** less 300 for each earlier leg, and then nothing changes
   it. It ends at the shore as soon as the berg or the fox gets there, or else as soon as a tick finds
   fewer than 60 cells or no warmth left. Each tick in the sea takes a 120th of the fox's warmth, even

@@ -68,24 +68,12 @@ pub fn key_list(keys: [(Str, Str)]) -> List<Run> {
 }
 
 // The balance and the forecast go in the sea's bottom corners, and alarms at the top.
-pub fn draw_notices(edit frame: Frame, picture: Picture, voyage: Voyage, effects: Effects) {
-  camera = scene.camera_for(picture, voyage, effects)
-  for notice in effects.notices {
-    kind = notice.fish.kind
-    (x, y) = camera.pixel_at(notice.place)
-    (text, color) = if notice.fish.fate is :caught {
-      ("+{kind.points} {kind.title}", sprites.color_of(kind))
-    } else {
-      ("{kind.title} lost", faint)
-    }
-
-    frame.put(x - text.size / 2, y / 2, text, on_panel(color))
-  }
-
+pub fn draw_guidance(edit frame: Frame, picture: Picture, voyage: Voyage, effects: Effects) {
   if voyage.ending is not none { return }
 
   if effects.drowsy_ticks_left > 0 {
     // It's beside the fox's ears, but stays below the row that the alarm takes.
+    camera = scene.camera_for(picture, voyage, effects)
     (x, y) = camera.pixel_at(voyage.fox.paws + vec2(5.0, sprites.fox_height))
     frame.put(x, max(y / 2, 1), "Zzz", on_panel(bright))
   }

@@ -1,10 +1,11 @@
 import random
+import ./notices
 import ./players
 import ./voyage { Move }
 
-fn notices(voyage: Voyage, effects: Effects) -> Text {
+fn guidance(voyage: Voyage, effects: Effects) -> Text {
   var frame = Frame.new((80, 22))
-  draw_notices(edit frame, Picture.to_fill(frame), voyage, effects)
+  draw_guidance(edit frame, Picture.to_fill(frame), voyage, effects)
   frame.text()
 }
 
@@ -53,7 +54,7 @@ test "the forecast warns of each fish that a kick would sink" {
   voyage.play(:kick)
   voyage.run_for(:right, 12)
   expect forecast_text(voyage)[1..] == ["Sinks {sunk} fish!"]
-  expect notices(voyage, Effects.new(voyage)).contains("Sinks {sunk} fish!")
+  expect guidance(voyage, Effects.new(voyage)).contains("Sinks {sunk} fish!")
 
   voyage.play(:kick)
   expect fish.count(voyage.fishes, :lost) == sunk
@@ -136,7 +137,7 @@ test "the alarm counts down, names the side that's going down, and sends the fox
 test "the balance gauge is full on the side that's warned of" {
   (way, gauge) = each((Direction.left, "◄■■■■■■│······►"), (:right, "◄······│■■■■■■►"))
   voyage = players.tipped(way)
-  expect notices(voyage, Effects.new(voyage)).contains(gauge)
+  expect guidance(voyage, Effects.new(voyage)).contains(gauge)
 }
 
 test "the status line and a notice show a fish that's caught, and one that's lost" {
@@ -148,7 +149,10 @@ test "the status line and a notice show a fish that's caught, and one that's los
   var effects = Effects.new(voyage)
   voyage.play(:kick)
   effects.watch(voyage)
-  expect status_line(voyage).starts_with(line) and notices(voyage, effects).contains(notice)
+  var frame = Frame.new((80, 22))
+  camera = scene.camera_for(Picture.to_fill(frame), voyage, effects)
+  notices.draw(edit frame, camera, effects.notices, Frame.new((80, 22)))
+  expect status_line(voyage).starts_with(line) and frame.text().contains(notice)
 }
 
 test "in the sea, the fox is told to swim back, and its warmth runs down" {
@@ -180,7 +184,7 @@ test "a long voyage tells of a fair wind, and of nothing once it's over" {
   }
 
   expect status_line(voyage).contains("Fair wind")
-  expect notices(voyage, Effects.new(voyage)).is_blank() and voyage.ledge().is_empty()
+  expect guidance(voyage, Effects.new(voyage)).is_blank() and voyage.ledge().is_empty()
 }
 
 test "a fox that cuts itself off on just enough ice is told that there isn't much left" {
@@ -234,7 +238,7 @@ fn wear_down(seed: u32, look: fn(Voyage)) {
 }
 
 fn expect_true_warnings(voyage: Voyage) {
-  screen = notices(voyage, Effects.new(voyage))
+  screen = guidance(voyage, Effects.new(voyage))
   expect screen.contains("Kick: too little ice!") == would_strand(voyage, :kick)
   expect screen.contains("Stomp: too little ice!") == would_strand(voyage, :stomp)
   expect screen.count("Kick") <= 1
@@ -301,7 +305,7 @@ test "the warnings of too little ice are red, and the rest of the forecast isn't
   var colors = Set<Bool>()
   wear_down(19, voyage => {
     var frame = Frame.new((80, 22))
-    draw_notices(edit frame, Picture.to_fill(frame), voyage, Effects.new(voyage))
+    draw_guidance(edit frame, Picture.to_fill(frame), voyage, Effects.new(voyage))
     for part in frame.runs().flat_map(row => row) {
       if part.text.starts_with("Kick")
           or part.text.starts_with("Stomp")

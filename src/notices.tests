@@ -2,15 +2,12 @@
 import random
 import system { FakeDisk, FakeLog }
 import extra/term_ui as ui
-import extra/tui { Frame, Style }
 import ./app { App, Command }
 import ./fish { Fish }
-import ./hud
 import ./picture { Picture }
 import ./players
 import ./samples { env_with_home }
 import ./scene
-import ./sprites
 import ./view
 
 with Env = env_with_home(), Log = FakeLog.new(), Fs, Disk, FileInfo, FileControl = FakeDisk.new()
@@ -105,4 +102,12 @@ test "at 80 by 24 or more, every notice is whole, apart from the others and near
 ) {
   set_time_limit(120s)
   watch_voyage(seed, each(Player.all), (80 + spare_columns, 24 + spare_rows))
+}
+
+test room_for {
+  Span { row: 2, left: 0, end: 5 }, [], 4                                 => Span { row: 2, left: 0, end: 5 }
+  Span { row: 2, left: 0, end: 5 }, [Span { row: 2, left: 6, end: 9 }], 4 => Span { row: 2, left: 0, end: 5 }
+  Span { row: 2, left: 0, end: 5 }, [Span { row: 2, left: 5, end: 9 }], 4 => Span { row: 1, left: 0, end: 5 }
+  Span { row: 0, left: 0, end: 5 }, [Span { row: 0, left: 2, end: 3 }], 4 => Span { row: 1, left: 0, end: 5 }
+  Span { row: 0, left: 0, end: 5 }, [Span { row: 0, left: 2, end: 3 }], 1 => none
 }

@@ -7,6 +7,7 @@ import ./backdrop
 import ./cards
 import ./hud
 import ./nap
+import ./notices
 import ./output { Flow }
 import ./picture { Picture }
 import ./scene
@@ -128,8 +129,19 @@ fn draw_sea(edit frame: Frame, app: App, palette: ColorSupport) {
   scene.paint(edit picture, app.voyage, app.effects)
   if palette is :ansi256 { picture.recolor_open(backdrop.in_256_colors) }
   picture.draw(edit frame, has_colors(palette))
+  draw_words(edit frame, picture, app)
+  if app.effects.notices.is_empty() { return }
+
+  var words = Frame.new((frame.columns, frame.rows))
+  draw_words(edit words, picture, app)
+  camera = scene.camera_for(picture, app.voyage, app.effects)
+  notices.draw(edit frame, camera, app.effects.notices, words)
+}
+
+// All that's written over the sea, but for the fish's notices.
+fn draw_words(edit frame: Frame, picture: Picture, app: App) {
   if app.mode is not :title {
-    hud.draw_notices(edit frame, picture, app.voyage, app.effects)
+    hud.draw_guidance(edit frame, picture, app.voyage, app.effects)
   }
 
   if app.mode is :sailing | :paused and app.expedition is some(expedition) {

@@ -1,0 +1,90 @@
+// These tests watch the boat in the picture, from the end of a voyage until the fox is aboard.
+import system { FakeDisk, FakeLog }
+import extra/tui { Frame }
+import ./app { App }
+import ./cards
+import ./effects { Effects }
+import ./finale
+import ./picture { Picture }
+import ./players
+import ./samples { env_with_home }
+import ./scene
+import ./voyage { Voyage }
+
+with Env = env_with_home(), Log = FakeLog.new(), Fs, Disk, FileInfo, FileControl = FakeDisk.new()
+
+const fur = 0xff8a2a
+
+// The sea on a screen of this size.
+fn blank(size: (Int, Int)) -> Picture { Picture.to_fill(Frame.new((size.0, size.1 - 2))) }
+
+fn pixels_where(picture: Picture, is_wanted: fn(u32) -> Bool) -> List<(Int, Int)> {
+  var found = List<(Int, Int)>()
+  for x in 0..picture.width {
+    for y in 0..picture.height {
+      if picture.get(x, y) is some(color) and is_wanted(color) { found.push((x, y)) }
+    }
+  }
+
+  found
+}
+
+// From left to right.
+fn boat_pixels(voyage: Voyage, effects: Effects, size: (Int, Int)) -> List<(Int, Int)> {
+  var picture = blank(size)
+  finale.paint_boat(edit picture, scene.camera_for(picture, voyage, effects), voyage, effects)
+  pixels_where(picture, color => color != 0)
+}
+
+fn expect_rescue_by_water(voyage: Voyage, size: (Int, Int)) {
+  var effects = Effects.new(voyage)
+  for _ in 0..42 {
+    effects.tick(voyage)
+    var land = blank(size)
+    camera = scene.camera_for(land, voyage, effects)
+    finale.paint_shore(edit land, camera, voyage, effects.seconds())
+    expect boat_pixels(voyage, effects, size).all(((x, y)) => land.get(x, y) == 0)
+  }
+
+  // The fox can be seen, and all of it is between the bow and the stern, and below the cabin's top.
+  var picture = blank(size)
+  scene.paint(edit picture, voyage, effects)
+  (fox, boat) = (pixels_where(picture, color => color == fur), boat_pixels(voyage, effects, size))
+  expect not fox.is_empty()
+  for (x, y) in fox {
+    expect boat.any(((column, row)) => column == x and row > y)
+    expect boat.any(((_, row)) => row <= y)
+  }
+}
+
+// Sets sail, naps, and then holds D until the card comes.
+fn swum_off(seed: u32, naps: Int) -> App {
+  var app = App.new(seed), frame = Frame.new((80, 22))
+  app.obey(:proceed)
+  for _ in 0..naps { app.obey(:nap) }
+  players.sail_out(edit app, _ => :run(:right))
+  cards.draw(edit frame, app)
+  expect frame.text().contains("A boat scoops up one very cold fox.")
+  app
+}
+
+test "a fox that gets too cold just short of the coast is rescued from the sea" {
+  expect_rescue_by_water(swum_off(each(u32(4), 58), 9).voyage, (80, 24))
+}
+
+test "with the coast far off, the boat comes from the right, and stops beside the fox" {
+  voyage = swum_off(4321, 0).voyage
+  expect_rescue_by_water(voyage, (80, 24))
+
+  // Here a pixel is one unit, and the bow is eight ahead of the boat's middle.
+  var effects = Effects.new(voyage), gaps = List<Int>()
+  (fox, _) = scene.camera_for(blank((300, 24)), voyage, effects).pixel_at(voyage.fox.paws)
+  for tick in 1..=24 {
+    effects.tick(voyage)
+    if tick % 6 == 0 {
+      gaps.push(boat_pixels(voyage, effects, (300, 24))[0].0 + 8 - fox)
+    }
+  }
+
+  expect gaps == [42, 27, 17, 14]
+}

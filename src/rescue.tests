@@ -2,6 +2,7 @@
 import system { FakeDisk, FakeLog }
 import extra/tui { Frame }
 import ./app { App }
+import ./balance { Direction }
 import ./cards
 import ./effects { Effects }
 import ./finale
@@ -9,7 +10,7 @@ import ./picture { Picture }
 import ./players
 import ./samples { env_with_home }
 import ./scene
-import ./voyage { Voyage }
+import ./voyage { HeadStart, Move, Voyage }
 
 with Env = env_with_home(), Log = FakeLog.new(), Fs, Disk, FileInfo, FileControl = FakeDisk.new()
 
@@ -87,4 +88,41 @@ test "with the coast far off, the boat comes from the right, and stops beside th
   }
 
   expect gaps == [42, 27, 17, 14]
+}
+
+// The fox swims off one way or the other, or strands itself. This is none if it gets ashore first.
+fn rescued(seed: u32, head_start: HeadStart, swims: Direction?) -> Voyage? {
+  var voyage = Voyage.new(seed, head_start)
+  while voyage.ending is none {
+    move: Move? = if swims is some(way) { :run(way) } else { players.self_stranding_move(voyage) }
+    if move is some(made) { voyage.play(made) }
+    voyage.tick()
+  }
+
+  if voyage.ending is some(:shore) { none } else { voyage }
+}
+
+type Columns = Int where 24 <= it <= 140
+type Rows = Int where 10 <= it <= 45
+type Lead = Int where 0 <= it < 150
+
+test "wherever the coast is, and on any screen, the boat keeps off the land and the fox gets in" (
+  seed: u32,
+  lead: Lead,
+  columns: Columns,
+  rows: Rows,
+) {
+  set_time_limit(120s)
+  swims: Direction? = each(some(Direction.right), some(Direction.left), none)
+  for head_start in 1300 + lead..2400 by 150 {
+    if rescued(seed, head_start, swims) is some(voyage) {
+      expect_rescue_by_water(voyage, (columns, rows))
+    }
+  }
+}
+
+test "a fox that strands itself by the coast is rescued from the sea too" {
+  voyage = rescued(1, 2250, none) else panic("it got ashore")
+  expect voyage.ending == :too_little_ice and voyage.coast_x() - voyage.fox.paws.x < 22.0
+  expect_rescue_by_water(voyage, each((80, 24), (131, 35), (40, 12)))
 }

@@ -5,8 +5,8 @@ None.
 
 ## Rules that must always hold
 1. **Ice is only ever lost.** Nothing brings a cell back, or moves it within the berg.
-2. **The berg never rolls without warning me first,** and it goes the way that the warning said. A nap
-   never hides any of a roll's warning, however short that makes the nap.
+2. **The berg never rolls without warning me first,** and it goes the way that the warning said. A
+    nap never hides any of a roll's warning, however short that makes the nap.
 3. **The ice decides which way it rolls:** the side where its weight hangs beyond its submerged part
    goes down. Chance has no say.
 4. **When the berg splits, I keep the piece beneath the fox,** all of it, and nothing else. The
@@ -28,6 +28,7 @@ None.
 14. **A pause that the game makes changes only when things happen.** The same keys at the same ticks
     give the same voyage, score and logbook, however slow the terminal is and whenever it freezes.
 15. **No fish's notice ever covers another's.**
+16. **The boat is never on the land.**
 
 ## Other rules
 - The berg floats with 62% of its ice under the water, and a new one starts at rest.
@@ -63,7 +64,8 @@ None.
 - A fox that's on its feet can nap in a roll, or as it runs. A nap that can't start shows no "Zzz".
 - "Zzz" follows the fox, stays up in a pause, and goes when the voyage ends.
 - The voyage waits for a slow terminal to take each frame, however long that is. When the terminal
-  freezes, one more tick passes before the pause, so that the screen shows what came of the last key.
+  freezes, one more tick passes before the pause, so that the screen shows what came of the last
+  key.
 - Keys that are typed in a freeze count once it's over, so a P among them carries on from its pause.
 - The berg needs 60 cells to carry the fox.
 - The voyage ends at the shore when the berg gets there, even if the fox is swimming, or sooner if
@@ -74,6 +76,8 @@ None.
   is saved.
 - When a voyage ends, the ice that's left drops or rises to float within two seconds, with its fish
   and a fox that's on it. It doesn't finish a roll. That's only for show, and changes no score.
+- The boat comes from the fox's side of the berg, or from the left if the land would be in its way,
+  even out of view. It may pass or stop in front of the ice.
 - A leg's head start moves the shore and warms the water. Its currents start as its berg's always do.
 - After berg 4294967295 comes berg 0, in an expedition too.
 - The total that I see as I sail counts this leg's fish as they're caught.

@@ -45,8 +45,9 @@ connection, such as 1 Mbit a second. NO_COLOR helps, since it sends about a tent
 - The boat comes if the fox's warmth runs out in the sea, or there's too little ice to carry it.
 - If your terminal takes no output for about half a second while you're sailing, the game pauses
   itself, just as P does, until you carry on. It can't know what you've seen, so output that's
-  accepted but never shown can still hide a warning. A slow terminal doesn't pause it, unless it's so
-  slow, at about 10 KB a second, that the system makes the game wait half a second between writes.
+  accepted but never shown can still hide a warning. A slow terminal doesn't pause it, unless it's
+  so slow, at about 10 KB a second, that the system makes the game wait half a second between
+  writes.
 
 ## Expeditions
 
@@ -85,9 +86,9 @@ single berg or a leg:
 - **Only a nap skips time.** Otherwise the game ticks at most once for each beat of a 50 ms timer,
   and never in a pause. That it keeps up with the timer is only tested.
 - **A frozen terminal pauses the game, and changes nothing else.** No beat sails on while a frame is
-  still being sent. If the terminal is frozen, the next beat is the last tick before a pause. No other
-  beat pauses the game, and none lifts a pause. Telling whether the terminal has taken a frame, is
-  slow or is frozen, is only tested.
+  still being sent. If the terminal is frozen, the next beat is the last tick before a pause. No
+  other beat pauses the game, and none lifts a pause. Telling whether the terminal has taken a
+  frame, is slow or is frozen, is only tested.
 - **A nap leaves the voyage exactly as that many ticks with no key would.** The fox naps only while
   you're sailing and it's standing. It wakes after 200 ticks, or as soon as it lands in the sea or
   the voyage ends. Only a warning can wake it sooner, or keep a standing fox from napping.
@@ -111,9 +112,9 @@ single berg or a leg:
 - **A fish is caught exactly when it's above the water,** and either within six cells of the fox or
   in the ice that was just struck. Otherwise it's lost exactly when its ice is gone. Once it's
   caught or lost it stays so. The score counts each caught fish once, at 1, 3 or 5, and never falls.
-- **No fish's notice is placed on or against another,** or moved off the screen. That's proved of the
-  rows that they're given. Drawing them there, finding the other words that they keep clear of, and
-  that each finds room near its fish, are only tested.
+- **No fish's notice is placed on or against another,** or moved off the screen. That's proved of
+  the rows that they're given. Drawing them there, finding the other words that they keep clear of,
+  and that each finds room near its fish, are only tested.
 - **A voyage is over within 2,400 ticks,** less 300 for each earlier leg, and then nothing changes
   it. It ends at the shore as soon as the berg or the fox gets there, or else as soon as a tick finds
   fewer than 60 cells or no warmth left. Each tick in the sea takes a 120th of the fox's warmth, even
@@ -139,9 +140,10 @@ kill, a power cut, a failing disk and two games at once, and that a damaged one 
 So are the totals on the screen, and the place that the last card gives.
 
 These proofs take the berg's place in the world and the fox's paws as they find them. Working out
-where a cell is in the world, and so whether it's above the water or under a paw, is only tested.
-So are the fox's movement and when it can strike, where the coast is, carving a berg and placing its
-fish, the rest of the forecast, the ice that settles after the end, the keys and the screen.
+where a cell is in the world, and so whether it's above the water or under a paw, is only tested. So
+are the fox's movement and when it can strike, where the coast is, carving a berg and placing its
+fish, the rest of the forecast, the ice that settles after the end, that the boat keeps off the
+land, the keys and the screen.
 
 The proofs are about calls that return. Indexes and arithmetic that aren't proved safe are checked
 at run time, and so is that a new berg is thick enough to hold its fish.

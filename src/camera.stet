@@ -11,10 +11,14 @@ const min_view_width = 60.0
 // `zoom` is in pixels to a unit, and `origin` is where in the picture the world's (0, 0) is.
 pub type Camera { pub readonly zoom: F64, origin: Point }
 
+pub fn zoom_for(picture: Picture) -> F64 {
+  min(F64(picture.height) / view_height, F64(picture.width) / min_view_width)
+}
+
 // The world's origin is in the middle, unless the camera has to move to keep `subject` in view.
 pub fn Camera.new(picture: Picture, subject: Point) -> Camera {
   (width, height) = (F64(picture.width), F64(picture.height))
-  zoom = min(height / view_height, width / min_view_width)
+  zoom = zoom_for(picture)
   slack = width * 0.28
   pan = subject.x * zoom - (subject.x * zoom).clamp(-slack, slack)
   Camera {

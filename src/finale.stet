@@ -19,8 +19,11 @@ const settling_ticks = 14
 const boat_ticks = 24
 const hop_ticks = 16
 
+const beach_slope = 3.0
+const boat_draft = 1.5
+
 fn ground_at(voyage: Voyage, inland: F64) -> Point {
-  vec2(voyage.coast_x() + inland, min(inland * 3.0, 2.5 + min(inland * 0.12, 8.0)))
+  vec2(voyage.coast_x() + inland, min(inland * beach_slope, 2.5 + min(inland * 0.12, 8.0)))
 }
 
 pub fn paint_shore(edit picture: Picture, camera: Camera, voyage: Voyage, seconds: F64) {
@@ -58,14 +61,27 @@ pub fn fox_paws(voyage: Voyage, effects: Effects) -> Point {
   vec2(carried.x, max(carried.y, -wading_depth))
 }
 
-// The boat comes from the open sea behind the fox, and stops beside it.
-fn boat_side(voyage: Voyage) -> Direction {
-  if voyage.fox.paws.x < 0.0 { :left } else { :right }
+// The boat is clear of the land so long as its middle is no further right than this. That allows
+// for the beach under its keel, and for rounding to a pixel.
+fn boat_limit(voyage: Voyage, zoom: F64) -> F64 {
+  half_length = F64(sprites.width_in_pixels(sprites.boat, zoom) + 1) / 2.0 / zoom
+  voyage.coast_x() - boat_draft / beach_slope - half_length
 }
 
-fn boat_place(voyage: Voyage, effects: Effects) -> Point {
-  still_to_come = (1.0 - share(effects.ticks_after_end, boat_ticks)).powi(2)
-  vec2(voyage.fox.paws.x + F64(boat_side(voyage).sign) * (14.0 + 50.0 * still_to_come), -1.5)
+fn boat_distance_from_fox(ticks_after_end: Size) -> F64 {
+  14.0 + 50.0 * (1.0 - share(ticks_after_end, boat_ticks)).powi(2)
+}
+
+// The boat comes from the open sea behind the fox, or from the left if the land is in its way.
+fn boat_side(voyage: Voyage, zoom: F64) -> Direction {
+  x = voyage.fox.paws.x
+  if x < 0.0 or x + boat_distance_from_fox(1) > boat_limit(voyage, zoom) { :left } else { :right }
+}
+
+// It stops beside the fox. On a small screen it's so long that it may have to stop short.
+fn boat_place(voyage: Voyage, effects: Effects, zoom: F64) -> Point {
+  offset = F64(boat_side(voyage, zoom).sign) * boat_distance_from_fox(effects.ticks_after_end)
+  vec2(min(voyage.fox.paws.x + offset, boat_limit(voyage, zoom)), -boat_draft)
 }
 
 pub fn paint_boat(edit picture: Picture, camera: Camera, voyage: Voyage, effects: Effects) {
@@ -74,8 +90,8 @@ pub fn paint_boat(edit picture: Picture, camera: Camera, voyage: Voyage, effects
       edit picture,
       camera,
       sprites.boat,
-      boat_place(voyage, effects),
-      boat_side(voyage),
+      boat_place(voyage, effects, camera.zoom),
+      boat_side(voyage, camera.zoom),
     )
   }
 }
@@ -84,11 +100,12 @@ pub fn paint_boat(edit picture: Picture, camera: Camera, voyage: Voyage, effects
 pub data Figure { sprite: Str, paws: Point, facing: Direction }
 
 // Returns the fox on its way to safety, or none until it has set off.
-pub fn escaping_fox(voyage: Voyage, effects: Effects) -> Figure? {
+pub fn escaping_fox(voyage: Voyage, effects: Effects, zoom: F64) -> Figure? {
   (wait, landing) = match try voyage.ending {
     :shore => (0, ground_at(voyage, 6.0))
     :too_cold | :too_little_ice => {
-      (boat_ticks, boat_place(voyage, effects) + vec2(-3.0 * F64(boat_side(voyage).sign), 2.0))
+      seat = vec2(-3.0 * F64(boat_side(voyage, zoom).sign), 2.0)
+      (boat_ticks, boat_place(voyage, effects, zoom) + seat)
     }
   }
 

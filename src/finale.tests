@@ -23,14 +23,14 @@ test "the fox ends up on the land, whether it waits on the berg or swims ahead" 
   })
 
   expect voyage.ending == :shore and (voyage.distance < 2400) == swims
-  expect escaping_fox(voyage, effects) is some(fox) and fox.paws.x > voyage.coast_x()
+  expect escaping_fox(voyage, effects, zoom: 1.0) is some(fox) and fox.paws.x > voyage.coast_x()
 }
 
 test "a rescued fox ends up in the boat" {
   way = each(Direction.all)
   (voyage, effects) = after_the_end(_ => :run(way))
-  expect escaping_fox(voyage, effects) is some(fox)
-    and (fox.paws - boat_place(voyage, effects)).length() < 4.0
+  expect escaping_fox(voyage, effects, zoom: 1.0) is some(fox)
+    and (fox.paws - boat_place(voyage, effects, zoom: 1.0)).length() < 4.0
 }
 
 fn expect_afloat(voyage: Voyage) {

@@ -126,3 +126,12 @@ test "a fox that strands itself by the coast is rescued from the sea too" {
   expect voyage.ending == :too_little_ice and voyage.coast_x() - voyage.fox.paws.x < 22.0
   expect_rescue_by_water(voyage, each((80, 24), (131, 35), (40, 12)))
 }
+
+test "a rescue can be painted on a screen with little or no sea" {
+  voyage = swum_off(4, 9).voyage
+  var effects = Effects.new(voyage), picture = blank((each(0, 1, 7, 80), each(2, 3, 24)))
+  for _ in 0..42 {
+    effects.tick(voyage)
+    expect scene.paint(edit picture, voyage, effects) succeeds
+  }
+}

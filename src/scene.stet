@@ -24,7 +24,8 @@ const ledge_tint = 0xffd870
 const ice_radius = F64(side / 2)
 
 pub fn camera_for(picture: Picture, voyage: Voyage, effects: Effects) -> Camera {
-  Camera.new(picture, fox_figure(voyage, effects).paws + vec2(0.0, sprites.fox_height))
+  fox = fox_figure(voyage, effects, camera.zoom_for(picture))
+  Camera.new(picture, fox.paws + vec2(0.0, sprites.fox_height))
 }
 
 pub fn paint(edit picture: Picture, voyage: Voyage, effects: Effects) {
@@ -46,7 +47,7 @@ pub fn paint(edit picture: Picture, voyage: Voyage, effects: Effects) {
   }
 
   if voyage.ending is none { paint_warning(edit picture, camera, voyage.berg.roll.phase) }
-  fox = fox_figure(voyage, effects)
+  fox = fox_figure(voyage, effects, camera.zoom)
   sprites.stamp(edit picture, camera, fox.sprite, fox.paws, fox.facing)
   finale.paint_boat(edit picture, camera, voyage, effects)
 
@@ -64,9 +65,9 @@ fn paint_warning(edit picture: Picture, camera: Camera, phase: roll.Phase) {
   sprites.stamp(edit picture, camera, sprites.arrow_up, vec2(-x, 2.0 + travel), :right)
 }
 
-fn fox_figure(voyage: Voyage, effects: Effects) -> Figure {
+fn fox_figure(voyage: Voyage, effects: Effects, zoom: F64) -> Figure {
   (fox, paws) = (voyage.fox, finale.fox_paws(voyage, effects))
-  finale.escaping_fox(voyage, effects)
+  finale.escaping_fox(voyage, effects, zoom)
     else Figure { sprite: fox_sprite(fox, voyage.ticks), paws, facing: fox.facing }
 }
 

@@ -163,7 +163,7 @@ test "the fox rides the last of the ice down to the sea, and hops to the boat fr
   expect last.y > 8.0
   for tick in 1..=40 {
     effects.tick(voyage)
-    paws = fox_figure(voyage, effects).paws
+    paws = fox_figure(voyage, effects, zoom: 1.0).paws
     expect (paws - last).length() < 2.5
     if tick <= 24 {
       on_grid = finale.berg_pose(voyage, effects).to_grid(paws)

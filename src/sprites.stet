@@ -136,6 +136,11 @@ pub const spruce = """
   ..d..
   """
 
+// Each letter is a whole number of pixels across, so a sprite's size in the world varies with zoom.
+fn scale_at(zoom: F64) -> Int { max(whole(zoom + 0.5), 1) }
+
+pub fn width_in_pixels(sprite: Str, zoom: F64) -> Int { sprite.cut('\n').0.size * scale_at(zoom) }
+
 // Stands a sprite on `base`, which is the middle of its bottom edge.
 pub fn stamp(
   edit picture: Picture,
@@ -145,7 +150,7 @@ pub fn stamp(
   facing: Direction,
   tone: Tone = :figure,
 ) {
-  scale = max(whole(camera.zoom + 0.5), 1)
+  scale = scale_at(camera.zoom)
   rows = sprite.lines()
   (middle, bottom) = camera.pixel_at(base)
   for row, letters in rows {

@@ -6,7 +6,7 @@ None.
 ## Rules that must always hold
 1. **Ice is only ever lost.** Nothing brings a cell back, or moves it within the berg.
 2. **The berg never rolls without warning me first,** and it goes the way that the warning said. A
-    nap never hides any of a roll's warning, however short that makes the nap.
+   nap never hides any of a roll's warning, however short that makes the nap.
 3. **The ice decides which way it rolls:** the side where its weight hangs beyond its submerged part
    goes down. Chance has no say.
 4. **When the berg splits, I keep the piece beneath the fox,** all of it, and nothing else. The

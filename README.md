@@ -85,10 +85,10 @@ single berg or a leg:
   warning, and that the picture turns to match, are only tested.
 - **Only a nap skips time.** Otherwise the game ticks at most once for each beat of a 50 ms timer,
   and never in a pause. That it keeps up with the timer is only tested.
-- **A frozen terminal pauses the game, and changes nothing else.** No beat sails on while a frame is
-  still being sent. If the terminal is frozen, the next beat is the last tick before a pause. No
-  other beat pauses the game, and none lifts a pause. Telling whether the terminal has taken a
-  frame, is slow or is frozen, is only tested.
+- **The voyage doesn't sail on without the terminal.** It waits while the terminal is slowly taking
+  a frame. Once the terminal is frozen, it goes at most one ordinary tick further, and is then paused
+  or over. No other beat of the timer pauses it, and none lifts a pause. Telling whether the terminal
+  has caught up, is slow or is frozen, is only tested.
 - **A nap leaves the voyage exactly as that many ticks with no key would.** The fox naps only while
   you're sailing and it's standing. It wakes after 200 ticks, or as soon as it lands in the sea or
   the voyage ends. Only a warning can wake it sooner, or keep a standing fox from napping.

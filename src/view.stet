@@ -50,6 +50,7 @@ fn keep_time(edit app: App, flow: Flow) {
   claim App.tick.calls.size <= 1
 
   // The voyage doesn't sail on ahead of the terminal, and a beat never lifts a pause.
+  claim if flow is :behind { identical(app, old app) }
   claim if flow is not :caught_up and app.mode is :sailing { identical(app, old app) }
   claim if old app.mode is :paused { identical(app, old app) }
 

@@ -2,28 +2,25 @@ import random
 import system { FakeDisk, FakeLog }
 import extra/tui { Frame }
 import ./cards
-import ./players { sail_out }
+import ./players
+import ./sailing { sail_for, sail_out, sail_until }
 import ./samples { env_with_home }
 
 with Env = env_with_home(), Log = FakeLog.new(), Fs, Disk, FileInfo, FileControl = FakeDisk.new()
 
-fn App.wait(edit self, ticks: Int) {
-  for _ in 0..ticks { @tick() }
-}
-
 test "the voyage stands still on the title and in a pause" {
   var app = App.new(2)
   app.obey(:play(:kick))
-  app.wait(10)
+  for _ in 0..10 { app.tick() }
   app.obey(:proceed)
-  app.wait(3)
+  for _ in 0..3 { app.tick() }
   app.obey(:pause)
   app.obey(:play(:kick))
-  app.wait(10)
+  for _ in 0..10 { app.tick() }
   expect app.voyage.ticks == 3 and app.voyage.berg.ice == Voyage.new(2).berg.ice
 
   app.obey(each(Command.pause, :proceed))
-  app.wait(1)
+  app.tick()
   expect app.voyage.ticks == 4
 }
 
@@ -36,7 +33,7 @@ test "the jump key sets sail too, with no jump" {
 test "a stray key doesn't throw a voyage away" {
   var app = App.new(2)
   app.obey(:proceed)
-  app.wait(3)
+  for _ in 0..3 { app.tick() }
   app.obey(each(Command.retry, :proceed))
   expect app.voyage.ticks == 3
 }
@@ -45,11 +42,8 @@ test "after the end comes the next berg or the same one, and the best score is k
   var app = App.new(2)
   app.obey(:proceed)
   app.obey(:play(:kick))
-  app.wait(120)
-  while app.mode is :sailing {
-    app.obey(:play(:run(:right)))
-    app.tick()
-  }
+  for _ in 0..120 { app.tick() }
+  sail_out(edit app, _ => :run(:right))
 
   score = fish.score(app.voyage.fishes)
   app.obey(:play(:jump))
@@ -65,11 +59,8 @@ test "a paused berg can be started again, and the abandoned score doesn't count"
   var app = App.new(2)
   app.obey(:proceed)
   app.obey(:play(:kick))
-  app.wait(120)
-  while fish.score(app.voyage.fishes) == 0 and app.mode is :sailing {
-    app.obey(:play(:run(:right)))
-    app.tick()
-  }
+  for _ in 0..120 { app.tick() }
+  sail_until(edit app, now => fish.score(now.fishes) > 0, _ => :run(:right))
 
   app.obey(:pause)
   app.obey(:retry)
@@ -95,7 +86,7 @@ fn card(app: App) -> Text {
 fn App.try_all(edit self, commands: [Command]) {
   for command in commands {
     @obey(command)
-    @wait(3)
+    for _ in 0..3 { @tick() }
   }
 }
 
@@ -104,13 +95,9 @@ test "the planning player gets home from berg 2" {
   var app = App.new(2), single = Voyage.new(2), planner = players.Planner.new()
   app.obey(:embark)
   while app.mode is :sailing {
-    if planner.move(app.voyage) is some(move) {
-      app.obey(:play(move))
-      single.play(move)
-    }
-
-    app.tick()
-    single.tick()
+    move = planner.move(app.voyage)
+    sail_for(edit app, 1, _ => move)
+    sail_for(edit single, 1, _ => move)
     expect is_same(app.voyage, single)
   }
 
@@ -201,14 +188,9 @@ test "naps leave a voyage just as waiting would, and hide none of a roll's warni
       if slept > 0 { beats_of_warning = 0 }
     } else {
       move = if keys.chance(0.05) { :kick } else { players.patient_move(app.voyage) }
-      if move is some(made) {
-        app.obey(:play(made))
-        awake.obey(:play(made))
-      }
-
       was_rolling = app.voyage.berg.roll.phase is :rolling(_)
-      app.tick()
-      awake.tick()
+      sail_for(edit app, 1, _ => move)
+      sail_for(edit awake, 1, _ => move)
       phase = app.voyage.berg.roll.phase
       expect was_rolling or phase is not :rolling(_) or beats_of_warning >= 50
       beats_of_warning = if phase is :warning(_, _) { beats_of_warning + 1 } else { 0 }

@@ -4,6 +4,7 @@ import server/scenarios { HostProcess, read_file, start_command, wait }
 import ./fish
 import ./main
 import ./players
+import ./sailing { sail_for }
 import ./voyage { Voyage }
 
 fn screen_of(game: HostProcess) -> Text {
@@ -70,7 +71,6 @@ fn sail_a_short_leg(game: HostProcess) {
   while mirror.ending is none {
     move = if fish.score(mirror.fishes) < 5 { players.chipping_move(mirror) } else { :run(:right) }
     if move is some(made) {
-      mirror.play(made)
       game.type_text(match made {
         :run(:left) => "a"
         :run(:right) => "d"
@@ -80,7 +80,7 @@ fn sail_a_short_leg(game: HostProcess) {
       })
     }
 
-    mirror.tick()
+    sail_for(edit mirror, 1, _ => move)
     wait(50ms)
   }
 }

@@ -1,6 +1,7 @@
 import random
 import ./notices
 import ./players
+import ./sailing { sail_for, sail_until, tipped }
 import ./voyage { Move }
 
 fn guidance(voyage: Voyage, effects: Effects) -> Text {
@@ -23,10 +24,7 @@ test balance_gauge {
 test "a kick does what its forecast said" {
   var voyage = Voyage.new(each(u32(0), 2, 4))
   way = each(Direction.all)
-  while voyage.fox.paws.x.abs() < 6.0 {
-    voyage.play(:run(way))
-    voyage.tick()
-  }
+  sail_until(edit voyage, now => now.fox.paws.x.abs() >= 6.0, _ => :run(way))
 
   forecast = forecast_text(voyage)
   voyage.play(:kick)
@@ -41,18 +39,11 @@ test "a kick does what its forecast said" {
   }
 }
 
-fn Voyage.run_for(edit self, way: Direction, ticks: Int) {
-  for _ in 0..ticks {
-    @play(:run(way))
-    @tick()
-  }
-}
-
 test "the forecast warns of each fish that a kick would sink" {
   (seed, sunk) = each((u32(2), 1), (11, 2))
   var voyage = Voyage.new(seed)
   voyage.play(:kick)
-  voyage.run_for(:right, 12)
+  sail_for(edit voyage, 12, _ => :run(:right))
   expect forecast_text(voyage)[1..] == ["Sinks {sunk} fish!"]
   expect guidance(voyage, Effects.new(voyage)).contains("Sinks {sunk} fish!")
 
@@ -66,9 +57,9 @@ test "the forecast warns of each fish that a kick would sink" {
 }
 
 test "the forecast doesn't count a dry fish in the ledge, which the kick catches" {
-  var voyage = players.tipped(:left)
+  var voyage = tipped(:left)
   for _ in 0..120 { voyage.tick() }
-  voyage.run_for(:right, 5)
+  sail_for(edit voyage, 5, _ => :run(:right))
   expect forecast_text(voyage) == ["Kick: rolls left ◄"]
 
   score = fish.score(voyage.fishes)
@@ -83,7 +74,7 @@ test "a kick can call a warning off or turn it around, and the forecast says so"
   )
   var voyage = Voyage.new(seed)
   voyage.play(:kick)
-  voyage.run_for(:right, ticks)
+  sail_for(edit voyage, ticks, _ => :run(:right))
   expect voyage.berg.roll.phase is :warning(:left, _) and forecast_text(voyage)[0] == forecast
   voyage.play(:kick)
   voyage.tick()
@@ -94,10 +85,7 @@ test "during a warning, the forecast says whether a kick would call it off" {
   var voyage = Voyage.new(u32(each(0..12)))
   voyage.play(:kick)
   way = each(Direction.all)
-  for _ in 0..12 {
-    voyage.play(:run(way))
-    voyage.tick()
-  }
+  sail_for(edit voyage, 12, _ => :run(way))
 
   if voyage.berg.roll.phase is :warning(_, _) and forecast_text(voyage).first() is some(forecast) {
     voyage.play(:kick)
@@ -116,7 +104,7 @@ test "the alarm counts down, names the side that's going down, and sends the fox
     ),
     (:right, "◄◄◄ TILTING RIGHT! Run left. It rolls in N ◄◄◄", "◄◄◄ ROLLING! Run left ◄◄◄"),
   )
-  var voyage = players.tipped(way)
+  var voyage = tipped(way)
   for (seconds, ticks) in [("3", 10), ("2", 20), ("1", 20)] {
     for _ in 0..ticks {
       voyage.tick()
@@ -136,16 +124,16 @@ test "the alarm counts down, names the side that's going down, and sends the fox
 
 test "the balance gauge is full on the side that's warned of" {
   (way, gauge) = each((Direction.left, "◄■■■■■■│······►"), (:right, "◄······│■■■■■■►"))
-  voyage = players.tipped(way)
+  voyage = tipped(way)
   expect guidance(voyage, Effects.new(voyage)).contains(gauge)
 }
 
 test "the status line and a notice show a fish that's caught, and one that's lost" {
   (wait, ticks, notice, line) =
     each((120, 5, "+1 herring", "Score 1  ○○○○○○●"), (0, 12, "herring lost", "Score 0  ○○○○○○·"))
-  var voyage = players.tipped(:left)
+  var voyage = tipped(:left)
   for _ in 0..wait { voyage.tick() }
-  voyage.run_for(:right, ticks)
+  sail_for(edit voyage, ticks, _ => :run(:right))
   var effects = Effects.new(voyage)
   voyage.play(:kick)
   effects.watch(voyage)
@@ -159,17 +147,17 @@ test "in the sea, the fox is told to swim back, and its warmth runs down" {
   var voyage = Voyage.new(1)
   expect status_line(voyage)
     == "Score 0  ○○○○○○○  Warmth ━━━━━━━━━━  To shore  ────────────────────"
-  while not voyage.fox.is_in_sea { voyage.run_for(:right, 1) }
-  voyage.run_for(:right, 80)
+  sail_until(edit voyage, now => now.fox.is_in_sea, _ => :run(:right))
+  sail_for(edit voyage, 80, _ => :run(:right))
   voyage.play(:jump)
-  voyage.run_for(:right, 3)
+  sail_for(edit voyage, 3, _ => :run(:right))
   expect voyage.fox.stance == :airborne and alarm(voyage) == "Brrr! Swim back to the ice"
   expect status_line(voyage)
     == "Score 0  ○○○○○○○  Warmth ━━━───────  To shore  ━───────────────────"
 }
 
 test "a kick isn't forecast during a roll" {
-  var voyage = players.tipped(:left)
+  var voyage = tipped(:left)
   for _ in 0..52 { voyage.tick() }
   expect not voyage.ledge().is_empty() and forecast_text(voyage).is_empty()
 }
@@ -177,8 +165,7 @@ test "a kick isn't forecast during a roll" {
 test "a long voyage tells of a fair wind, and of nothing once it's over" {
   var voyage = Voyage.new(2), planner = players.Planner.new()
   while voyage.ending is none {
-    if planner.move(voyage) is some(move) { voyage.play(move) }
-    voyage.tick()
+    sail_for(edit voyage, 1, now => planner.move(now))
     is_fish_left = voyage.fishes.any(each => each.fate is :frozen)
     expect status_line(voyage).contains(if is_fish_left { "To shore" } else { "Fair wind" })
   }
@@ -189,18 +176,15 @@ test "a long voyage tells of a fair wind, and of nothing once it's over" {
 
 test "a fox that cuts itself off on just enough ice is told that there isn't much left" {
   var voyage = Voyage.new(1)
-  while voyage.fox.paws.x < 13.0 { voyage.run_for(:right, 1) }
+  sail_until(edit voyage, now => now.fox.paws.x >= 13.0, _ => :run(:right))
   expect alarm(voyage) is none
 
   voyage.play(:stomp)  // This stops the run.
   voyage.play(:run(:left))
-  while voyage.berg.ice.size() > 200 and voyage.ending is none {
-    voyage.play(:stomp)
-    voyage.tick()
-  }
+  sail_until(edit voyage, now => now.berg.ice.size() <= 200, _ => :stomp)
 
   // The small piece rolls first, and that alarm matters more.
-  while voyage.berg.roll.phase is not :steady and voyage.ending is none { voyage.tick() }
+  sail_until(edit voyage, now => now.berg.roll.phase is :steady, players.idle_move)
   expect voyage.ending is none and alarm(voyage) == "There isn't much ice left"
 }
 
@@ -227,11 +211,8 @@ fn wear_down(seed: u32, look: fn(Voyage)) {
       else => players.patient_move(voyage)
     }
 
-    if move is some(made) and (not would_strand(voyage, made) or keys.chance(0.1)) {
-      voyage.play(made)
-    }
-
-    voyage.tick()
+    holds_back = move is some(made) and would_strand(voyage, made) and not keys.chance(0.1)
+    sail_for(edit voyage, 1, _ => if holds_back { none } else { move })
   }
 
   look(voyage)
@@ -322,9 +303,9 @@ test "the warnings of too little ice are red, and the rest of the forecast isn't
 
 test "without color, the status line tells the fish apart by their letters" {
   (wait, ticks, line) = each((120, 5, "Score 1  hhscshH"), (0, 12, "Score 0  hhscsh·"))
-  var voyage = players.tipped(:left)
+  var voyage = tipped(:left)
   for _ in 0..wait { voyage.tick() }
-  voyage.run_for(:right, ticks)
+  sail_for(edit voyage, ticks, _ => :run(:right))
   voyage.play(:kick)
   expect status(voyage, 80, has_colors: false).map(part => part.text).join("").starts_with(line)
 }

@@ -2,10 +2,11 @@
 import random
 import system { FakeDisk, FakeLog }
 import extra/term_ui as ui
-import ./app { App, Command }
+import ./app { App }
 import ./fish { Fish }
 import ./picture { Picture }
 import ./players
+import ./sailing { sail_for }
 import ./samples { env_with_home }
 import ./scene
 import ./view
@@ -73,15 +74,14 @@ fn watch_voyage(seed: u32, player: Player, size: (Int, Int)) {
   var app = App.new(seed), planner = players.Planner.new(), keys = random.new(seed)
   app.obey(if keys.chance(0.5) { :proceed } else { :embark })
   while app.mode is :sailing or not app.effects.notices.is_empty() {
-    command: Command? = match player {
-      :planner => planner.move(app.voyage).map(move => :play(move))
-      :stomper => players.stomping_move(app.voyage).map(move => :play(move))
-      :strander => players.self_stranding_move(app.voyage).map(move => :play(move))
-      :napper => if keys.chance(0.1) { :nap } else { none }
-    }
+    if player is :napper and keys.chance(0.1) { app.obey(:nap) }
+    sail_for(edit app, 1, now => match player {
+      :planner => planner.move(now)
+      :stomper => players.stomping_move(now)
+      :strander => players.self_stranding_move(now)
+      :napper => none
+    })
 
-    if command is some(given) { app.obey(given) }
-    app.tick()
     if not app.effects.notices.is_empty() and keys.chance(0.25) {
       var seen = copy app
       if keys.chance(0.3) {

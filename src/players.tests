@@ -1,6 +1,5 @@
-// Players of different skill, for tests that sail whole voyages.
-import random
-import ./app { App }
+// Players of different skill. Each chooses the move for one tick, and sailing.tests makes it.
+import random { Rng }
 import ./balance { Direction }
 import ./fox { Fox }
 import ./ice { Ice }
@@ -12,6 +11,8 @@ fn run_toward(voyage: Voyage, x: F64) -> Move? {
   gap = x - voyage.fox.paws.x
   if gap.abs() < 1.3 { none } else if gap > 0.0 { :run(:right) } else { :run(:left) }
 }
+
+pub fn idle_move(_voyage: Voyage) -> Move? { none }
 
 // Stays in the middle, and fetches any fish that comes up.
 pub fn patient_move(voyage: Voyage) -> Move? {
@@ -76,14 +77,6 @@ pub fn Planner.move(edit self, voyage: Voyage) -> Move? {
   :kick
 }
 
-// A voyage whose first kick has just tipped the berg that way.
-pub fn tipped(way: Direction) -> Voyage {
-  var voyage = Voyage.new(if way is :left { 2 } else { 5 })
-  if way is :right { voyage.play(:run(:left)) }
-  voyage.play(:kick)
-  voyage
-}
-
 // Runs out to the right, turns around, and stomps for three seconds.
 pub fn self_stranding_move(voyage: Voyage) -> Move? {
   match voyage.ticks {
@@ -109,22 +102,8 @@ pub fn stomping_move(voyage: Voyage) -> Move? {
   }
 }
 
-// A voyage that has ended, after random keys of which half were stomps.
-pub fn stomped_about(seed: u32, stream: Int = 1) -> Voyage {
+// Presses keys at random, and half of them are stomps.
+pub fn reckless_move(edit keys: Rng) -> Move? {
   moves: List<Move> = [:run(:left), :run(:right), :jump, :kick, :stomp, :stomp, :stomp, :stomp]
-  var voyage = Voyage.new(seed), keys = random.stream(seed, stream)
-  while voyage.ending is none {
-    if keys.chance(0.3) and keys.choice(moves) is some(move) { voyage.play(move) }
-    voyage.tick()
-  }
-
-  voyage
-}
-
-// Plays the app's voyage to its end.
-pub fn sail_out(edit app: App, choose: fn(Voyage) -> Move?) {
-  while app.mode is :sailing {
-    if choose(app.voyage) is some(move) { app.obey(:play(move)) }
-    app.tick()
-  }
+  if keys.chance(0.3) { keys.choice(moves) } else { none }
 }

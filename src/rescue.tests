@@ -8,9 +8,10 @@ import ./effects { Effects }
 import ./finale
 import ./picture { Picture }
 import ./players
+import ./sailing { sail_out }
 import ./samples { env_with_home }
 import ./scene
-import ./voyage { HeadStart, Move, Voyage }
+import ./voyage { Voyage }
 
 with Env = env_with_home(), Log = FakeLog.new(), Fs, Disk, FileInfo, FileControl = FakeDisk.new()
 
@@ -63,7 +64,7 @@ fn swum_off(seed: u32, naps: Int) -> App {
   var app = App.new(seed), frame = Frame.new((80, 22))
   app.obey(:proceed)
   for _ in 0..naps { app.obey(:nap) }
-  players.sail_out(edit app, _ => :run(:right))
+  sail_out(edit app, _ => :run(:right))
   cards.draw(edit frame, app)
   expect frame.text().contains("A boat scoops up one very cold fox.")
   app
@@ -90,18 +91,6 @@ test "with the coast far off, the boat comes from the right, and stops beside th
   expect gaps == [42, 27, 17, 14]
 }
 
-// The fox swims off one way or the other, or strands itself. This is none if it gets ashore first.
-fn rescued(seed: u32, head_start: HeadStart, swims: Direction?) -> Voyage? {
-  var voyage = Voyage.new(seed, head_start)
-  while voyage.ending is none {
-    move: Move? = if swims is some(way) { :run(way) } else { players.self_stranding_move(voyage) }
-    if move is some(made) { voyage.play(made) }
-    voyage.tick()
-  }
-
-  if voyage.ending is some(:shore) { none } else { voyage }
-}
-
 type Columns = Int where 24 <= it <= 140
 type Rows = Int where 10 <= it <= 45
 type Lead = Int where 0 <= it < 150
@@ -113,16 +102,24 @@ test "wherever the coast is, and on any screen, the boat keeps off the land and 
   rows: Rows,
 ) {
   set_time_limit(120s)
+
+  // The fox swims off one way or the other, or strands itself.
   swims: Direction? = each(some(Direction.right), some(Direction.left), none)
   for head_start in 1300 + lead..2400 by 150 {
-    if rescued(seed, head_start, swims) is some(voyage) {
-      expect_rescue_by_water(voyage, (columns, rows))
-    }
+    var voyage = Voyage.new(seed, head_start)
+    sail_out(edit voyage, now => if swims is some(way) {
+      :run(way)
+    } else {
+      players.self_stranding_move(now)
+    })
+
+    if voyage.ending != :shore { expect_rescue_by_water(voyage, (columns, rows)) }
   }
 }
 
 test "a fox that strands itself by the coast is rescued from the sea too" {
-  voyage = rescued(1, 2250, none) else panic("it got ashore")
+  var voyage = Voyage.new(1, 2250)
+  sail_out(edit voyage, players.self_stranding_move)
   expect voyage.ending == :too_little_ice and voyage.coast_x() - voyage.fox.paws.x < 22.0
   expect_rescue_by_water(voyage, each((80, 24), (131, 35), (40, 12)))
 }

@@ -2,7 +2,8 @@
 import extra/tui { Frame }
 import ./balance { Direction }
 import ./fish
-import ./players { tipped }
+import ./players
+import ./sailing { sail_for, sail_out, sail_until, stomped_about, tipped }
 
 const columns = 80
 const rows = 22
@@ -109,10 +110,7 @@ test "the ledge that a kick would take glows, on the side that the fox faces" {
 test "a fish is drawn where it's frozen, until it's caught" {
   var voyage = tipped(:left)
   for _ in 0..120 { voyage.tick() }
-  while fish.count(voyage.fishes, :caught) < 2 and voyage.ending is none {
-    if players.patient_move(voyage) is some(move) { voyage.play(move) }
-    voyage.tick()
-  }
+  sail_until(edit voyage, now => fish.count(now.fishes, :caught) >= 2, players.patient_move)
 
   expect fish.count(voyage.fishes, :caught) == 2
   picture = painted(voyage)
@@ -138,11 +136,7 @@ test "the arrows go when a voyage ends during a warning" {
   var seen = 0
   for seed in 0..20 {
     var voyage = Voyage.new(u32(seed))
-    while voyage.ending is none and voyage.ticks < 90 {
-      if players.self_stranding_move(voyage) is some(move) { voyage.play(move) }
-      voyage.tick()
-    }
-
+    sail_for(edit voyage, 90, players.self_stranding_move)
     if voyage.ending is not none and voyage.berg.roll.phase is :warning(_, _) {
       expect places_of(painted(voyage), 0xffc94a).is_empty()
       seen += 1
@@ -154,10 +148,7 @@ test "the arrows go when a voyage ends during a warning" {
 
 test "the fox rides the last of the ice down to the sea, and hops to the boat from there" {
   var voyage = Voyage.new(81)
-  while voyage.ending is none {
-    if players.stomping_move(voyage) is some(move) { voyage.play(move) }
-    voyage.tick()
-  }
+  sail_out(edit voyage, players.stomping_move)
 
   var effects = Effects.new(voyage), last = voyage.fox.paws
   expect last.y > 8.0
@@ -175,7 +166,7 @@ test "the fox rides the last of the ice down to the sea, and hops to the boat fr
 }
 
 test "a fish in the last of the ice settles with it" {
-  voyage = players.stomped_about(239)
+  voyage = stomped_about(239)
   left = voyage.fishes.first_where(each => each.fate is :frozen) else panic("one is left")
   var effects = Effects.new(voyage), picture = Picture.to_fill(Frame.new((columns, rows)))
   for _ in 0..40 { effects.tick(voyage) }

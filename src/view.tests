@@ -6,9 +6,9 @@ import ./fish
 import ./logbook { Entry }
 import ./logbook_file
 import ./players
+import ./sailing { sail_for, sail_out, sail_until, sailed_to }
 import ./samples { env_with_home, logbook_path }
 import ./sprites
-import ./voyage { Move, Voyage }
 
 with Env = env_with_home(), Log = FakeLog.new(), Fs, Disk, FileInfo, FileControl = FakeDisk.new()
 
@@ -77,10 +77,7 @@ test command_for {
 test "a voyage that reaches the shore ends with its own card, and its score stays as it is" {
   var app = App.new(2), session = ui.Session.new((80, 24))
   app.obey(:proceed)
-  while app.mode is :sailing {
-    if players.patient_move(app.voyage) is some(move) { app.obey(:play(move)) }
-    app.tick()
-  }
+  sail_out(edit app, players.patient_move)
 
   caught = app.voyage.fishes.filter(fish => fish.fate is :caught)
   points = caught.sum(fish => fish.kind.points)
@@ -112,10 +109,7 @@ test "the screen tells the story of a voyage" {
   app.tick()
   expect render(edit session, edit app).text().contains("►►► ROLLING! Run right ►►►")
 
-  while app.mode is :sailing {
-    app.obey(:play(:run(:left)))
-    app.tick()
-  }
+  sail_out(edit app, _ => :run(:left))
 
   screen = render(edit session, edit app).text()
   expect screen.contains("A SOGGY RESCUE") and screen.contains("0 of 7 fish, for 0 points.")
@@ -162,10 +156,7 @@ test "a fish's notice stays up in a pause" {
   var app = App.new(2), session = ui.Session.new((80, 24))
   app.obey(:proceed)
   app.obey(:play(:kick))
-  while app.effects.notices.is_empty() and app.mode is :sailing {
-    if players.patient_move(app.voyage) is some(move) { app.obey(:play(move)) }
-    app.tick()
-  }
+  sail_until(edit app, now => fish.score(now.fishes) > 0, players.patient_move)
 
   app.obey(:pause)
   for _ in 0..100 { app.tick() }
@@ -176,10 +167,7 @@ test "a fish's notice stays up in a pause" {
 test "a fox that cuts itself off is told why the boat came, and which fish it lost" {
   var app = App.new(1), session = ui.Session.new((80, 24))
   app.obey(:proceed)
-  while app.mode is :sailing {
-    if players.self_stranding_move(app.voyage) is some(move) { app.obey(:play(move)) }
-    app.tick()
-  }
+  sail_out(edit app, players.self_stranding_move)
 
   screen = render(edit session, edit app).text()
   expect screen.contains("A SOGGY RESCUE") and screen.contains("herring lost")
@@ -189,18 +177,6 @@ test "a fox that cuts itself off is told why the boat came, and which fish it lo
 fn screen_of(edit app: App, has_colors: Bool = true) -> Text {
   var session = ui.Session.new((80, 24))
   render(edit session, edit app, has_colors).text()
-}
-
-// Sets sail, and plays until just before the key of this tick.
-fn sailed_to(seed: u32, tick: Int, choose: fn(Voyage) -> Move?) -> App {
-  var app = App.new(seed)
-  app.obey(:proceed)
-  for _ in 0..tick {
-    if choose(app.voyage) is some(move) { app.obey(:play(move)) }
-    app.tick()
-  }
-
-  app
 }
 
 test "the screen says when a kick would leave too little ice, in place of the roll" {
@@ -252,7 +228,7 @@ fn sea_cells(edit app: App, size: (Int, Int)) -> List<List<(Char, tui.Style)>> {
 }
 
 fn expect_title_hides_no_fish(seed: u32, size: (Int, Int)) {
-  var app = App.new(seed), sailing = sailed_to(seed, 0, _ => none)
+  var app = App.new(seed), sailing = sailed_to(seed, 0, players.idle_move)
   (title, open_sea) = (sea_cells(edit app, size), sea_cells(edit sailing, size))
   inks = fish.Kind.all.map(kind => picture.terminal_color(sprites.color_of(kind)))
   var seen = 0
@@ -296,7 +272,7 @@ test "the cards tell of an expedition on which the chipping player is rescued tw
   var app = App.new(2)
   expect press(edit app, "").contains("E for an expedition")
   _ = press(edit app, "e")
-  players.sail_out(edit app, players.chipping_move)
+  sail_out(edit app, players.chipping_move)
   var screen = press(edit app, "")
   expect_all(screen, [
     "Leg 1 of 5: A SOGGY RESCUE",
@@ -310,7 +286,7 @@ test "the cards tell of an expedition on which the chipping player is rescued tw
   expect key_line(screen) == "P carry on   Q quit, and abandon the expedition"
 
   _ = press(edit app, "p")
-  players.sail_out(edit app, players.chipping_move)
+  sail_out(edit app, players.chipping_move)
   screen = press(edit app, "")
   expect_all(screen, [
     "RESCUED TWICE",
@@ -326,14 +302,10 @@ test "the cards tell of an expedition on which the chipping player is rescued tw
 test "on a leg, the screen shows the leg, the total so far, the goal and any rescue" {
   var app = App.new(2)
   expect_all(press(edit app, "e"), ["Leg 1 of 5", "Total 0 ", "Goal 5 ", "No rescue yet"])
-  players.sail_out(edit app, players.chipping_move)
+  sail_out(edit app, players.chipping_move)
   expect_all(press(edit app, "\r"), ["Leg 2 of 5", "Total 10 ", "Goal 12 ", "Rescued once"])
 
-  while fish.score(app.voyage.fishes) == 0 {
-    if players.chipping_move(app.voyage) is some(move) { app.obey(:play(move)) }
-    app.tick()
-  }
-
+  sail_until(edit app, now => fish.score(now.fishes) > 0, players.chipping_move)
   total = "Total {10 + fish.score(app.voyage.fishes)} "
   expect_all(press(edit app, each("", "p")), ["Leg 2 of 5", total, "Goal 12 ", "Rescued once"])
 }
@@ -356,7 +328,7 @@ test "the last card gives the place in the logbook, if there is one" {
   var app = App.new(2)
   for place in 1..=6 {
     _ = press(edit app, if place == 1 { "e" } else { "r" })
-    players.sail_out(edit app, _ => :run(:right))
+    sail_out(edit app, _ => :run(:right))
     line = if place <= 5 { "Number {place} in the logbook" } else { "No place in the logbook" }
     expect_all(press(edit app, ""), ["TOO HUNGRY TO GO ON", "Points by leg: 0 ", "Total 0 ", line])
   }
@@ -367,7 +339,7 @@ test "with junk in the logbook's file, an expedition can be played but not saved
   var app = App.new(2)
   expect press(edit app, "l").contains("The logbook can't be read.")
   _ = press(edit app, "le")
-  players.sail_out(edit app, _ => none)
+  sail_out(edit app, players.idle_move)
   expect_all(press(edit app, ""), [
     "TOO HUNGRY TO GO ON",
     "Points by leg: 0 ",
@@ -381,7 +353,7 @@ test "with junk in the logbook's file, an expedition can be played but not saved
 test "L opens the logbook on three cards, and then only L and Esc close it" {
   var app = App.new(2)
   _ = press(edit app, each("", "\r", "e"))
-  players.sail_out(edit app, _ => :run(:right))
+  sail_out(edit app, _ => :run(:right))
   (card, mode) = (press(edit app, ""), app.mode)
   expect card.contains(if mode is :title { "L for the logbook" } else { "L logbook   Q quit" })
   expect mode is not :over or key_line(card).contains("E expedition")
@@ -454,7 +426,7 @@ test "each press is one nap, and a fish that melts out in one is lost" {
 }
 
 test "a fox that falls into the sea wakes at once, and can't nap there" {
-  var app = sailed_to(12, 1200, _ => none)
+  var app = sailed_to(12, 1200, players.idle_move)
   expect app.voyage.chill == 0
   for _ in 0..2 {
     expect press(edit app, "n").contains("Brrr! Swim back to the ice")
@@ -465,10 +437,7 @@ test "a fox that falls into the sea wakes at once, and can't nap there" {
 test "a leg that ends in a nap is counted once, and gets its usual card" {
   var app = App.new(3), planner = players.Planner.new()
   app.obey(:embark)
-  for _ in 0..930 {
-    if planner.move(app.voyage) is some(move) { app.obey(:play(move)) }
-    app.tick()
-  }
+  sail_for(edit app, 930, now => planner.move(now))
 
   card = press(edit app, "n")
   expect_all(card, ["Leg 1 of 5: LAND!", "for 15 points.", "Total 15. "])
@@ -567,7 +536,7 @@ test "Zzz follows the fox through a jump, on a leg of any berg" (seed: u32) {
 }
 
 test "Zzz follows a fox that wakes in the sea, and stays up in a pause" {
-  var app = sailed_to(12, 1200, _ => none)
+  var app = sailed_to(12, 1200, players.idle_move)
   app.obey(:nap)
   expect_zzz_near_fox(screen_of(edit app, has_colors: false))
   app.obey(:pause)
@@ -579,25 +548,22 @@ test "Zzz follows a fox that wakes in the sea, and stays up in a pause" {
 test "there's no Zzz if the fox couldn't nap, or once the voyage is over" {
   (seed, tick, keys, text) =
     each((u32(2), 620, "n", "TILTING"), (11, 2300, "n", "LAND!"), (157, 2100, "nn", "LAND!"))
-  var app = sailed_to(seed, tick, _ => none)
+  var app = sailed_to(seed, tick, players.idle_move)
   screen = press(edit app, keys)
   expect screen.contains(text) and not screen.contains("Zzz")
-}
-
-fn planned_to(seed: u32, tick: Int) -> App {
-  var planner = players.Planner.new()
-  sailed_to(seed, tick, now => planner.move(now))
 }
 
 test "the notices of fish that are caught close together can all be read" {
   (seed, tick, one, other) =
     each((u32(0), 1029, "+1 herring", "+3 salmon"), (9, 309, "+3 salmon", "+5 golden cod"))
-  var app = planned_to(seed, tick)
+  var planner = players.Planner.new()
+  var app = sailed_to(seed, tick, now => planner.move(now))
   expect_all(screen_of(edit app, has_colors: each(true, false)), [one, other])
 }
 
 test "two herring get two notices" {
-  var app = planned_to(46, 725)
+  var planner = players.Planner.new()
+  var app = sailed_to(46, 725, now => planner.move(now))
   expect screen_of(edit app, has_colors: each(true, false)).count("+1 herring") == 2
 }
 

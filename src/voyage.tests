@@ -1,6 +1,7 @@
 import vectors { vec2 }
 import ./players { Planner }
 import ./pose
+import ./sailing { sail_for, sail_out, sail_until, tipped }
 import ./samples { block }
 
 // A voyage on ice of the test's own shape, with the fox standing at x.
@@ -77,8 +78,7 @@ test "the fox scores a fish once, when it has run to within six cells of it" {
   var voyage = adrift_on(block(36, 12), -10.0)
   voyage.freeze(:golden_cod, voyage.cell_at(5.5, 4.0))
   while voyage.fox.paws.x < 10.0 {
-    voyage.play(:run(:right))
-    voyage.tick()
+    sail_for(edit voyage, 1, _ => :run(:right))
     expect fish.score(voyage.fishes) == if voyage.fox.paws.x < -0.5 { 0 } else { 5 }
   }
 }
@@ -128,8 +128,7 @@ test "the fox can't strike from the water" {
 test "a fox that swims away is rescued after six seconds, and then nothing changes" {
   var voyage = Voyage.new(1), swum = 0
   while voyage.ending is none {
-    voyage.play(:run(:right))
-    voyage.tick()
+    sail_for(edit voyage, 1, _ => :run(:right))
     if voyage.fox.stance is :swimming { swum += 1 }
   }
 
@@ -142,11 +141,7 @@ test "a fox that swims away is rescued after six seconds, and then nothing chang
 
 test "a fox that keeps jumping in the sea is rescued just as soon" {
   var voyage = Voyage.new(1)
-  while voyage.fox.stance is not :swimming {
-    voyage.play(:run(:right))
-    voyage.tick()
-  }
-
+  sail_until(edit voyage, now => now.fox.stance is :swimming, _ => :run(:right))
   fell_in = voyage.ticks
   while voyage.ending is none {
     voyage.play(:run(:right))
@@ -159,15 +154,8 @@ test "a fox that keeps jumping in the sea is rescued just as soon" {
 
 test "a fox that's back on the ice warms up at a fifth of the rate that it chilled" {
   var voyage = adrift_on(block(36, 10), 17.0)
-  while voyage.chill < 100 {
-    voyage.play(:run(:right))
-    voyage.tick()
-  }
-
-  while voyage.fox.stance is not :standing {
-    voyage.play(:run(:left))
-    voyage.tick()
-  }
+  sail_until(edit voyage, now => now.chill >= 100, _ => :run(:right))
+  sail_until(edit voyage, now => now.fox.stance is :standing, _ => :run(:left))
 
   // A jump from the ice isn't a swim.
   (chill, jumps) = (voyage.chill, each(false, true))
@@ -178,17 +166,10 @@ test "a fox that's back on the ice warms up at a fifth of the rate that it chill
 
 test "a fox that cuts itself off on a ledge is rescued" {
   var voyage = Voyage.new(1)
-  while voyage.fox.paws.x < 14.5 {
-    voyage.play(:run(:right))
-    voyage.tick()
-  }
-
+  sail_until(edit voyage, now => now.fox.paws.x >= 14.5, _ => :run(:right))
   voyage.play(:stomp)  // This stops the run.
   voyage.play(:run(:left))
-  for _ in 0..60 {
-    voyage.play(:stomp)
-    voyage.tick()
-  }
+  sail_for(edit voyage, 60, _ => :stomp)
 
   expect voyage.ending == :too_little_ice
 }
@@ -227,8 +208,9 @@ fn Voyage.tick_keeping_ground(edit self) {
   expect ground.all(cell => cut.piece_at(cell).size() < 60) and @berg.ice.size() >= 60
 }
 
-// Sails to the end, and checks at each tick what the player can see for themselves.
-fn sail(seed: u32, choose: fn(Voyage) -> Move?) -> Voyage {
+// Sails to the end, and checks what the player can see for themselves. It looks between each move
+// and its tick too, which `sail_out` can't.
+fn sail_watchfully(seed: u32, choose: fn(Voyage) -> Move?) -> Voyage {
   var voyage = Voyage.new(seed), warned = 0
   while voyage.ending is none {
     (before, score) = (voyage.berg, fish.score(voyage.fishes))
@@ -262,7 +244,8 @@ test "a patient player reaches the shore, and one who plans kicks gets there wit
   var patient_score = 0, planned_score = 0
   for seed in [u32(0), 2, 7] {
     var planner = Planner.new()
-    (patient, planned) = (sail(seed, players.patient_move), sail(seed, now => planner.move(now)))
+    (patient, planned) =
+      (sail_watchfully(seed, players.patient_move), sail_watchfully(seed, now => planner.move(now)))
     expect patient.ending == :shore and planned.ending == :shore
     patient_score += fish.score(patient.fishes)
     planned_score += fish.score(planned.fishes)
@@ -274,7 +257,7 @@ test "a patient player reaches the shore, and one who plans kicks gets there wit
 fn sail_at_random(seed: u32) -> Voyage {
   moves: List<Move> = [:run(:left), :run(:right), :run(:left), :run(:right), :jump, :kick, :stomp]
   var keys = random.stream(seed, 1)
-  sail(seed, _ => if keys.chance(0.5) { keys.choice(moves) } else { none })
+  sail_watchfully(seed, _ => if keys.chance(0.5) { keys.choice(moves) } else { none })
 }
 
 test "the rules hold whatever keys are pressed" (seed: u32) {
@@ -319,7 +302,7 @@ test "in every voyage, the current favors one flank and then the other" (seed: u
 }
 
 test "a fox can jump at any moment of a roll, even as the ice rises under it" {
-  var voyage = players.tipped(:left)
+  var voyage = tipped(:left)
   while voyage.berg.roll.phase is not :rolling(_) { voyage.tick() }
   while voyage.berg.roll.phase is :rolling(_) {
     if voyage.fox.stance is :standing {
@@ -329,8 +312,7 @@ test "a fox can jump at any moment of a roll, even as the ice rises under it" {
       expect jumped.fox.paws.y > voyage.fox.paws.y + 4.5
     }
 
-    voyage.play(:run(:right))
-    voyage.tick()
+    sail_for(edit voyage, 1, _ => :run(:right))
   }
 }
 
@@ -347,23 +329,15 @@ test "whatever the ice is doing, a jump lifts the fox to its full height" (seed:
     }
 
     if keys.chance(0.04) { way = way.opposite() }
-    voyage.play(if keys.chance(0.05) { :kick } else { :run(way) })
-    voyage.tick()
+    sail_for(edit voyage, 1, _ => if keys.chance(0.05) { :kick } else { :run(way) })
   }
 }
 
 test "a fox that sees the shore and swims for it gets there" {
   var voyage = Voyage.new(0)
-  while voyage.distance < 2200 and voyage.ending is none {
-    if players.patient_move(voyage) is some(move) { voyage.play(move) }
-    voyage.tick()
-  }
-
+  sail_until(edit voyage, now => now.distance >= 2200, players.patient_move)
   expect voyage.ending is none and not voyage.has_fair_wind()
-  while voyage.ending is none {
-    voyage.play(:run(:right))
-    voyage.tick()
-  }
+  sail_out(edit voyage, _ => :run(:right))
 
   expect voyage.ending == :shore and voyage.distance < 2400 and voyage.fox.is_in_sea
 }
@@ -467,10 +441,7 @@ test "a head start leaves the berg, its fish and its currents as they are, but t
 
 test "a voyage with a head start reaches the shore that much sooner" {
   var voyage = Voyage.new(4, 600)
-  while voyage.ending is none {
-    if players.patient_move(voyage) is some(move) { voyage.play(move) }
-    voyage.tick()
-  }
+  sail_out(edit voyage, players.patient_move)
 
   expect voyage.ending == :shore and voyage.ticks == 1800
 }

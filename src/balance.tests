@@ -1,7 +1,5 @@
-import random
 import ./ice { Ice }
-import ./samples { block, drawn }
-import ./shape
+import ./samples { block, carved_ice, drawn }
 
 test "a block floats with 62% of it under the water" {
   expect water_level(block(20, 10).cells(), 0).is_near(1.2, 0.001)
@@ -53,15 +51,13 @@ fn overhang_of(ice: Ice, degrees: F64) -> F64 {
 fn mean_x(specks: [(F64, F64)]) -> F64 { specks.sum(speck => speck.0) / F64(specks.size) }
 
 test "the push agrees with the textbook when the grid is level" {
-  var rng = random.new(1)
-  ice = shape.carve(edit rng)
+  ice = carved_ice(1)
   attitude = each(0, 45, 90, 135)
   expect (push(ice.cells(), attitude) == :right) == (overhang_of(ice, F64(attitude) * 2.0) > 0.0)
 }
 
 test "the push agrees with the textbook" (seed: u32, attitude: Attitude) {
-  var rng = random.new(seed)
-  ice = shape.carve(edit rng)
+  ice = carved_ice(seed)
   overhang = overhang_of(ice, F64(attitude) * 2.0)
 
   // Within a twentieth of a cell, the answer depends on which specks happened to sink.
@@ -74,8 +70,7 @@ test "ice and its mirror image lean opposite ways, and equally far" (
   seed: u32,
   attitude: Attitude,
 ) {
-  var rng = random.new(seed)
-  ice = shape.carve(edit rng)
+  ice = carved_ice(seed)
   mirrored = Ice.new(cell => ice.has(cell - cell % side + (side - 1 - cell % side)))
   expect lean(mirrored.cells(), (180 - attitude) % 180, 12)
     == lean(ice.cells(), attitude, 12)

@@ -1,6 +1,4 @@
-import random
-import ./samples { block, drawn }
-import ./shape
+import ./samples { block, carved_berg, drawn }
 
 const at_sea = vec2(30.0, -1.0)
 
@@ -17,8 +15,7 @@ test "a new berg is at rest" {
 }
 
 test "a carved berg starts at rest, and stays still until it loses ice" (seed: u32) {
-  var rng = random.new(seed)
-  var berg = Berg.new(shape.carve(edit rng))
+  var berg = carved_berg(seed)
   start = berg.roll
   for _ in 0..60 { berg.tick() }
   expect berg.roll == start and (berg.lean?.steps else 0) <= 1
@@ -48,8 +45,7 @@ test "the side that was warned of dips a little, and then goes down into the sea
 test "a berg floats with 62% of its ice under the water, once it has settled after a loss" (
   seed: u32,
 ) {
-  var rng = random.new(seed)
-  var berg = Berg.new(shape.carve(edit rng))
+  var berg = carved_berg(seed)
   berg.lose(berg.ice.cells().filter(cell => berg.pose.place_of(cell).y < -8.0), at_sea)
   for _ in 0..250 { berg.tick() }
 

@@ -1,6 +1,6 @@
 import vectors { vec2 }
 import ./samples { block }
-import ./shape
+import ./voyage { Voyage }
 
 fn herring_at(berg: Berg, x: F64, y: F64) -> Fish {
   Fish { kind: :herring, cell: berg.ice_at(vec2(x, y)) else panic("there's no ice there") }
@@ -9,9 +9,8 @@ fn herring_at(berg: Berg, x: F64, y: F64) -> Fish {
 const far_away = vec2(-30.0, -1.0)
 
 test "every fish starts under the water, in a cell of its own" (seed: u32) {
-  var rng = random.new(seed)
-  berg = Berg.new(shape.carve(edit rng))
-  fishes = freeze_into(berg, edit rng)
+  voyage = Voyage.new(seed)
+  (berg, fishes) = (voyage.berg, voyage.fishes)
   expect fishes.map(fish => fish.kind.points) == [1, 1, 3, 5, 3, 1, 1]
   expect Set.of(fishes.map(fish => fish.cell)).size == 7
   expect fishes.all(fish => berg.ice.has(fish.cell) and berg.pose.place_of(fish.cell).y < -1.0)

@@ -1,7 +1,6 @@
 import random
 import ./balance { Direction }
-import ./samples { block }
-import ./shape
+import ./samples { block, carved_berg }
 
 fn fox_on(berg: Berg, x: F64, facing: Direction) -> Fox {
   var fox = Fox.new(berg, x)
@@ -31,8 +30,7 @@ test "a kick takes just what was shown, and leaves the fox its footing" (
   x: u8,
   way: Direction,
 ) {
-  var rng = random.new(seed)
-  var berg = Berg.new(shape.carve(edit rng))
+  var berg = carved_berg(seed)
   fox = fox_on(berg, F64(x % 21) - 10.0, way)
   (before, shown) = (berg.ice.size(), ledge(berg, fox))
   berg.lose(shown, fox.paws)
@@ -65,9 +63,8 @@ test "no crack from the fox's toe frees a larger ledge than the kick's" (
   seed: u32,
   way: Direction,
 ) {
-  var rng = random.new(seed)
-  berg = Berg.new(shape.carve(edit rng))
-  offset = rng.below(3)
+  var rng = random.stream(seed, 1)
+  (berg, offset) = (carved_berg(seed), rng.below(3))
   for x in -10..=8 by 3 {
     fox = fox_on(berg, F64(x + offset), way)
     (start, taken) = (toe(berg, fox), ledge(berg, fox).size)
@@ -82,16 +79,14 @@ test "no crack from the fox's toe frees a larger ledge than the kick's" (
 }
 
 test "stomps split the berg when the fox faces up a steep slope" {
-  var rng = random.new(2)
-  var berg = Berg.new(shape.carve(edit rng))
+  var berg = carved_berg(2)
   fox = fox_on(berg, -12.0, :right)
   for _ in 0..10 { berg.lose(stomp_crack(berg, fox), fox.paws) }
   expect berg.ice.size() < 150
 }
 
 test "wherever the fox stands, a few stomps cut off all the ice beyond its toe" (seed: u32) {
-  var rng = random.new(seed)
-  whole = Berg.new(shape.carve(edit rng))
+  whole = carved_berg(seed)
   for x in -14..=14 by 2 {
     for way in Direction.all {
       fox = fox_on(whole, F64(x), way)

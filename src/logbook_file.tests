@@ -2,13 +2,9 @@ import file_details
 import sim
 import system { FakeDisk, FakeLog }
 import tasks
-import ./samples { env_with_home, logbook_path }
+import ./samples { env_with_home, hungry_entry, logbook_path }
 
 with Env = env_with_home(), Log = FakeLog.new(), Fs, Disk, FileInfo, FileControl = FakeDisk.new()
-
-fn lost(total: logbook.Total, first_berg: u32 = 2) -> Entry {
-  Entry { total, first_berg, legs: 3, outcome: :too_hungry }
-}
 
 fn totals() -> List<Int> {
   (read() else panic("it can't be read")).entries.map(entry => Int(entry.total))
@@ -22,8 +18,8 @@ test "a missing logbook is an empty one, and reading it makes nothing" {
 }
 
 test "an entry is saved in the home folder, and read back" {
-  expect record(lost(19)) == :placed(1)
-  expect io.read_text(logbook_path) == "{sample}\n" and read()?.entries == [lost(19)]
+  expect record(hungry_entry(19)) == :placed(1)
+  expect io.read_text(logbook_path) == "{sample}\n" and read()?.entries == [hungry_entry(19)]
 }
 
 test "XDG_STATE_HOME is honored, unless it's empty or relative" {
@@ -33,22 +29,28 @@ test "XDG_STATE_HOME is honored, unless it's empty or relative" {
     ("state", logbook_path),
   )
   Env.vars["XDG_STATE_HOME"] = chosen
-  expect record(lost(19)) == :placed(1) and totals() == [19]
+  expect record(hungry_entry(19)) == :placed(1) and totals() == [19]
   expect Fs.files.keys() == [file]
 }
 
 test "with no home, the logbook can't be read or saved" {
   Env.vars = Map()
-  expect read() is none and record(lost(19)) == :unsaved and Fs.changes_tried == 0
+  expect read() is none and record(hungry_entry(19)) == :unsaved and Fs.changes_tried == 0
 }
 
 test "a sixth entry pushes the lowest out, or gets no place" {
   for (total, berg) in [(54, 1), (40, 1), (23, 1), (19, 2), (19, 9)] {
-    _ = record(lost(total, u32(berg)))
+    _ = record(hungry_entry(total, u32(berg)))
   }
 
-  expect record(lost(23, 5)) == :placed(4) and record(lost(19, 6)) == :unplaced
-  expect read()?.entries == [lost(54, 1), lost(40, 1), lost(23, 1), lost(23, 5), lost(19, 2)]
+  expect record(hungry_entry(23, 5)) == :placed(4) and record(hungry_entry(19, 6)) == :unplaced
+  expect read()?.entries == [
+    hungry_entry(54, 1),
+    hungry_entry(40, 1),
+    hungry_entry(23, 1),
+    hungry_entry(23, 5),
+    hungry_entry(19, 2),
+  ]
 }
 
 fn file_with(totals: [Int]) -> Text {
@@ -75,7 +77,7 @@ test "a damaged logbook can't be read, and is left untouched" {
     "x".repeat(100_000),
   )
   Fs.write_file(logbook_path, junk)
-  expect read() is none and record(lost(54)) == :unsaved
+  expect read() is none and record(hungry_entry(54)) == :unsaved
   expect io.read_text(logbook_path) == junk and Fs.files.size == 1
 }
 
@@ -91,33 +93,33 @@ test "a logbook that can't be read or written is left untouched" {
     :full_disk => Fs.free_bytes = 0
   }
 
-  expect record(lost(54)) == :unsaved and Fs.files.get(logbook_path) == sample.bytes
+  expect record(hungry_entry(54)) == :unsaved and Fs.files.get(logbook_path) == sample.bytes
   expect (read() is none) == (obstacle is :unreadable)
 }
 
 test "a power cut at any point of a save leaves the old logbook or the new one" {
-  for total in [50, 40, 30, 20, 10] { _ = record(lost(total)) }
+  for total in [50, 40, 30, 20, 10] { _ = record(hungry_entry(total)) }
   Disk.power_loss_after = each(0..12)
-  filing = record(lost(35))
+  filing = record(hungry_entry(35))
   Disk.restart(each(0..10))
   expect totals() == [50, 40, 35, 30, 20]
     or (filing == :unsaved and totals() == [50, 40, 30, 20, 10])
 }
 
 test "games that save at once all get their entries in, once each" {
-  filings = simulate(only: [], () => tasks.map_index(3, at => record(lost(10 + at))))
+  filings = simulate(only: [], () => tasks.map_index(3, at => record(hungry_entry(10 + at))))
   expect filings.all(filing => filing is :placed(_)) and totals() == [12, 11, 10]
 }
 
 test "a named pipe in the logbook's place doesn't hold the game up" {
   io.make_folders(folder())
   file_details.make_pipe(logbook_path, 0o600)
-  expect read() is none and record(lost(54)) == :unsaved
+  expect read() is none and record(hungry_entry(54)) == :unsaved
 }
 
 test "whatever fails while two games save, only the outranked are lost, and none is doubled" {
-  for total in [50, 40, 20, 10] { _ = record(lost(total)) }
-  filings = simulate(() => tasks.map_index(2, at => record(lost(30 + at))))
+  for total in [50, 40, 20, 10] { _ = record(hungry_entry(total)) }
+  filings = simulate(() => tasks.map_index(2, at => record(hungry_entry(30 + at))))
 
   // A save that failed at its very last step may still have been made.
   added = [31, 30].filter(total => totals().has(total))
@@ -128,7 +130,7 @@ test "whatever fails while two games save, only the outranked are lost, and none
 test "a save goes through though its task has been told to stop" {
   filing = tasks.limit_waits(1ms, () => {
     _ = tasks.sleep(1s)
-    record(lost(19))
+    record(hungry_entry(19))
   })
 
   expect filing == :placed(1) and totals() == [19]

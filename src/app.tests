@@ -1,10 +1,9 @@
 import random
 import system { FakeDisk, FakeLog }
-import extra/tui { Frame }
-import ./cards
 import ./players
 import ./sailing { sail_for, sail_out, sail_until }
 import ./samples { env_with_home }
+import ./screens { expect_all, screen_of }
 
 with Env = env_with_home(), Log = FakeLog.new(), Fs, Disk, FileInfo, FileControl = FakeDisk.new()
 
@@ -76,12 +75,6 @@ fn is_same(one: Voyage, other: Voyage) -> Bool {
     and one.fishes == other.fishes
 }
 
-fn card(app: App) -> Text {
-  var frame = Frame.new((80, 22))
-  cards.draw(edit frame, app)
-  frame.text()
-}
-
 // Presses these keys, and lets some time pass after each.
 fn App.try_all(edit self, commands: [Command]) {
   for command in commands {
@@ -112,12 +105,15 @@ test "the planning player gets home from berg 2" {
   expect logbook_file.read()?.entries
     == [logbook.Entry { total: 54, first_berg: 2, legs: 5, outcome: :home }]
 
-  for text in ["HOME!", "10 + 15 + 10 + 12 + 7", "Total 54", "Number 1 in the logbook"] {
-    expect card(app).contains(text)
-  }
+  expect_all(screen_of(app).text(), [
+    "HOME!",
+    "10 + 15 + 10 + 12 + 7",
+    "Total 54",
+    "Number 1 in the logbook",
+  ])
 
   app.obey(:proceed)
-  expect card(app).contains("Berg 7 ")
+  expect screen_of(app).text().contains("Berg 7 ")
   expect app.mode == :title and is_same(app.voyage, Voyage.new(7)) and app.expedition is none
   expect app.best_score == 15
 }

@@ -2,6 +2,7 @@ import random
 import ./notices
 import ./players
 import ./sailing { sail_for, sail_until, tipped }
+import ./screens { color_of }
 import ./voyage { Move }
 
 fn guidance(voyage: Voyage, effects: Effects) -> Text {
@@ -287,14 +288,10 @@ test "the warnings of too little ice are red, and the rest of the forecast isn't
   wear_down(19, voyage => {
     var frame = Frame.new((80, 22))
     draw_guidance(edit frame, Picture.to_fill(frame), voyage, Effects.new(voyage))
-    for part in frame.runs().flat_map(row => row) {
-      if part.text.starts_with("Kick")
-          or part.text.starts_with("Stomp")
-          or part.text.starts_with("Sinks") {
-        is_red = part.style.color == :rgb(0xff, 0x6a, 0x5a)
-        expect is_red == part.text.contains("too little ice!")
-        colors.add(is_red)
-      }
+    for line in forecast_text(voyage) {
+      is_red = color_of(frame, line) == :rgb(0xff, 0x6a, 0x5a)
+      expect is_red == line.contains("too little ice!")
+      colors.add(is_red)
     }
   })
 

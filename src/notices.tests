@@ -1,34 +1,18 @@
 // These tests read the fish's notices off the whole screen, as voyages are sailed.
 import random
 import system { FakeDisk, FakeLog }
-import extra/term_ui as ui
 import ./app { App }
 import ./fish { Fish }
-import ./picture { Picture }
 import ./players
 import ./sailing { sail_for }
 import ./samples { env_with_home }
 import ./scene
-import ./view
+import ./screens { Glyph, blank_sea, sea_glyphs }
 
 with Env = env_with_home(), Log = FakeLog.new(), Fs, Disk, FileInfo, FileControl = FakeDisk.new()
 
 // Words in one style, and where they start in the sea.
 data Words { text: Text, style: Style, column: Int, row: Int }
-
-fn words_on_screen(edit app: App, size: (Int, Int)) -> List<Words> {
-  var session = ui.Session.new(size), found = List<Words>()
-  screen = session.render((edit provider) => with ui.View = edit provider { view.show(edit app) })
-  for row, runs in screen.runs() {
-    var column = 0
-    for run in runs {
-      found.push(Words { text: run.text, style: run.style, column, row: row - 1 })
-      column += run.text.char_count()
-    }
-  }
-
-  found
-}
 
 fn wording(fish: Fish) -> (Text, Style) {
   if fish.fate is :lost { return ("{fish.kind.title} lost", hud.on_panel(hud.faint)) }
@@ -37,24 +21,34 @@ fn wording(fish: Fish) -> (Text, Style) {
 
 // Each notice where it would be if it were alone, but for any that the screen's edge would cut off.
 fn due_notices(app: App, size: (Int, Int)) -> List<Words> {
-  sea = Frame.new((size.0, size.1 - 2))
-  camera = scene.camera_for(Picture.to_fill(sea), app.voyage, app.effects)
+  (columns, rows) = (size.0, size.1 - 2)
+  camera = scene.camera_for(blank_sea(size), app.voyage, app.effects)
   app.effects.notices
     .map(notice => {
       (text, style) = wording(notice.fish)
       (x, y) = camera.pixel_at(notice.place)
       Words { column: x - text.size / 2, row: y / 2, text, style }
     })
-    .filter(due => 0 <= due.row < sea.rows and 0 <= due.column <= sea.columns - due.text.size)
+    .filter(due => 0 <= due.row < rows and 0 <= due.column <= columns - due.text.size)
 }
 
-fn expect_readable_notices(edit app: App, size: (Int, Int)) {
-  var unclaimed = words_on_screen(edit app, size), read = List<Words>()
+// These words are there in full, and nothing in their style runs on from either end.
+fn shows(sea: [List<Glyph>], words: Words) -> Bool {
+  (row, end) = (sea[words.row], words.column + words.text.size)
+  row.get(words.column - 1)?.style != words.style
+    and row.get(end)?.style != words.style
+    and row[words.column..end]
+      == words.text.char_list().map(letter => Glyph { letter, style: words.style })
+}
+
+fn expect_readable_notices(app: App, size: (Int, Int)) {
+  sea = sea_glyphs(app, size)
+  var read = List<Words>()
   for due in due_notices(app, size).sorted_by(each => each.row) {
-    at = unclaimed.find_where(
-      shown => (shown.text, shown.style, shown.column) == (due.text, due.style, due.column)
-    ) else panic("{due.text} can't be read at tick {app.effects.ticks}")
-    shown = unclaimed.remove(at)
+    shown = List
+        .filled_by(sea.size, row => Words { ..due, row })
+        .first_where(words => shows(sea, words) and not read.has(words))
+      else panic("{due.text} can't be read at tick {app.effects.ticks}")
     expect (shown.row - due.row).abs() <= 7
     for other in read {
       expect other.row != shown.row
@@ -88,7 +82,7 @@ fn watch_voyage(seed: u32, player: Player, size: (Int, Int)) {
         seen.obey(if app.mode is :sailing { :pause } else { :toggle_logbook })
       }
 
-      expect_readable_notices(edit seen, size)
+      expect_readable_notices(seen, size)
     }
   }
 }

@@ -1,39 +1,22 @@
 // These tests watch the boat in the picture, from the end of a voyage until the fox is aboard.
 import system { FakeDisk, FakeLog }
-import extra/tui { Frame }
 import ./app { App }
 import ./balance { Direction }
-import ./cards
 import ./effects { Effects }
 import ./finale
-import ./picture { Picture }
 import ./players
 import ./sailing { sail_out }
 import ./samples { env_with_home }
 import ./scene
+import ./screens { blank_sea, pixels_where, screen_of }
 import ./voyage { Voyage }
 
 with Env = env_with_home(), Log = FakeLog.new(), Fs, Disk, FileInfo, FileControl = FakeDisk.new()
 
 const fur = 0xff8a2a
 
-// The sea on a screen of this size.
-fn blank(size: (Int, Int)) -> Picture { Picture.to_fill(Frame.new((size.0, size.1 - 2))) }
-
-fn pixels_where(picture: Picture, is_wanted: fn(u32) -> Bool) -> List<(Int, Int)> {
-  var found = List<(Int, Int)>()
-  for x in 0..picture.width {
-    for y in 0..picture.height {
-      if picture.get(x, y) is some(color) and is_wanted(color) { found.push((x, y)) }
-    }
-  }
-
-  found
-}
-
-// From left to right.
 fn boat_pixels(voyage: Voyage, effects: Effects, size: (Int, Int)) -> List<(Int, Int)> {
-  var picture = blank(size)
+  var picture = blank_sea(size)
   finale.paint_boat(edit picture, scene.camera_for(picture, voyage, effects), voyage, effects)
   pixels_where(picture, color => color != 0)
 }
@@ -42,14 +25,14 @@ fn expect_rescue_by_water(voyage: Voyage, size: (Int, Int)) {
   var effects = Effects.new(voyage)
   for _ in 0..42 {
     effects.tick(voyage)
-    var land = blank(size)
+    var land = blank_sea(size)
     camera = scene.camera_for(land, voyage, effects)
     finale.paint_shore(edit land, camera, voyage, effects.seconds())
     expect boat_pixels(voyage, effects, size).all(((x, y)) => land.get(x, y) == 0)
   }
 
   // The fox can be seen, and all of it is between the bow and the stern, and below the cabin's top.
-  var picture = blank(size)
+  var picture = blank_sea(size)
   scene.paint(edit picture, voyage, effects)
   (fox, boat) = (pixels_where(picture, color => color == fur), boat_pixels(voyage, effects, size))
   expect not fox.is_empty()
@@ -61,12 +44,11 @@ fn expect_rescue_by_water(voyage: Voyage, size: (Int, Int)) {
 
 // Sets sail, naps, and then holds D until the card comes.
 fn swum_off(seed: u32, naps: Int) -> App {
-  var app = App.new(seed), frame = Frame.new((80, 22))
+  var app = App.new(seed)
   app.obey(:proceed)
   for _ in 0..naps { app.obey(:nap) }
   sail_out(edit app, _ => :run(:right))
-  cards.draw(edit frame, app)
-  expect frame.text().contains("A boat scoops up one very cold fox.")
+  expect screen_of(app).text().contains("A boat scoops up one very cold fox.")
   app
 }
 
@@ -80,11 +62,12 @@ test "with the coast far off, the boat comes from the right, and stops beside th
 
   // Here a pixel is one unit, and the bow is eight ahead of the boat's middle.
   var effects = Effects.new(voyage), gaps = List<Int>()
-  (fox, _) = scene.camera_for(blank((300, 24)), voyage, effects).pixel_at(voyage.fox.paws)
+  (fox, _) = scene.camera_for(blank_sea((300, 24)), voyage, effects).pixel_at(voyage.fox.paws)
   for tick in 1..=24 {
     effects.tick(voyage)
     if tick % 6 == 0 {
-      gaps.push(boat_pixels(voyage, effects, (300, 24))[0].0 + 8 - fox)
+      bow = try boat_pixels(voyage, effects, (300, 24)).map(((x, _)) => x).min()
+      gaps.push(bow + 8 - fox)
     }
   }
 
@@ -126,7 +109,7 @@ test "a fox that strands itself by the coast is rescued from the sea too" {
 
 test "a rescue can be painted on a screen with little or no sea" {
   voyage = swum_off(4, 9).voyage
-  var effects = Effects.new(voyage), picture = blank((each(0, 1, 7, 80), each(2, 3, 24)))
+  var effects = Effects.new(voyage), picture = blank_sea((each(0, 1, 7, 80), each(2, 3, 24)))
   for _ in 0..42 {
     effects.tick(voyage)
     expect scene.paint(edit picture, voyage, effects) succeeds

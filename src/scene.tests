@@ -4,33 +4,30 @@ import ./balance { Direction }
 import ./fish
 import ./players
 import ./sailing { sail_for, sail_out, sail_until, stomped_about, tipped }
+import ./screens { blank_sea, pixels_where }
 
 const columns = 80
 const rows = 22
 
 fn painted(voyage: Voyage) -> Picture {
-  var picture = Picture.to_fill(Frame.new((columns, rows)))
+  var picture = blank_sea()
   paint(edit picture, voyage, Effects.new(voyage))
   picture
 }
 
-// The middle of each pixel of this color, in the world.
-fn places_of(picture: Picture, color: Color) -> List<Point> {
-  var places = List<Point>()
-  for y in 0..picture.height {
-    for x in 0..picture.width {
-      if picture.get(x, y) == color { places.push(vec2(F64(x) - 39.5, 21.5 - F64(y))) }
-    }
-  }
+// The middle of a pixel, in the world.
+fn place_of(pixel: (Int, Int)) -> Point { vec2(F64(pixel.0) - 39.5, 21.5 - F64(pixel.1)) }
 
-  places
-}
+const arrow_ink = 0xffc94a
+const eye_ink = 0x2a1410
 
 data Arrow { points_down: Bool, height: F64 }
 
 // Reads the arrow in the left or right half of the picture. Its tip is a row of one pixel.
 fn arrow_on(picture: Picture, half: Direction) -> Arrow? {
-  pixels = places_of(picture, 0xffc94a).filter(place => (place.x < 0.0) == (half is :left))
+  pixels = pixels_where(picture, color => color == arrow_ink)
+    .map(place_of)
+    .filter(place => (place.x < 0.0) == (half is :left))
   (top, bottom) = ((try pixels.first()).y, (try pixels.last()).y)
   widths = (pixels.count(place => place.y == top), pixels.count(place => place.y == bottom))
   expect widths == (3, 1) or widths == (1, 3)
@@ -102,7 +99,9 @@ test "the ledge that a kick would take glows, on the side that the fox faces" {
   expect not glowing.is_empty() and glowing.all(column => (column < 40) == (way is :left))
 
   // The fox's nose is its darkest part, and a fish's eye is under the water.
-  nose = places_of(painted(voyage), 0x2a1410).filter(place => place.y > 0.0)
+  nose = pixels_where(painted(voyage), color => color == eye_ink)
+    .map(place_of)
+    .filter(place => place.y > 0.0)
   expect nose.size == 1 and (nose[0].x < 0.0) == (way is :left)
   expect (nose[0] - voyage.fox.paws).length() < 6.0
 }
@@ -116,8 +115,8 @@ test "a fish is drawn where it's frozen, until it's caught" {
   picture = painted(voyage)
   for each in voyage.fishes {
     place = voyage.berg.pose.place_of(each.cell)
-    is_drawn =
-      places_of(picture, sprites.color_of(each.kind)).any(pixel => (pixel - place).length() < 1.5)
+    is_drawn = pixels_where(picture, color => color == sprites.color_of(each.kind))
+      .any(pixel => (place_of(pixel) - place).length() < 1.5)
     expect is_drawn == (each.fate is :frozen)
   }
 }
@@ -125,11 +124,11 @@ test "a fish is drawn where it's frozen, until it's caught" {
 test "both arrows of a warning fit on a screen of any usual shape" {
   var voyage = tipped(each(Direction.all))
   voyage.tick()
-  var picture = Picture.to_fill(Frame.new(each((44, 22), (60, 50), (200, 22))))
+  var picture = blank_sea(each((44, 24), (60, 52), (200, 24)))
   paint(edit picture, voyage, Effects.new(voyage))
 
   // Each arrow has 25 pixels.
-  expect places_of(picture, 0xffc94a).size == 50
+  expect pixels_where(picture, color => color == arrow_ink).size == 50
 }
 
 test "the arrows go when a voyage ends during a warning" {
@@ -138,7 +137,7 @@ test "the arrows go when a voyage ends during a warning" {
     var voyage = Voyage.new(u32(seed))
     sail_for(edit voyage, 90, players.self_stranding_move)
     if voyage.ending is not none and voyage.berg.roll.phase is :warning(_, _) {
-      expect places_of(painted(voyage), 0xffc94a).is_empty()
+      expect pixels_where(painted(voyage), color => color == arrow_ink).is_empty()
       seen += 1
     }
   }
@@ -168,7 +167,7 @@ test "the fox rides the last of the ice down to the sea, and hops to the boat fr
 test "a fish in the last of the ice settles with it" {
   voyage = stomped_about(239)
   left = voyage.fishes.first_where(each => each.fate is :frozen) else panic("one is left")
-  var effects = Effects.new(voyage), picture = Picture.to_fill(Frame.new((columns, rows)))
+  var effects = Effects.new(voyage), picture = blank_sea()
   for _ in 0..40 { effects.tick(voyage) }
   paint(edit picture, voyage, effects)
 
@@ -183,7 +182,7 @@ test "without color, each kind of fish is drawn in its own letter, and nothing e
   picture = painted(Voyage.new(2))
   picture.draw(edit frame, has_colors: false)
   (kind, letter) = each((fish.Kind.herring, 'h'), (:salmon, 's'), (:golden_cod, 'c'))
-  inks = [sprites.color_of(kind), 0x2a1410]  // The second is its eye.
+  inks = [sprites.color_of(kind), eye_ink]
   var seen = 0
   for row, line in frame.text().lines() {
     for column, glyph in line.char_list() {

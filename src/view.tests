@@ -1,6 +1,5 @@
 // A Session runs the view with no terminal.
 import system { FakeDisk, FakeLog }
-import extra/tui { Frame }
 import ./expedition
 import ./fish
 import ./logbook { Entry }
@@ -8,14 +7,10 @@ import ./logbook_file
 import ./players
 import ./sailing { sail_for, sail_out, sail_until, sailed_to }
 import ./samples { env_with_home, logbook_path }
+import ./screens { expect_all, key_line, let_pass, press, render, screen_of, sea_glyphs }
 import ./sprites
 
 with Env = env_with_home(), Log = FakeLog.new(), Fs, Disk, FileInfo, FileControl = FakeDisk.new()
-
-fn render(edit session: ui.Session, edit app: App, has_colors: Bool = true) -> Frame {
-  palette: ColorSupport = if has_colors { :true_color } else { :no_color }
-  session.render((edit provider) => with ui.View = edit provider { show(edit app, palette) })
-}
 
 test "a screen of any size can be drawn" {
   (columns, rows) = (each(0, 1, 7, 80, 131), each(0, 1, 3, 24, 45))
@@ -30,12 +25,7 @@ test "a screen of any size can be drawn" {
 fn after_typing(keys: Str) -> App {
   var app = App.new(1), session = ui.Session.new((80, 24))
   session.send_keys("\r{keys}")
-  _ = render(edit session, edit app)
-  for _ in 0..10 {
-    session.advance(50ms)
-    _ = render(edit session, edit app)
-  }
-
+  _ = let_pass(edit session, edit app, 10)
   app
 }
 
@@ -142,11 +132,7 @@ test "a pause doesn't use up a warning" {
   session.send_keys("\rx")
   for keys in ["", "p", "", "", "p"] {
     session.send_keys(keys)
-    _ = render(edit session, edit app)
-    for _ in 0..20 {
-      session.advance(50ms)
-      _ = render(edit session, edit app)
-    }
+    _ = let_pass(edit session, edit app, 20)
   }
 
   expect app.voyage.berg.roll.phase == :warning(:left, 40)
@@ -174,15 +160,10 @@ test "a fox that cuts itself off is told why the boat came, and which fish it lo
   expect screen.contains("There's too little ice left to carry a fox.")
 }
 
-fn screen_of(edit app: App, has_colors: Bool = true) -> Text {
-  var session = ui.Session.new((80, 24))
-  render(edit session, edit app, has_colors).text()
-}
-
 test "the screen says when a kick would leave too little ice, in place of the roll" {
   var app = sailed_to(11, 580, players.chipping_move)
   expect app.voyage.berg.ice.size() == 67
-  screen = screen_of(edit app)
+  screen = screen_of(app).text()
   expect screen.contains("Kick: too little ice!") and not screen.contains("Kick: no roll yet")
 
   app.obey(:play(:kick))
@@ -194,7 +175,7 @@ test "the screen says when a kick would leave too little ice, in place of the ro
 test "the screen says when a stomp would leave too little ice, and not of one that leaves plenty" {
   (tick, is_warned, left) = each((120, false, 411), (200, true, 6))
   var app = sailed_to(81, tick, players.stomping_move)
-  screen = screen_of(edit app)
+  screen = screen_of(app).text()
   expect screen.contains("Stomp: too little ice!") == is_warned
     and screen.contains("Stomp") == is_warned
 
@@ -210,7 +191,7 @@ test "two seconds after a rescue, and from then on, the last of the ice is in th
   for _ in 0..40 { app.tick() }
   for _ in 0..60 {
     // The sea's surface is at the bottom of row 11.
-    rows = screen_of(edit app, has_colors: false).lines().map(row => "{row}")
+    rows = screen_of(app, has_colors: false).text().lines().map(row => "{row}")
     expect not rows[..11].any(row => row.contains("▒"))
     expect rows[12].contains("░") or rows[12].contains("▒")  // It's dry in a wave's trough.
     expect rows.any(row => row.contains("0 of 7 fish, for 0 points."))
@@ -218,24 +199,15 @@ test "two seconds after a rescue, and from then on, the last of the ice is in th
   }
 }
 
-// Each character of the sea, with its colors.
-fn sea_cells(edit app: App, size: (Int, Int)) -> List<List<(Char, tui.Style)>> {
-  var session = ui.Session.new(size)
-  rows = render(edit session, edit app).runs()
-  rows[1..rows.size - 1].map(row => {
-    row.flat_map(run => run.text.char_list().map(letter => (letter, run.style)))
-  })
-}
-
 fn expect_title_hides_no_fish(seed: u32, size: (Int, Int)) {
-  var app = App.new(seed), sailing = sailed_to(seed, 0, players.idle_move)
-  (title, open_sea) = (sea_cells(edit app, size), sea_cells(edit sailing, size))
+  title = sea_glyphs(App.new(seed), size)
+  open_sea = sea_glyphs(sailed_to(seed, 0, players.idle_move), size)
   inks = fish.Kind.all.map(kind => picture.terminal_color(sprites.color_of(kind)))
   var seen = 0
-  for row, cells in open_sea {
-    for column, (letter, style) in cells {
-      if inks.has(style.color) or inks.has(style.background) {
-        expect title[row][column] == (letter, style)
+  for row, glyphs in open_sea {
+    for column, glyph in glyphs {
+      if inks.has(glyph.style.color) or inks.has(glyph.style.background) {
+        expect title[row][column] == glyph
         seen += 1
       }
     }
@@ -246,7 +218,7 @@ fn expect_title_hides_no_fish(seed: u32, size: (Int, Int)) {
 
 test "all seven fish can be seen along with the title card" {
   var app = App.new(2)
-  screen = screen_of(edit app)
+  screen = screen_of(app).text()
   expect screen.contains("STAY ON THE ICEBERG") and screen.contains("Berg 2")
   expect_title_hides_no_fish(2, each((80, 24), (80, 50), (200, 24), (131, 45)))
 }
@@ -254,19 +226,6 @@ test "all seven fish can be seen along with the title card" {
 test "the title card hides no fish on any berg" (seed: u32) {
   expect_title_hides_no_fish(seed, (80, 24))
 }
-
-// Types these keys, and returns the screen.
-fn press(edit app: App, keys: Str) -> Text {
-  var session = ui.Session.new((80, 24))
-  session.send_keys(keys, uses_alt: false)
-  render(edit session, edit app).text()
-}
-
-fn expect_all(screen: Str, texts: [Str]) {
-  for text in texts { expect screen.contains(text) }
-}
-
-fn key_line(screen: Str) -> Text { screen.lines()[23].trim() }
 
 test "the cards tell of an expedition on which the chipping player is rescued twice" {
   var app = App.new(2)
@@ -317,7 +276,7 @@ test "a leg looks like a single berg, but for the expedition's corner" {
   expect not press(edit single, "x").contains("Leg") and press(edit leg, "x").contains("Leg")
   single.tick()
   leg.tick()
-  (plain, with_corner) = (sea_cells(edit single, (80, 24)), sea_cells(edit leg, (80, 24)))
+  (plain, with_corner) = (sea_glyphs(single), sea_glyphs(leg))
   for row in 0..22 {
     from = if 1 <= row <= 4 { 15 } else { 0 }
     expect plain[row][from..] == with_corner[row][from..]
@@ -395,17 +354,6 @@ test "the logbook lists what's in the file when it's opened, and the longest ent
     "│  4.     19           0     3  TOO HUNGRY TO GO ON  │",
     "│  5.      0  4294967295     1  TOO HUNGRY TO GO ON  │",
   ])
-}
-
-// Lets this many beats of the timer go by, and returns the screen.
-fn let_pass(edit session: ui.Session, edit app: App, beats: Int, has_colors: Bool = true) -> Text {
-  var screen = render(edit session, edit app, has_colors)
-  for _ in 0..beats {
-    session.advance(50ms)
-    screen = render(edit session, edit app, has_colors)
-  }
-
-  screen.text()
 }
 
 test "N skips ten seconds at once, and then the game goes on at its usual pace" {
@@ -530,7 +478,7 @@ test "Zzz follows the fox through a jump, on a leg of any berg" (seed: u32) {
   app.obey(:nap)
   app.obey(:play(:jump))
   for _ in 0..10 {
-    expect_zzz_near_fox(screen_of(edit app, has_colors: false))
+    expect_zzz_near_fox(screen_of(app, has_colors: false).text())
     app.tick()
   }
 }
@@ -538,10 +486,10 @@ test "Zzz follows the fox through a jump, on a leg of any berg" (seed: u32) {
 test "Zzz follows a fox that wakes in the sea, and stays up in a pause" {
   var app = sailed_to(12, 1200, players.idle_move)
   app.obey(:nap)
-  expect_zzz_near_fox(screen_of(edit app, has_colors: false))
+  expect_zzz_near_fox(screen_of(app, has_colors: false).text())
   app.obey(:pause)
   for _ in 0..40 { app.tick() }
-  expect_all(screen_of(edit app), ["Paused", "Zzz"])
+  expect_all(screen_of(app).text(), ["Paused", "Zzz"])
   expect not press(edit app, "r").contains("Zzz")
 }
 
@@ -558,16 +506,16 @@ test "the notices of fish that are caught close together can all be read" {
     each((u32(0), 1029, "+1 herring", "+3 salmon"), (9, 309, "+3 salmon", "+5 golden cod"))
   var planner = players.Planner.new()
   var app = sailed_to(seed, tick, now => planner.move(now))
-  expect_all(screen_of(edit app, has_colors: each(true, false)), [one, other])
+  expect_all(screen_of(app, has_colors: each(true, false)).text(), [one, other])
 }
 
 test "two herring get two notices" {
   var planner = players.Planner.new()
   var app = sailed_to(46, 725, now => planner.move(now))
-  expect screen_of(edit app, has_colors: each(true, false)).count("+1 herring") == 2
+  expect screen_of(app, has_colors: each(true, false)).text().count("+1 herring") == 2
 }
 
 test "the notices of fish that are lost close together can all be read" {
   var app = sailed_to(16, 1812, now => if now.ticks == 10 { :kick } else { none })
-  expect_all(screen_of(edit app), ["golden cod lost", "salmon lost"])
+  expect_all(screen_of(app).text(), ["golden cod lost", "salmon lost"])
 }

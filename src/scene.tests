@@ -3,7 +3,7 @@ import extra/tui { Frame }
 import ./balance { Direction }
 import ./fish
 import ./players
-import ./sailing { sail_for, sail_out, sail_until, stomped_about, tipped }
+import ./sailing { sail_for, sail_until, tipped }
 import ./screens { blank_sea, pixels_where }
 
 const columns = 80
@@ -145,38 +145,6 @@ test "the arrows go when a voyage ends during a warning" {
   expect seen > 0
 }
 
-test "the fox rides the last of the ice down to the sea, and hops to the boat from there" {
-  var voyage = Voyage.new(81)
-  sail_out(edit voyage, players.stomping_move)
-
-  var effects = Effects.new(voyage), last = voyage.fox.paws
-  expect last.y > 8.0
-  for tick in 1..=40 {
-    effects.tick(voyage)
-    paws = fox_figure(voyage, effects, zoom: 1.0).paws
-    expect (paws - last).length() < 2.5
-    if tick <= 24 {
-      on_grid = finale.berg_pose(voyage, effects).to_grid(paws)
-      expect (on_grid - voyage.berg.pose.to_grid(voyage.fox.paws)).length() < 0.001
-    }
-
-    last = paws
-  }
-}
-
-test "a fish in the last of the ice settles with it" {
-  voyage = stomped_about(239)
-  left = voyage.fishes.first_where(each => each.fate is :frozen) else panic("one is left")
-  var effects = Effects.new(voyage), picture = blank_sea()
-  for _ in 0..40 { effects.tick(voyage) }
-  paint(edit picture, voyage, effects)
-
-  place = finale.berg_pose(voyage, effects).place_of(left.cell)
-  expect (place - voyage.berg.pose.place_of(left.cell)).length() > 3.0
-  (x, y) = camera_for(picture, voyage, effects).pixel_at(place)
-  expect [-1, 0, 1].any(down => picture.get(x, y + down) == sprites.color_of(left.kind))
-}
-
 test "without color, each kind of fish is drawn in its own letter, and nothing else is" {
   var frame = Frame.new((columns, rows))
   picture = painted(Voyage.new(2))
@@ -193,4 +161,9 @@ test "without color, each kind of fish is drawn in its own letter, and nothing e
   }
 
   expect seen >= 6
+}
+
+// This lets finale.tests see where the fox is drawn.
+pub fn drawn_paws(voyage: Voyage, effects: Effects) -> Point {
+  fox_figure(voyage, effects, zoom: 1.0).paws
 }

@@ -185,20 +185,6 @@ test "the screen says when a stomp would leave too little ice, and not of one th
   expect app.voyage.ending == if is_warned { some(voyage.Ending.too_little_ice) } else { none }
 }
 
-test "two seconds after a rescue, and from then on, the last of the ice is in the sea" {
-  var app = sailed_to(81, 201, players.stomping_move)
-  expect app.mode == :over and app.voyage.berg.ice.size() == 6
-  for _ in 0..40 { app.tick() }
-  for _ in 0..60 {
-    // The sea's surface is at the bottom of row 11.
-    rows = screen_of(app, has_colors: false).text().lines().map(row => "{row}")
-    expect not rows[..11].any(row => row.contains("▒"))
-    expect rows[12].contains("░") or rows[12].contains("▒")  // It's dry in a wave's trough.
-    expect rows.any(row => row.contains("0 of 7 fish, for 0 points."))
-    app.tick()
-  }
-}
-
 fn expect_title_hides_no_fish(seed: u32, size: (Int, Int)) {
   title = sea_glyphs(App.new(seed), size)
   open_sea = sea_glyphs(sailed_to(seed, 0, players.idle_move), size)

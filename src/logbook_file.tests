@@ -1,3 +1,4 @@
+// Saving the logbook and reading it back. logbook_scenarios.tests does that with whole games.
 import file_details
 import sim
 import system { FakeDisk, FakeLog }

@@ -78,3 +78,11 @@ pub fn stomped_about(seed: u32, stream: Int = 1) -> Voyage {
   sail_out(edit voyage, _ => players.reckless_move(edit keys))
   voyage
 }
+
+pub fn is_same(one: Voyage, other: Voyage) -> Bool {
+  (one.seed, one.ticks, one.distance, one.chill, one.ending)
+      == (other.seed, other.ticks, other.distance, other.chill, other.ending)
+    and one.berg == other.berg
+    and one.fox == other.fox
+    and one.fishes == other.fishes
+}

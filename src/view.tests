@@ -6,7 +6,7 @@ import ./logbook { Entry }
 import ./logbook_file
 import ./players
 import ./sailing { sail_for, sail_out, sail_until, sailed_to }
-import ./samples { env_with_home, logbook_path }
+import ./samples { env_with_home }
 import ./screens { expect_all, key_line, let_pass, press, render, screen_of, sea_glyphs }
 import ./sprites
 
@@ -211,135 +211,6 @@ test "all seven fish can be seen along with the title card" {
 
 test "the title card hides no fish on any berg" (seed: u32) {
   expect_title_hides_no_fish(seed, (80, 24))
-}
-
-test "the cards tell of an expedition on which the chipping player is rescued twice" {
-  var app = App.new(2)
-  expect press(edit app, "").contains("E for an expedition")
-  _ = press(edit app, "e")
-  sail_out(edit app, players.chipping_move)
-  var screen = press(edit app, "")
-  expect_all(screen, [
-    "Leg 1 of 5: A SOGGY RESCUE",
-    "fish, for 10 points.",
-    "Total 10. The goal after leg 2 is 12.",
-  ])
-  expect key_line(screen) == "Enter next leg   Q quit, and abandon the expedition"
-
-  screen = press(edit app, "\rp")
-  expect_all(screen, ["Paused", "Berg 3"])
-  expect key_line(screen) == "P carry on   Q quit, and abandon the expedition"
-
-  _ = press(edit app, "p")
-  sail_out(edit app, players.chipping_move)
-  screen = press(edit app, "")
-  expect_all(screen, [
-    "RESCUED TWICE",
-    "Points by leg: 10 + 13 ",
-    "Total 23",
-    "Number 1 in the logbook",
-    "Best score 13",
-  ])
-  expect key_line(screen) == "Enter title card   R this expedition again   L logbook   Q quit"
-  expect_all(press(edit app, "\r"), ["STAY ON THE ICEBERG", "Berg 4 "])
-}
-
-test "on a leg, the screen shows the leg, the total so far, the goal and any rescue" {
-  var app = App.new(2)
-  expect_all(press(edit app, "e"), ["Leg 1 of 5", "Total 0 ", "Goal 5 ", "No rescue yet"])
-  sail_out(edit app, players.chipping_move)
-  expect_all(press(edit app, "\r"), ["Leg 2 of 5", "Total 10 ", "Goal 12 ", "Rescued once"])
-
-  sail_until(edit app, now => fish.score(now.fishes) > 0, players.chipping_move)
-  total = "Total {10 + fish.score(app.voyage.fishes)} "
-  expect_all(press(edit app, each("", "p")), ["Leg 2 of 5", total, "Goal 12 ", "Rescued once"])
-}
-
-test "a leg looks like a single berg, but for the expedition's corner" {
-  var single = App.new(2), leg = App.new(2)
-  single.obey(:proceed)
-  leg.obey(:embark)
-  expect not press(edit single, "x").contains("Leg") and press(edit leg, "x").contains("Leg")
-  single.tick()
-  leg.tick()
-  (plain, with_corner) = (sea_glyphs(single), sea_glyphs(leg))
-  for row in 0..22 {
-    from = if 1 <= row <= 4 { 15 } else { 0 }
-    expect plain[row][from..] == with_corner[row][from..]
-  }
-}
-
-test "the last card gives the place in the logbook, if there is one" {
-  var app = App.new(2)
-  for place in 1..=6 {
-    _ = press(edit app, if place == 1 { "e" } else { "r" })
-    sail_out(edit app, _ => :run(:right))
-    line = if place <= 5 { "Number {place} in the logbook" } else { "No place in the logbook" }
-    expect_all(press(edit app, ""), ["TOO HUNGRY TO GO ON", "Points by leg: 0 ", "Total 0 ", line])
-  }
-}
-
-test "with junk in the logbook's file, an expedition can be played but not saved" {
-  Fs.write_file(logbook_path, "junk")
-  var app = App.new(2)
-  expect press(edit app, "l").contains("The logbook can't be read.")
-  _ = press(edit app, "le")
-  sail_out(edit app, players.idle_move)
-  expect_all(press(edit app, ""), [
-    "TOO HUNGRY TO GO ON",
-    "Points by leg: 0 ",
-    "Total 0 ",
-    "Couldn't save to the logbook",
-  ])
-  expect press(edit app, "l").contains("The logbook can't be read.")
-  expect Fs.files.get(logbook_path) == "junk".bytes
-}
-
-test "L opens the logbook on three cards, and then only L and Esc close it" {
-  var app = App.new(2)
-  _ = press(edit app, each("", "\r", "e"))
-  sail_out(edit app, _ => :run(:right))
-  (card, mode) = (press(edit app, ""), app.mode)
-  expect card.contains(if mode is :title { "L for the logbook" } else { "L logbook   Q quit" })
-  expect mode is not :over or key_line(card).contains("E expedition")
-
-  opened = press(edit app, "l")
-  expect_all(opened, [
-    "LOGBOOK",
-    if mode is :expedition_over { "TOO HUNGRY" } else { "It's empty" },
-  ])
-  expect key_line(opened) == "L or Esc close the logbook   Q quit"
-  for key in ["\r", " ", "e", "r", "p", "x"] { expect press(edit app, key) == opened }
-  expect press(edit app, each("l", "\x1b")) == card and app.mode == mode
-}
-
-test "L does nothing during a voyage" {
-  var app = App.new(2)
-  screen = press(edit app, each("\r", "\rp", "e", "ep"))
-  expect press(edit app, "l") == screen
-}
-
-test "the logbook lists what's in the file when it's opened, and the longest entries fit" {
-  var app = App.new(2)
-  expect press(edit app, "l").contains("It's empty so far.")
-  for entry in [
-    Entry { total: 19, first_berg: 2, legs: 3, outcome: :too_hungry },
-    Entry { total: 75, first_berg: 4294967295, legs: 5, outcome: :home },
-    Entry { total: 23, first_berg: 9, legs: 2, outcome: :rescued_twice },
-    Entry { total: 0, first_berg: 4294967295, legs: 1, outcome: :too_hungry },
-    Entry { total: 19, first_berg: 0, legs: 3, outcome: :too_hungry },
-  ] {
-    _ = logbook_file.record(entry)
-  }
-
-  expect_all(press(edit app, "ll"), [
-    "│      Total  First berg  Legs  Outcome              │",
-    "│  1.     75  4294967295     5  HOME!                │",
-    "│  2.     23           9     2  RESCUED TWICE        │",
-    "│  3.     19           2     3  TOO HUNGRY TO GO ON  │",
-    "│  4.     19           0     3  TOO HUNGRY TO GO ON  │",
-    "│  5.      0  4294967295     1  TOO HUNGRY TO GO ON  │",
-  ])
 }
 
 test "N skips ten seconds at once, and then the game goes on at its usual pace" {

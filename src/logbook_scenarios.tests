@@ -1,4 +1,5 @@
-// These tests run the real main as several games on one simulated machine.
+// The logbook's file, as whole games use it: the real main runs several times on one simulated
+// machine. These can't go in logbook_file.tests, since a scenario brings its own disk.
 import extra/tui
 import server/scenarios { HostProcess, read_file, start_command, wait }
 import ./fish
@@ -7,21 +8,21 @@ import ./players
 import ./sailing { sail_for }
 import ./voyage { Voyage }
 
-fn screen_of(game: HostProcess) -> Text {
+fn terminal_of(game: HostProcess) -> Text {
   var screen = tui.Pane.new(80, 24, 0)
   _ = screen.push(game.terminal_output().bytes)
   screen.frame(0).text()
 }
 
-fn press(game: HostProcess, keys: Str, expected: Str) {
+fn type_and_see(game: HostProcess, keys: Str, expected: Str) {
   game.type_text(keys)
   wait(200ms)
-  expect screen_of(game).contains(expected)
+  expect terminal_of(game).contains(expected)
 }
 
 fn start_game(berg: Int) -> HostProcess {
   game = start_command("{berg}", has_terminal: true)
-  press(game, "", "STAY ON THE ICEBERG")
+  type_and_see(game, "", "STAY ON THE ICEBERG")
   game
 }
 
@@ -39,19 +40,19 @@ test "two games that started on an empty logbook both get into it, though they'r
   run_as_written()
   scenarios.run(main.main, autostart: false, settings: ["XDG_STATE_HOME=/state"], () => {
     games = [start_game(4321), start_game(8765)]
-    for game in games { press(game, "l", "It's empty so far.") }
+    for game in games { type_and_see(game, "l", "It's empty so far.") }
     for game in games { game.type_text("le") }
     swim_away(games)
-    places = games.map(game => screen_of(game).contains("Number 1 in the logbook"))
+    places = games.map(game => terminal_of(game).contains("Number 1 in the logbook"))
     expect places[0] != places[1]
     for game in games {
-      press(game, "", "TOO HUNGRY TO GO ON")
+      type_and_see(game, "", "TOO HUNGRY TO GO ON")
       game.signal(:kill)
     }
 
     restarted = start_game(2)
-    press(restarted, "l", "LOGBOOK")
-    screen = screen_of(restarted)
+    type_and_see(restarted, "l", "LOGBOOK")
+    screen = terminal_of(restarted)
     expect screen.count("4321") == 1
       and screen.count("8765") == 1
       and screen.count("TOO HUNGRY") == 2
@@ -98,9 +99,9 @@ test "quitting in the second leg leaves the logbook as it was" with scenarios {
     () => {
       game = start_game(2)
       sail_a_short_leg(game)
-      press(game, "rel", "The goal after leg 2 is 12.")
-      press(game, "\rprel", "Paused")
-      press(game, "", "Leg 2 of 5")
+      type_and_see(game, "rel", "The goal after leg 2 is 12.")
+      type_and_see(game, "\rprel", "Paused")
+      type_and_see(game, "", "Leg 2 of 5")
       game.type_text("q")
       expect game.wait_for_exit(1s) == 0 and read_file(path) == saved
     },

@@ -1,5 +1,5 @@
-// These tests run the real main on a terminal that can be slow or freeze, while a player watches it
-// and types. Time is simulated.
+// Slow and frozen terminals: how output.stet tells them apart, and what the game does about each.
+// These tests run the real main, while a player watches the terminal and types. Time is simulated.
 import sim
 import sockets { FakeSignals }
 import system { FakeDisk, FakeLog, FakeStdin }

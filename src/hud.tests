@@ -1,5 +1,4 @@
 import random
-import ./notices
 import ./players
 import ./sailing { sail_for, sail_until, tipped }
 import ./screens { color_of }
@@ -13,7 +12,9 @@ fn guidance(voyage: Voyage, effects: Effects) -> Text {
 
 fn forecast_text(voyage: Voyage) -> List<Text> { forecast_lines(voyage).map(line => line.text) }
 
-fn status_line(voyage: Voyage) -> Text { status(voyage, 69).map(part => part.text).join("") }
+fn status_line(voyage: Voyage, has_colors: Bool = true) -> Text {
+  status(voyage, 69, has_colors).map(part => part.text).join("")
+}
 
 test balance_gauge {
   none                                  => "◄······│······►"
@@ -127,21 +128,6 @@ test "the balance gauge is full on the side that's warned of" {
   (way, gauge) = each((Direction.left, "◄■■■■■■│······►"), (:right, "◄······│■■■■■■►"))
   voyage = tipped(way)
   expect guidance(voyage, Effects.new(voyage)).contains(gauge)
-}
-
-test "the status line and a notice show a fish that's caught, and one that's lost" {
-  (wait, ticks, notice, line) =
-    each((120, 5, "+1 herring", "Score 1  ○○○○○○●"), (0, 12, "herring lost", "Score 0  ○○○○○○·"))
-  var voyage = tipped(:left)
-  for _ in 0..wait { voyage.tick() }
-  sail_for(edit voyage, ticks, _ => :run(:right))
-  var effects = Effects.new(voyage)
-  voyage.play(:kick)
-  effects.watch(voyage)
-  var frame = Frame.new((80, 22))
-  camera = scene.camera_for(Picture.to_fill(frame), voyage, effects)
-  notices.draw(edit frame, camera, effects.notices, Frame.new((80, 22)))
-  expect status_line(voyage).starts_with(line) and frame.text().contains(notice)
 }
 
 test "in the sea, the fox is told to swim back, and its warmth runs down" {
@@ -298,11 +284,15 @@ test "the warnings of too little ice are red, and the rest of the forecast isn't
   expect colors.size == 2
 }
 
-test "without color, the status line tells the fish apart by their letters" {
-  (wait, ticks, line) = each((120, 5, "Score 1  hhscshH"), (0, 12, "Score 0  hhscsh·"))
+test "the status line shows a fish that's caught or lost, and without color, its letter" {
+  (wait, ticks, in_color, plain) = each(
+    (120, 5, "Score 1  ○○○○○○●", "Score 1  hhscshH"),
+    (0, 12, "Score 0  ○○○○○○·", "Score 0  hhscsh·"),
+  )
   var voyage = tipped(:left)
   for _ in 0..wait { voyage.tick() }
   sail_for(edit voyage, ticks, _ => :run(:right))
   voyage.play(:kick)
-  expect status(voyage, 80, has_colors: false).map(part => part.text).join("").starts_with(line)
+  expect status_line(voyage).starts_with(in_color)
+  expect status_line(voyage, has_colors: false).starts_with(plain)
 }

@@ -4,10 +4,10 @@ import system { FakeDisk, FakeLog }
 import ./app { App }
 import ./fish { Fish }
 import ./players
-import ./sailing { sail_for }
+import ./sailing { sail_for, sail_until, sailed_to }
 import ./samples { env_with_home }
 import ./scene
-import ./screens { Glyph, blank_sea, sea_glyphs }
+import ./screens { Glyph, blank_sea, expect_all, press, screen_of, sea_glyphs }
 
 with Env = env_with_home(), Log = FakeLog.new(), Fs, Disk, FileInfo, FileControl = FakeDisk.new()
 
@@ -104,4 +104,45 @@ test room_for {
   Span { row: 2, left: 0, end: 5 }, [Span { row: 2, left: 5, end: 9 }], 4 => Span { row: 1, left: 0, end: 5 }
   Span { row: 0, left: 0, end: 5 }, [Span { row: 0, left: 2, end: 3 }], 4 => Span { row: 1, left: 0, end: 5 }
   Span { row: 0, left: 0, end: 5 }, [Span { row: 0, left: 2, end: 3 }], 1 => none
+}
+
+test "a notice tells of a fish that's caught, and of one that's lost" {
+  (wait, ticks, notice) = each((120, 5, "+1 herring"), (0, 12, "herring lost"))
+  var app = sailed_to(2, 0, players.idle_move)
+  app.obey(:play(:kick))
+  for _ in 0..wait { app.tick() }
+  sail_for(edit app, ticks, _ => :run(:right))
+  expect not screen_of(app).text().contains(notice)
+  expect press(edit app, "x").contains(notice)
+}
+
+test "a fish's notice stays up in a pause" {
+  var app = App.new(2)
+  app.obey(:proceed)
+  app.obey(:play(:kick))
+  sail_until(edit app, now => fish.score(now.fishes) > 0, players.patient_move)
+
+  app.obey(:pause)
+  for _ in 0..100 { app.tick() }
+  screen = screen_of(app).text()
+  expect screen.contains("Paused") and screen.contains("+1 herring")
+}
+
+test "the notices of fish that are caught close together can all be read" {
+  (seed, tick, one, other) =
+    each((u32(0), 1029, "+1 herring", "+3 salmon"), (9, 309, "+3 salmon", "+5 golden cod"))
+  var planner = players.Planner.new()
+  var app = sailed_to(seed, tick, now => planner.move(now))
+  expect_all(screen_of(app, has_colors: each(true, false)).text(), [one, other])
+}
+
+test "two herring get two notices" {
+  var planner = players.Planner.new()
+  var app = sailed_to(46, 725, now => planner.move(now))
+  expect screen_of(app, has_colors: each(true, false)).text().count("+1 herring") == 2
+}
+
+test "the notices of fish that are lost close together can all be read" {
+  var app = sailed_to(16, 1812, now => if now.ticks == 10 { :kick } else { none })
+  expect_all(screen_of(app).text(), ["golden cod lost", "salmon lost"])
 }

@@ -189,6 +189,7 @@ test "on a leg, the screen shows the leg, the total so far, the goal and any res
   expect_all(press(edit app, each("", "p")), ["Leg 2 of 5", total, "Goal 12 ", "Rescued once"])
 }
 
+// The corner is 15 columns of rows 1 to 4.
 test "a leg looks like a single berg, but for the expedition's corner" {
   var single = App.new(2), leg = App.new(2)
   single.obey(:proceed)

@@ -46,10 +46,13 @@ test "however a voyage ends, the ice is afloat two seconds later, and stays so" 
   expect_afloat(stomped_about(seed, each(1..=4)))
 }
 
+// The reckless player ends berg 581 in a roll, and the other two while they're still over 4° from
+// their attitude, one each way.
 test "a piece that was tilted or turning at the end floats properly too" {
   expect_afloat(stomped_about(each(u32(581), 1537, 2027)))
 }
 
+// The stomping player's last stomp on berg 81 leaves it on six cells, high above the sea.
 test "two seconds after a rescue, and from then on, the last of the ice is in the sea" {
   var app = sailed_to(81, 201, players.stomping_move)
   expect app.mode == :over and app.voyage.berg.ice.size() == 6
@@ -64,6 +67,7 @@ test "two seconds after a rescue, and from then on, the last of the ice is in th
   }
 }
 
+// The reckless player ends berg 239 on a scrap that has a fish in it, and is far from afloat.
 test "a fish in the last of the ice settles with it" {
   voyage = stomped_about(239)
   left = voyage.fishes.first_where(each => each.fate is :frozen) else panic("one is left")
@@ -77,6 +81,7 @@ test "a fish in the last of the ice settles with it" {
   expect [-1, 0, 1].any(down => picture.get(x, y + down) == sprites.color_of(left.kind))
 }
 
+// Berg 81's last six cells are high above the sea.
 test "the fox rides the last of the ice down to the sea, and hops to the boat from there" {
   var voyage = Voyage.new(81)
   sail_out(edit voyage, players.stomping_move)
@@ -144,10 +149,13 @@ fn swum_off(seed: u32, naps: Int) -> App {
   app
 }
 
+// After nine naps on berg 4 or 58, the coast is just too far to swim to, and there's no room for
+// the boat between it and the fox.
 test "a fox that gets too cold just short of the coast is rescued from the sea" {
   expect_rescue_by_water(swum_off(each(u32(4), 58), 9).voyage, (80, 24))
 }
 
+// The fox swims off at once, so any berg would do.
 test "with the coast far off, the boat comes from the right, and stops beside the fox" {
   voyage = swum_off(4321, 0).voyage
   expect_rescue_by_water(voyage, (80, 24))
@@ -192,6 +200,7 @@ test "wherever the coast is, and on any screen, the boat keeps off the land and 
   }
 }
 
+// The head start leaves just 150 ticks to the shore.
 test "a fox that strands itself by the coast is rescued from the sea too" {
   var voyage = Voyage.new(1, 2250)
   sail_out(edit voyage, players.self_stranding_move)

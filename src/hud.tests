@@ -23,6 +23,7 @@ test balance_gauge {
   Lean { direction: :right, steps: 12 } => "◄······│■■■■■■►"
 }
 
+// Between them, these bergs' kicks tip the berg left, tip it right and do neither.
 test "a kick does what its forecast said" {
   var voyage = Voyage.new(each(u32(0), 2, 4))
   way = each(Direction.all)
@@ -41,6 +42,7 @@ test "a kick does what its forecast said" {
   }
 }
 
+// A second kick on the right would take one sunken fish from berg 2, and two from berg 11.
 test "the forecast warns of each fish that a kick would sink" {
   (seed, sunk) = each((u32(2), 1), (11, 2))
   var voyage = Voyage.new(seed)
@@ -69,6 +71,8 @@ test "the forecast doesn't count a dry fish in the ledge, which the kick catches
   expect fish.score(voyage.fishes) > score and fish.count(voyage.fishes, :lost) == 0
 }
 
+// The first kick tips both bergs left. A second, this many ticks to the right, steadies berg 16 and
+// tips berg 6 the other way.
 test "a kick can call a warning off or turn it around, and the forecast says so" {
   (seed, ticks, forecast, phase) = each(
     (u32(16), 14, "Kick: steadies it", roll.Phase.steady),
@@ -217,7 +221,8 @@ test "the forecast says too little ice of just the blows that leave under 60 cel
   wear_down(seed, expect_true_warnings)
 }
 
-test "both warnings show in a calm, a tilt and a roll, and the line on sunken fish stays" {
+// Wearing down berg 19 meets all four of these cases.
+test "both warnings show in a calm, a tilt and a roll, along with any fish that a kick would sink" {
   var seen = Set<Text>()
   wear_down(19, voyage => {
     expect_true_warnings(voyage)
@@ -241,6 +246,7 @@ test "both warnings show in a calm, a tilt and a roll, and the line on sunken fi
   expect seen == Set.of<Text>(["calm", "tilt", "roll", "fish"])
 }
 
+// Wearing down berg 34 leaves the fox with no ledge ahead, and one stomp from too little ice.
 test "a stomp is warned of even where there's nothing to kick" {
   var seen = 0
   wear_down(34, voyage => if voyage.ledge().is_empty() and would_strand(voyage, :stomp) {
@@ -251,6 +257,7 @@ test "a stomp is warned of even where there's nothing to kick" {
   expect seen > 0
 }
 
+// Wearing down berg 1 offers both a kick and a stomp that would leave exactly 60 cells.
 test "a blow that leaves exactly 60 cells gets the ordinary forecast" {
   (blow, name) = each((Move.kick, "Kick"), (:stomp, "Stomp"))
   var seen = 0
@@ -269,6 +276,7 @@ test "a blow that leaves exactly 60 cells gets the ordinary forecast" {
   expect seen > 0
 }
 
+// Berg 19 gets both warnings and the ordinary lines, as it's worn down.
 test "the warnings of too little ice are red, and the rest of the forecast isn't" {
   var colors = Set<Bool>()
   wear_down(19, voyage => {
@@ -284,6 +292,8 @@ test "the warnings of too little ice are red, and the rest of the forecast isn't
   expect colors.size == 2
 }
 
+// The roll brings a herring up on the right by tick 120. A kick catches it then, or sinks it
+// sooner.
 test "the status line shows a fish that's caught or lost, and without color, its letter" {
   (wait, ticks, in_color, plain) = each(
     (120, 5, "Score 1  ○○○○○○●", "Score 1  hhscshH"),

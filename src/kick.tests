@@ -78,6 +78,7 @@ test "no crack from the fox's toe frees a larger ledge than the kick's" (
   }
 }
 
+// Berg 2's left flank is steep enough to bury the fox's toe.
 test "stomps split the berg when the fox faces up a steep slope" {
   var berg = carved_berg(2)
   fox = fox_on(berg, -12.0, :right)

@@ -63,6 +63,7 @@ test "a terminal with few colors gets a picture in plain characters" {
   expect main() == 0 and Stdout.out.contains("░") == is_plain
 }
 
+// These are the stomping player's keys. On berg 81, its stomp at tick 200 would leave six cells.
 test "with NO_COLOR, a stomp that would leave too little ice is still warned of" {
   run_as_written()
   set_time_limit(120s)

@@ -14,6 +14,12 @@ import ./screens { expect_all, key_line, let_pass, press, render, screen_of }
 
 with Env = env_with_home(), Log = FakeLog.new(), Fs, Disk, FileInfo, FileControl = FakeDisk.new()
 
+// These tests use five bergs over and over. This is what each does if no key is pressed:
+// - Berg 2 loses a herring at tick 551. Its first warning starts at 611, and its roll at 661.
+// - Berg 11 starts to roll at 216, and carries its fox to the shore at 2400 with no fish caught.
+// - On berg 12 the fox is climbing at 808. Its ice crumbles at 1306, and it's in the sea at 1310.
+// - Berg 14 has a warning from 886 that's called off at 901, and one from 1056 that isn't.
+// - Berg 157's only warning starts at 2351, so the shore comes just before the roll would.
 fn left_alone(seed: u32, ticks: Int) -> Voyage {
   var voyage = Voyage.new(seed)
   for _ in 0..ticks { voyage.tick() }
@@ -52,8 +58,11 @@ test "the fox can't nap through any of a roll's warning, but can once the roll h
 }
 
 test "a nap goes through a warning that's called off, or that the shore cuts short" {
-  (seed, warned, start, woken) =
-    each((u32(14), 886, 800, 1000), (14, 886, 890, 1055), (157, 2351, 2300, 2400))
+  (seed, warned, start, woken) = each(
+    (u32(14), 886, 800, 1000),  // The nap takes in the whole of a warning that's called off.
+    (14, 886, 890, 1055),       // It starts during that one, and stops just before the next.
+    (157, 2351, 2300, 2400),    // The shore cuts the warning short.
+  )
   expect left_alone(seed, warned).berg.roll.phase is :warning(_, 1)
   expect waking_tick(seed, start) == woken
 }
@@ -120,6 +129,7 @@ test "a fox that falls into the sea wakes at once, and can't nap there" {
   }
 }
 
+// The planning player has caught all of berg 3's fish by tick 930, and is 38 ticks from the shore.
 test "a leg that ends in a nap is counted once, and gets its usual card" {
   var app = App.new(3), planner = players.Planner.new()
   app.obey(:embark)
@@ -232,8 +242,11 @@ test "Zzz follows a fox that wakes in the sea, and stays up in a pause" {
 }
 
 test "there's no Zzz if the fox couldn't nap, or once the voyage is over" {
-  (seed, tick, keys, text) =
-    each((u32(2), 620, "n", "TILTING"), (11, 2300, "n", "LAND!"), (157, 2100, "nn", "LAND!"))
+  (seed, tick, keys, text) = each(
+    (u32(2), 620, "n", "TILTING"),  // A warning has begun, so the fox can't nap.
+    (11, 2300, "n", "LAND!"),       // The voyage ends in the nap.
+    (157, 2100, "nn", "LAND!"),     // It ends in a second nap, while the first one's Zzz is up.
+  )
   var app = sailed_to(seed, tick, players.idle_move)
   screen = press(edit app, keys)
   expect screen.contains(text) and not screen.contains("Zzz")

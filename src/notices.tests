@@ -106,6 +106,8 @@ test room_for {
   Span { row: 0, left: 0, end: 5 }, [Span { row: 0, left: 2, end: 3 }], 1 => none
 }
 
+// Berg 2's first kick rolls the herring on its right out of the water by tick 120. A second kick
+// catches it then, but sinks it if it comes before the roll.
 test "a notice tells of a fish that's caught, and of one that's lost" {
   (wait, ticks, notice) = each((120, 5, "+1 herring"), (0, 12, "herring lost"))
   var app = sailed_to(2, 0, players.idle_move)
@@ -128,6 +130,8 @@ test "a fish's notice stays up in a pause" {
   expect screen.contains("Paused") and screen.contains("+1 herring")
 }
 
+// At these ticks the planning player has just caught two fish, whose notices both want the same
+// row.
 test "the notices of fish that are caught close together can all be read" {
   (seed, tick, one, other) =
     each((u32(0), 1029, "+1 herring", "+3 salmon"), (9, 309, "+3 salmon", "+5 golden cod"))
@@ -136,12 +140,14 @@ test "the notices of fish that are caught close together can all be read" {
   expect_all(screen_of(app, has_colors: each(true, false)).text(), [one, other])
 }
 
+// On berg 46 it has just caught two herring close together, which mustn't look like one.
 test "two herring get two notices" {
   var planner = players.Planner.new()
   var app = sailed_to(46, 725, now => planner.move(now))
   expect screen_of(app, has_colors: each(true, false)).text().count("+1 herring") == 2
 }
 
+// One early kick on berg 16 leaves the cod and a salmon to melt out side by side.
 test "the notices of fish that are lost close together can all be read" {
   var app = sailed_to(16, 1812, now => if now.ticks == 10 { :kick } else { none })
   expect_all(screen_of(app).text(), ["golden cod lost", "salmon lost"])

@@ -91,6 +91,7 @@ fn wait_for(text: Str, holding: Str = "", carries_on: Bool = false) -> Duration 
   Clock.monotonic() - start
 }
 
+// Left alone, berg 11 starts a warning after 8.3 s, which is during the freeze.
 test "a freeze before a warning pauses the game, and the whole warning comes after P" {
   set_time_limit(120s)
   play(11, () => {
@@ -138,6 +139,7 @@ test "a freeze leaves the title card, a pause and an end card as they were" {
   })
 }
 
+// The kick rolls a herring up on the right, which the fox then runs over.
 test "after a freeze in a leg, R does nothing, and P carries on with the same leg and total" {
   set_time_limit(120s)
   play(2, () => {
@@ -155,6 +157,7 @@ test "after a freeze in a leg, R does nothing, and P carries on with the same le
   })
 }
 
+// Berg 4 has no warning until tick 2216, so each nap is a whole one.
 test "eight naps at once don't pause the game" {
   set_time_limit(120s)
   play(4, () => {

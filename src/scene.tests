@@ -131,6 +131,7 @@ test "both arrows of a warning fit on a screen of any usual shape" {
   expect pixels_where(picture, color => color == arrow_ink).size == 50
 }
 
+// On some of these 20 bergs, the stomp that strands the fox starts a warning too.
 test "the arrows go when a voyage ends during a warning" {
   var seen = 0
   for seed in 0..20 {

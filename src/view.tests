@@ -84,6 +84,7 @@ test "the screen tells the story of a voyage" {
   expect screen.contains("A boat scoops up one very cold fox.")
 }
 
+// A first kick tips berg 2 to the left, and berg 5 to the right once the fox has turned around.
 test "a warning is on the screen for two and a half seconds, even if keys are pressed meanwhile" {
   (seed, keys, warning) = each((u32(2), "\rx", "TILTING LEFT"), (5, "\rax", "TILTING RIGHT"))
   mashed = each("", "z\r")
@@ -116,6 +117,7 @@ test "a pause doesn't use up a warning" {
   expect app.voyage.berg.roll.phase == :warning(:left, 40)
 }
 
+// By tick 580 the chipping player has worn berg 11 down to one kick from too little ice.
 test "the screen says when a kick would leave too little ice, in place of the roll" {
   var app = sailed_to(11, 580, players.chipping_move)
   expect app.voyage.berg.ice.size() == 67
@@ -128,6 +130,7 @@ test "the screen says when a kick would leave too little ice, in place of the ro
   expect app.voyage.ending == :too_little_ice
 }
 
+// On berg 81, the stomping player's stomp at tick 120 is harmless, and the one at 200 strands it.
 test "the screen says when a stomp would leave too little ice, and not of one that leaves plenty" {
   (tick, is_warned, left) = each((120, false, 411), (200, true, 6))
   var app = sailed_to(81, tick, players.stomping_move)

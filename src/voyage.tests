@@ -266,7 +266,7 @@ test "the rules hold whatever keys are pressed" (seed: u32) {
 }
 
 test "the voyage goes on when the dry ice that the fox stands on crumbles" {
-  // Six cells melt loose under the fox in the 171st tick.
+  // With berg 511's random keys, six cells melt loose under the fox in the 171st tick.
   expect sail_at_random(511).ticks > 171
 }
 
@@ -333,6 +333,7 @@ test "whatever the ice is doing, a jump lifts the fox to its full height" (seed:
   }
 }
 
+// On berg 0 the patient player still has fish in the ice near the shore, so no wind hurries it.
 test "a fox that sees the shore and swims for it gets there" {
   var voyage = Voyage.new(0)
   sail_until(edit voyage, now => now.distance >= 2200, players.patient_move)
@@ -340,13 +341,6 @@ test "a fox that sees the shore and swims for it gets there" {
   sail_out(edit voyage, _ => :run(:right))
 
   expect voyage.ending == :shore and voyage.distance < 2400 and voyage.fox.is_in_sea
-}
-
-test "a crumb that melts loose under an idle fox doesn't take the berg away" {
-  var voyage = Voyage.new(5)
-  for _ in 0..1291 { voyage.tick() }
-  expect voyage.ending is none and voyage.berg.ice.size() > 600
-  expect fish.count(voyage.fishes, :frozen) == 7
 }
 
 // The pieces in the next tests all hang on one cell, which is just under the water. This is the
@@ -420,12 +414,21 @@ test "a fox falls from its crumb into the sea, and catches only the dry fish nea
   expect voyage.fox.stance == :swimming and voyage.ending is none
 }
 
-test "an idle fox outlasts the crumb on each of the other bergs where it didn't" {
+// On each of these bergs, that tick's melting leaves an idle fox on a crumb of one to five cells.
+test "a crumb that melts loose under an idle fox doesn't take the berg away" {
   set_time_limit(120s)
   (seed, ticks) = each((u32(12), 1306), (16, 2181), (18, 2171), (32, 2356), (66, 1186), (68, 2266))
   var voyage = Voyage.new(seed)
   for _ in 0..ticks { voyage.tick() }
   expect voyage.ending is none and voyage.berg.ice.size() > 300
+}
+
+// Berg 5 does that at tick 1291, while it still has all its fish.
+test "a crumb that melts loose under an idle fox doesn't take the fish away" {
+  var voyage = Voyage.new(5)
+  for _ in 0..1291 { voyage.tick() }
+  expect voyage.ending is none and voyage.berg.ice.size() > 600
+  expect fish.count(voyage.fishes, :frozen) == 7
 }
 
 test "a head start leaves the berg, its fish and its currents as they are, but the sea is warmer" {
@@ -439,6 +442,7 @@ test "a head start leaves the berg, its fish and its currents as they are, but t
   expect ahead.coast_x() == later.coast_x()
 }
 
+// On berg 4 the patient player leaves some fish in the ice, so no wind hurries it.
 test "a voyage with a head start reaches the shore that much sooner" {
   var voyage = Voyage.new(4, 600)
   sail_out(edit voyage, players.patient_move)

@@ -1,6 +1,7 @@
 import system { FakeDisk, FakeLog }
 import ./sailing { sail_out, sail_until }
 import ./samples { env_with_home }
+import ./screens { expect_all, press }
 
 with Env = env_with_home(), Log = FakeLog.new(), Fs, Disk, FileInfo, FileControl = FakeDisk.new()
 
@@ -49,6 +50,13 @@ test "after the end comes the next berg or the same one, and the best score is k
   app.obey(command)
   expect app.mode == :sailing and app.voyage.seed == seed and app.voyage.ticks == 0
   expect app.best_score == score
+}
+
+test "berg 0 comes after the last berg" {
+  var app = App.new(4294967295)
+  _ = press(edit app, "\r")
+  sail_out(edit app, _ => :run(:right))
+  expect_all(press(edit app, "\rp"), ["Paused", "Berg 0 "])
 }
 
 test "a paused berg can be started again, and the abandoned score doesn't count" {

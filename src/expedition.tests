@@ -8,7 +8,7 @@ import ./logbook_file
 import ./players
 import ./sailing { is_same, sail_for, sail_out, sail_until }
 import ./samples { env_with_home }
-import ./screens { expect_all, key_line, press, screen_of, sea_glyphs }
+import ./screens { color_of, expect_all, key_line, press, screen_of, sea_glyphs }
 
 with Env = env_with_home(), Log = FakeLog.new(), Fs, Disk, FileInfo, FileControl = FakeDisk.new()
 
@@ -56,7 +56,7 @@ test "each leg is the next berg, and 15 seconds nearer the shore" {
   expect next.ticks == 0 and next.chill == 0
 }
 
-test "berg 0 comes after the last berg" {
+test "the leg after the last berg is on berg 0" {
   expect after_landings([5], first_berg: 4294967295).next_voyage().seed == 0
 }
 
@@ -187,6 +187,24 @@ test "on a leg, the screen shows the leg, the total so far, the goal and any res
   sail_until(edit app, now => fish.score(now.fishes) > 0, players.chipping_move)
   total = "Total {10 + fish.score(app.voyage.fishes)} "
   expect_all(press(edit app, each("", "p")), ["Leg 2 of 5", total, "Goal 12 ", "Rescued once"])
+}
+
+test "the goal is amber until the total reaches it, and a rescue is red" {
+  var app = App.new(2)
+  app.obey(:embark)
+  sail_until(edit app, now => fish.score(now.fishes) == 4, players.chipping_move)
+  while fish.score(app.voyage.fishes) == 4 {
+    expect color_of(screen_of(app), "Goal 5") == screens.amber
+    sail_for(edit app, 1, players.chipping_move)
+  }
+
+  expect app.voyage.ticks == 801 and screen_of(app).text().contains("Total 9 ")
+  expect color_of(screen_of(app), "Goal 5") == screens.faint
+
+  sail_out(edit app, players.chipping_move)
+  app.obey(:proceed)
+  expect color_of(screen_of(app), "Goal 12") == screens.amber
+  expect color_of(screen_of(app), "Rescued once") == screens.red
 }
 
 // The corner is 15 columns of rows 1 to 4.

@@ -1,8 +1,12 @@
 import random
+import system { FakeDisk, FakeLog }
 import ./players
-import ./sailing { sail_for, sail_until, tipped }
-import ./screens { color_of }
+import ./sailing { sail_for, sail_until, sailed_to, tipped }
+import ./samples { env_with_home }
+import ./screens { color_of, screen_of }
 import ./voyage { Move }
+
+with Env = env_with_home(), Log = FakeLog.new(), Fs, Disk, FileInfo, FileControl = FakeDisk.new()
 
 fn guidance(voyage: Voyage, effects: Effects) -> Text {
   var frame = Frame.new((80, 22))
@@ -283,7 +287,7 @@ test "the warnings of too little ice are red, and the rest of the forecast isn't
     var frame = Frame.new((80, 22))
     draw_guidance(edit frame, Picture.to_fill(frame), voyage, Effects.new(voyage))
     for line in forecast_text(voyage) {
-      is_red = color_of(frame, line) == :rgb(0xff, 0x6a, 0x5a)
+      is_red = color_of(frame, line) == screens.red
       expect is_red == line.contains("too little ice!")
       colors.add(is_red)
     }
@@ -305,4 +309,16 @@ test "the status line shows a fish that's caught or lost, and without color, its
   voyage.play(:kick)
   expect status_line(voyage).starts_with(in_color)
   expect status_line(voyage, has_colors: false).starts_with(plain)
+}
+
+test "the warmth gauge is amber for the fox's first three seconds in the sea, and then red" {
+  var app = sailed_to(1, 0, players.idle_move)
+  sail_until(edit app, now => now.fox.is_in_sea, _ => :run(:right))
+
+  // After tick 114 there's none of the gauge left to color.
+  for tick_in_sea in 1..=114 {
+    expect color_of(screen_of(app), "━")
+      == if tick_in_sea <= 60 { screens.amber } else { screens.red }
+    sail_for(edit app, 1, _ => :run(:right))
+  }
 }

@@ -74,6 +74,22 @@ test "with junk in the logbook's file, an expedition can be played but not saved
   expect Fs.files.get(logbook_path) == "junk".bytes
 }
 
+test "a logbook of 65,536 bytes is sound, and one of a byte more is damaged" {
+  (size, page, filing) = each(
+    (65_536, "1.     19           2     3  TOO HUNGRY TO GO ON", "Number 2 in the logbook"),
+    (65_537, "The logbook can't be read.", "Couldn't save to the logbook"),
+  )
+  padded = json.encode(Logbook { entries: [hungry_entry(19)] }).pad_end(size)
+  Fs.write_file(logbook_path, padded)
+  var app = App.new(2)
+  expect press(edit app, "l").contains(page)
+
+  _ = press(edit app, "le")
+  sail_out(edit app, _ => :run(:right))
+  expect_all(press(edit app, ""), ["Total 0 ", filing])
+  expect (Fs.files.get(logbook_path) == padded.bytes) == (size > 65_536)
+}
+
 test "L opens the logbook on three cards, and then only L and Esc close it" {
   var app = App.new(2)
   _ = press(edit app, each("", "\r", "e"))

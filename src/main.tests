@@ -37,6 +37,21 @@ test "the berg that's named on the command line is the one that's sailed" {
   expect last_screen().contains("Paused") and last_screen().contains("Berg 4321")
 }
 
+test "anything but one berg's number is refused, with nothing on standard output" {
+  Env.arguments = each<List<Text>>(["abc"], ["-1"], ["4294967296"], ["1", "2"])
+  expect main() == 2 and Stdout.out.is_empty()
+  expect Log.lines.any(line => line.contains("BERG"))
+}
+
+test "Ctrl-Q doesn't quit, and a capital Q does" {
+  run_as_written()
+  Env.arguments = ["2"]
+  Stdin.after(1s, "\r\x18\x0e\x11")
+  Stdin.after(2s, "Q")
+  start = Clock.monotonic()
+  expect main() == 0 and Clock.monotonic() - start >= 2s
+}
+
 test "Ctrl-C isn't a success" {
   run_as_written()
   Stdin.after(1s, "\x03")

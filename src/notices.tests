@@ -118,6 +118,20 @@ test "a notice tells of a fish that's caught, and of one that's lost" {
   expect press(edit app, "x").contains(notice)
 }
 
+// The kick rolls a herring up on the right, and the fox runs over it on its way into the sea.
+test "a notice is up for 34 ticks, and the end card counts its one point" {
+  var app = App.new(2), ticks_shown = List<Int>()
+  _ = press(edit app, "\rx")
+  for _ in 0..120 { app.tick() }
+  while app.mode is :sailing {
+    sail_for(edit app, 1, _ => :run(:right))
+    if screen_of(app).text().contains("+1 herring") { ticks_shown.push(app.voyage.ticks) }
+  }
+
+  expect ticks_shown == List.filled_by(34, at => 152 + at)
+  expect screen_of(app).text().contains("1 of 7 fish, for 1 point.")
+}
+
 test "a fish's notice stays up in a pause" {
   var app = App.new(2)
   app.obey(:proceed)

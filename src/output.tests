@@ -73,6 +73,12 @@ fn freeze(time: Duration) {
   wait(time + 200ms)
 }
 
+fn resize(columns: tui.Dimension, rows: tui.Dimension) {
+  Stdout.pane.resize(columns, rows)
+  (Terminal.columns, Terminal.rows) = (columns, rows)
+  Signals.after(0s, :winch)
+}
+
 fn shows(text: Str) -> Bool { Stdout.frames.last() is some(frame) and frame.contains(text) }
 
 fn has_shown(text: Str) -> Bool { Stdout.frames.any(frame => frame.contains(text)) }
@@ -205,6 +211,20 @@ test "a freeze pauses the game if it lasts over about half a second, and not oth
     wait(1s + 10ms * each(0..5))
     freeze(length)
     expect has_shown("Paused") == pauses
+  })
+}
+
+test "a terminal that grows in a warning gets the keys on its new bottom line, and no pause" {
+  set_time_limit(120s)
+  play(2, () => {
+    press("\rx")
+    _ = wait_for("TILTING")
+    wait(1s)
+    resize(120, 40)
+    expect 1s + wait_for("ROLLING") == 2500ms and not has_shown("Paused")
+
+    rows = Stdout.pane.frame(0).text().lines().map(row => "{row}")
+    expect rows.find_where(row => row.contains("N nap   P pause   Q quit")) == 39
   })
 }
 

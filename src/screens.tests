@@ -6,6 +6,11 @@ import ./app { App }
 import ./picture { Color, Picture }
 import ./view
 
+// The colors that the words are meant to have.
+pub const amber = tui.Color.rgb(0xff, 0xc9, 0x4a)
+pub const red = tui.Color.rgb(0xff, 0x6a, 0x5a)
+pub const faint = tui.Color.rgb(0x7f, 0x92, 0xb8)
+
 // Types these keys, and returns the screen. No time passes.
 pub fn press(edit app: App, keys: Str) -> Text {
   var session = ui.Session.new((80, 24))

@@ -36,6 +36,17 @@ test "x kicks, and down stomps" {
   expect untouched - 15 < after_typing(each("\x1b[B", "s")).voyage.berg.ice.size() < untouched - 5
 }
 
+test "Ctrl-X doesn't kick, Ctrl-N doesn't nap, and the game goes on after Ctrl-Q" {
+  var app = App.new(2), session = ui.Session.new((80, 24))
+  untouched = app.voyage.berg.ice
+  session.send_keys("\r\x18\x0e\x11")
+  _ = let_pass(edit session, edit app, 0)
+  expect app.voyage.berg.ice == untouched and app.voyage.ticks == 0
+
+  _ = let_pass(edit session, edit app, 20)
+  expect app.voyage.ticks == 20 and not session.has_quit()
+}
+
 test command_for {
   :left      => :play(:run(:left))
   :char('A') => :play(:run(:left))

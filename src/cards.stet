@@ -3,9 +3,9 @@ import extra/tui { Frame, Run, Style }
 import ./app { App, LogbookPage }
 import ./expedition { goal_after, leg_count }
 import ./fish
-import ./hud { amber, bright, faint, on_panel }
 import ./logbook { Entry }
 import ./logbook_file { Filing }
+import ./theme { amber, bright, faint, on_panel }
 import ./voyage { Ending }
 
 pub fn draw(edit frame: Frame, app: App) {

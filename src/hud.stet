@@ -1,71 +1,19 @@
 // The words and gauges around the picture.
 import vectors { vec2 }
-import extra/tui { Frame, Run, Style }
+import extra/tui { Frame, Style }
 import ./balance { Direction, Lean }
 import ./berg
 import ./effects { Effects }
 import ./expedition { Expedition, goal_after, leg_count }
-import ./fish { Fish }
+import ./fish
 import ./ice { Ice }
 import ./kick
-import ./picture { Color, Picture, terminal_color }
+import ./picture { Color, Picture }
 import ./roll { Roll, tipping_steps, warning_ticks }
 import ./scene
 import ./sprites
-import ./voyage { Voyage, max_chill, min_cells, ticks_per_second }
-
-pub const panel = 0x060a1e
-pub const bright = 0xf0f6ff
-pub const faint = 0x7f92b8
-pub const amber = 0xffc94a
-const red = 0xff6a5a
-
-pub fn on_panel(color: Color) -> Style {
-  Style { color: terminal_color(color), background: terminal_color(panel) }
-}
-
-fn run(text: Str, color: Color) -> Run { Run { text, style: on_panel(color) } }
-
-// Fills a frame of one row.
-pub fn draw_bar(edit frame: Frame, runs: [Run]) {
-  frame.put(0, 0, " ".repeat(frame.columns), on_panel(faint))
-  frame.put_row(1, 0, runs)
-}
-
-pub fn status(voyage: Voyage, columns: Size, has_colors: Bool = true) -> List<Run> {
-  var runs: List<Run> = [
-    run("Score ", faint),
-    run("{fish.score(voyage.fishes)}".pad_end(3), bright),
-  ]
-  runs.extend(voyage.fishes.map(each => fish_mark(each, has_colors)))
-
-  warmth = 1.0 - F64(voyage.chill) / F64(max_chill)
-  runs.push(run("  Warmth ", faint))
-  runs.extend(meter(warmth, 10, if warmth < 0.5 { red } else { amber }))
-
-  runs.push(run(if voyage.has_fair_wind() { "  Fair wind " } else { "  To shore  " }, faint))
-  runs.extend(meter(voyage.progress(), max(columns - 49, 4), bright))
-  runs
-}
-
-fn fish_mark(fish: Fish, has_colors: Bool) -> Run {
-  (letter, color) = (sprites.tone_of(fish.kind).glyph, sprites.color_of(fish.kind))
-  match fish.fate {
-    :frozen => run(if has_colors { "○" } else { letter }, color)
-    :caught => if has_colors { run("●", color) } else { run(letter.upper_ascii(), color) }
-    :lost => run("·", faint)
-  }
-}
-
-fn meter(share: F64, width: Size, color: Color) -> List<Run> {
-  filled = (share * F64(width)).round().to_int_clamped(0, width)
-  [run("━".repeat(filled), color), run("─".repeat(width - filled), 0x3a4668)]
-}
-
-// Each is a key and what it does.
-pub fn key_list(keys: [(Str, Str)]) -> List<Run> {
-  keys.flat_map(((key, action)) => [run(key, bright), run(" {action}   ", faint)])
-}
+import ./theme { amber, arrow, bright, faint, on_panel, red }
+import ./voyage { Voyage, min_cells, ticks_per_second }
 
 // The balance and the forecast go in the sea's bottom corners, and alarms at the top.
 pub fn draw_guidance(edit frame: Frame, picture: Picture, voyage: Voyage, effects: Effects) {
@@ -200,9 +148,4 @@ fn alarm(voyage: Voyage) -> Text? {
 fn between_arrows(way: Direction, text: Str) -> Text {
   arrows = arrow(way).repeat(3)
   "{arrows} {text} {arrows}"
-}
-
-table arrow(way: Direction) -> Str {
-  :left  => "◄"
-  :right => "►"
 }

@@ -2,9 +2,9 @@
 import extra/tui { Frame, Style }
 import ./camera { Camera }
 import ./effects { Notice }
-import ./hud { faint, on_panel }
 import ./picture { Color }
 import ./sprites
+import ./theme { faint, on_panel }
 
 // Part of a row, from the column `left` up to `end`.
 data Span { row: Int, left: Int, end: Int } where left <= end

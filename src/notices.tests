@@ -15,8 +15,8 @@ with Env = env_with_home(), Log = FakeLog.new(), Fs, Disk, FileInfo, FileControl
 data Words { text: Text, style: Style, column: Int, row: Int }
 
 fn wording(fish: Fish) -> (Text, Style) {
-  if fish.fate is :lost { return ("{fish.kind.title} lost", hud.on_panel(hud.faint)) }
-  ("+{fish.kind.points} {fish.kind.title}", hud.on_panel(sprites.color_of(fish.kind)))
+  if fish.fate is :lost { return ("{fish.kind.title} lost", on_panel(faint)) }
+  ("+{fish.kind.points} {fish.kind.title}", on_panel(sprites.color_of(fish.kind)))
 }
 
 // Each notice where it would be if it were alone, but for any that the screen's edge would cut off.

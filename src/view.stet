@@ -4,6 +4,7 @@ import extra/term_ui as ui
 import extra/tui { Frame, Key }
 import ./app { App, Command }
 import ./backdrop
+import ./bars
 import ./cards
 import ./hud
 import ./nap
@@ -33,14 +34,11 @@ pub fn show(edit app: App, palette: ColorSupport = :true_color, flow: Flow = :ca
   })
 
   ui.canvas(height: :fixed(1), (edit frame) => {
-    hud.draw_bar(edit frame, hud.status(app.voyage, frame.columns, has_colors(palette)))
+    bars.draw(edit frame, bars.status(app.voyage, frame.columns, has_colors(palette)))
   })
 
   ui.canvas((edit frame) => draw_sea(edit frame, app, palette))
-  ui.canvas(
-    height: :fixed(1),
-    (edit frame) => hud.draw_bar(edit frame, hud.key_list(key_help(app))),
-  )
+  ui.canvas(height: :fixed(1), (edit frame) => bars.draw(edit frame, bars.key_list(key_help(app))))
 }
 
 fn keep_time(edit app: App, flow: Flow) {

@@ -1,9 +1,8 @@
 // The keys, the timer and the screen's size. What's on the screen is tested with its own subject.
 import system { FakeDisk, FakeLog }
-import ./players
-import ./sailing { sail_out, sailed_to }
+import ./sailing { sail_out }
 import ./samples { env_with_home }
-import ./screens { let_pass, render, screen_of }
+import ./screens { let_pass, render }
 
 with Env = env_with_home(), Log = FakeLog.new(), Fs, Disk, FileInfo, FileControl = FakeDisk.new()
 
@@ -126,31 +125,4 @@ test "a pause doesn't use up a warning" {
   }
 
   expect app.voyage.berg.roll.phase == :warning(:left, 40)
-}
-
-// By tick 580 the chipping player has worn berg 11 down to one kick from too little ice.
-test "the screen says when a kick would leave too little ice, in place of the roll" {
-  var app = sailed_to(11, 580, players.chipping_move)
-  expect app.voyage.berg.ice.size() == 67
-  screen = screen_of(app).text()
-  expect screen.contains("Kick: too little ice!") and not screen.contains("Kick: no roll yet")
-
-  app.obey(:play(:kick))
-  expect app.voyage.berg.ice.size() == 59
-  app.tick()
-  expect app.voyage.ending == :too_little_ice
-}
-
-// On berg 81, the stomping player's stomp at tick 120 is harmless, and the one at 200 strands it.
-test "the screen says when a stomp would leave too little ice, and not of one that leaves plenty" {
-  (tick, is_warned, left) = each((120, false, 411), (200, true, 6))
-  var app = sailed_to(81, tick, players.stomping_move)
-  screen = screen_of(app).text()
-  expect screen.contains("Stomp: too little ice!") == is_warned
-    and screen.contains("Stomp") == is_warned
-
-  app.obey(:play(:stomp))
-  expect app.voyage.berg.ice.size() == left
-  app.tick()
-  expect app.voyage.ending == if is_warned { some(voyage.Ending.too_little_ice) } else { none }
 }

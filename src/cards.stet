@@ -1,37 +1,38 @@
 // The cards that lie over the sea before a voyage, in a pause and at the end, and the logbook.
-import extra/tui { Frame, Run, Style }
+import extra/tui { Run, Style }
 import ./app { App, LogbookPage }
 import ./expedition { goal_after, leg_count }
 import ./fish
 import ./logbook { Entry }
 import ./logbook_file { Filing }
+import ./overlay { Overlay }
 import ./theme { amber, bright, faint, on_panel }
 import ./voyage { Ending }
 
-pub fn draw(edit frame: Frame, app: App) {
-  if app.open_logbook is some(page) { return draw_logbook(edit frame, page) }
+pub fn draw(edit overlay: Overlay, app: App) {
+  if app.open_logbook is some(page) { return draw_logbook(edit overlay, page) }
   match app.mode {
-    :title => draw_title(edit frame, app)
+    :title => draw_title(edit overlay, app)
     :sailing => {}
-    :paused => draw_card(edit frame, "Paused", [], "Berg {app.voyage.seed}")
+    :paused => draw_card(edit overlay, "Paused", [], "Berg {app.voyage.seed}")
     :over | :between_legs | :expedition_over => if app.voyage.ending is some(ending) {
-      draw_end(edit frame, app, ending)
+      draw_end(edit overlay, app, ending)
     }
   }
 }
 
-fn draw_end(edit frame: Frame, app: App, ending: Ending) {
+fn draw_end(edit overlay: Overlay, app: App, ending: Ending) {
   fishes = app.voyage.fishes
   haul = "{fish.count(fishes, :caught)} of {fishes.size} fish, for {fish.score(fishes).with_noun("point", "points")}."
   footer = "Berg {app.voyage.seed}   Best score {app.best_score}"
   trip = app.expedition
-    else return draw_card(edit frame, headline(ending), [story(ending), haul], footer)
+    else return draw_card(edit overlay, headline(ending), [story(ending), haul], footer)
 
   (sailed, total) = (trip.legs.size, trip.total())
   if trip.outcome is some(outcome) and app.filing is some(filing) {
     points = trip.legs.map(leg => "{leg.points}").join(" + ")
     draw_card(
-      edit frame,
+      edit overlay,
       outcome.headline,
       [story(ending), "Points by leg: {points}", "Total {total}", filing_line(filing)],
       footer,
@@ -39,7 +40,7 @@ fn draw_end(edit frame: Frame, app: App, ending: Ending) {
   } else {
     next = "Total {total}. The goal after leg {sailed + 1} is {goal_after(sailed + 1)}."
     draw_card(
-      edit frame,
+      edit overlay,
       "Leg {sailed} of {leg_count}: {headline(ending)}",
       [story(ending), haul, next],
       footer,
@@ -55,14 +56,14 @@ fn filing_line(filing: Filing) -> Text {
   }
 }
 
-fn draw_logbook(edit frame: Frame, page: LogbookPage) {
+fn draw_logbook(edit overlay: Overlay, page: LogbookPage) {
   lines: List<Text> = match page {
     :unreadable => ["The logbook can't be read."]
     :listing(book) if book.entries.is_empty() => ["It's empty so far."]
     :listing(book) => entry_lines(book.entries)
   }
 
-  draw_card(edit frame, "LOGBOOK", lines.map(line => line[..]), "Your five best expeditions")
+  draw_card(edit overlay, "LOGBOOK", lines.map(line => line[..]), "Your five best expeditions")
 }
 
 // They're all as long as each other, so the columns line up when they're centered.
@@ -77,9 +78,9 @@ fn entry_lines(entries: [Entry]) -> List<Text> {
 }
 
 // These stay in the sky on each side of the fox, since the fish start under the water.
-fn draw_title(edit frame: Frame, app: App) {
+fn draw_title(edit overlay: Overlay, app: App) {
   draw_card(
-    edit frame,
+    edit overlay,
     "STAY ON THE ICEBERG",
     [
       "Old fish are frozen under",
@@ -94,7 +95,7 @@ fn draw_title(edit frame: Frame, app: App) {
     :top_left,
   )
   draw_card(
-    edit frame,
+    edit overlay,
     "Berg {app.voyage.seed}",
     ["Press Enter to set sail", "E for an expedition"],
     "L for the logbook",
@@ -115,7 +116,7 @@ table story(ending: Ending) -> Str {
 
 type Spot = bottom | top_left | top_right
 
-fn draw_card(edit frame: Frame, title: Str, body: [Str], footer: Str, spot: Spot = :bottom) {
+fn draw_card(edit overlay: Overlay, title: Str, body: [Str], footer: Str, spot: Spot = :bottom) {
   var lines: List<Run> = [Run { text: title, style: Style { ..on_panel(amber), bold: true } }]
   for text in body { lines.push(Run { text, style: on_panel(bright) }) }
   lines.push(Run { text: footer, style: on_panel(faint) })
@@ -123,16 +124,16 @@ fn draw_card(edit frame: Frame, title: Str, body: [Str], footer: Str, spot: Spot
   var width = 0
   for line in lines { width = max(width, line.text.char_count() + 4) }
   (left, top) = match spot {
-    :bottom => ((frame.columns - width) / 2 - 1, frame.rows - lines.size - 2)
+    :bottom => ((overlay.columns - width) / 2 - 1, overlay.rows - lines.size - 2)
     :top_left => (0, 0)
-    :top_right => (frame.columns - width - 2, 0)
+    :top_right => (overlay.columns - width - 2, 0)
   }
 
   border = on_panel(faint)
-  frame.put(left, top, "╭{"─".repeat(width)}╮", border)
+  overlay.put(left, top, "╭{"─".repeat(width)}╮", border)
   for index, line in lines {
-    frame.put(left, top + 1 + index, "│{" ".repeat(width)}│", border)
-    frame.put(
+    overlay.put(left, top + 1 + index, "│{" ".repeat(width)}│", border)
+    overlay.put(
       left + 1 + (width - line.text.char_count()) / 2,
       top + 1 + index,
       line.text,
@@ -140,5 +141,5 @@ fn draw_card(edit frame: Frame, title: Str, body: [Str], footer: Str, spot: Spot
     )
   }
 
-  frame.put(left, top + 1 + lines.size, "╰{"─".repeat(width)}╯", border)
+  overlay.put(left, top + 1 + lines.size, "╰{"─".repeat(width)}╯", border)
 }

@@ -5,7 +5,7 @@ import ./players
 import ./sailing { sail_out, sailed_to, stomped_about }
 import ./samples { env_with_home }
 import ./scene
-import ./screens { blank_sea, pixels_where, screen_of }
+import ./screens { blank_sea, painted_sea, pixels_where, screen_of }
 
 with Env = env_with_home(), Log = FakeLog.new(), Fs, Disk, FileInfo, FileControl = FakeDisk.new()
 
@@ -72,8 +72,7 @@ test "a fish in the last of the ice settles with it" {
   voyage = stomped_about(239)
   left = voyage.fishes.first_where(each => each.fate is :frozen) else panic("one is left")
   effects = effects_after(voyage, 40)
-  var picture = blank_sea()
-  scene.paint(edit picture, voyage, effects)
+  picture = painted_sea(voyage, effects)
 
   place = berg_pose(voyage, effects).place_of(left.cell)
   expect (place - voyage.berg.pose.place_of(left.cell)).length() > 3.0
@@ -129,8 +128,7 @@ fn expect_rescue_by_water(voyage: Voyage, size: (Int, Int)) {
   }
 
   // The fox can be seen, and all of it is between the bow and the stern, and below the cabin's top.
-  var picture = blank_sea(size)
-  scene.paint(edit picture, voyage, effects)
+  picture = painted_sea(voyage, effects, size)
   (fox, boat) = (pixels_where(picture, color => color == fur), boat_pixels(voyage, effects, size))
   expect not fox.is_empty()
   for (x, y) in fox {
@@ -210,9 +208,10 @@ test "a fox that strands itself by the coast is rescued from the sea too" {
 
 test "a rescue can be painted on a screen with little or no sea" {
   voyage = swum_off(4, 9).voyage
-  var effects = Effects.new(voyage), picture = blank_sea((each(0, 1, 7, 80), each(2, 3, 24)))
+  var effects = Effects.new(voyage)
+  size = (each(0, 1, 7, 80), each(2, 3, 24))
   for _ in 0..42 {
     effects.tick(voyage)
-    expect scene.paint(edit picture, voyage, effects) succeeds
+    expect painted_sea(voyage, effects, size) succeeds
   }
 }

@@ -40,7 +40,7 @@ test "the forecast warns of each fish that a kick would sink" {
   voyage.play(:kick)
   sail_for(edit voyage, 12, _ => :run(:right))
   expect forecast_text(voyage)[1..] == ["Sinks {sunk} fish!"]
-  expect hud.guidance(voyage).text().contains("Sinks {sunk} fish!")
+  expect hud.drawn_forecast(voyage).text().contains("Sinks {sunk} fish!")
 
   voyage.play(:kick)
   expect fish.count(voyage.fishes, :lost) == sunk
@@ -156,7 +156,7 @@ fn wear_down(seed: u32, look: fn(Voyage)) {
 }
 
 fn expect_true_warnings(voyage: Voyage) {
-  screen = hud.guidance(voyage).text()
+  screen = hud.drawn_forecast(voyage).text()
   expect screen.contains("Kick: too little ice!") == would_strand(voyage, :kick)
   expect screen.contains("Stomp: too little ice!") == would_strand(voyage, :stomp)
   expect screen.count("Kick") <= 1
@@ -225,7 +225,7 @@ test "a blow that leaves exactly 60 cells gets the ordinary forecast" {
 test "the warnings of too little ice are red, and the rest of the forecast isn't" {
   var colors = Set<Bool>()
   wear_down(19, voyage => {
-    frame = hud.guidance(voyage)
+    frame = hud.drawn_forecast(voyage)
     for line in forecast_text(voyage) {
       is_red = color_of(frame, line) == screens.red
       expect is_red == line.contains("too little ice!")

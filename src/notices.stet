@@ -1,22 +1,21 @@
 // Finds room on the screen for the notices of fish that have been caught or lost.
-import extra/tui { Frame, Style }
 import ./camera { Camera }
 import ./effects { Notice }
+import ./overlay { Overlay, Span }
 import ./picture { Color }
 import ./sprites
 import ./theme { faint, on_panel }
 
-// Part of a row, from the column `left` up to `end`.
-data Span { row: Int, left: Int, end: Int } where left <= end
-
 data Label { text: Text, color: Color, span: Span }
 
-// `words` is a blank frame with everything else that's written over the sea, to keep clear of.
-pub fn draw(edit frame: Frame, camera: Camera, notices: [Notice], words: Frame) {
+// They keep clear of whatever is on the overlay already, so this has to come last.
+pub fn draw(edit overlay: Overlay, camera: Camera, notices: [Notice]) {
+  if notices.is_empty() { return }
+
   // They all rise at one speed, so in order of height they don't trade places as they go.
   wanted = notices.sorted_by(notice => notice.place.y).map(notice => label_for(notice, camera))
-  for Label { text, color, span } in arranged(wanted, written_spans(words), frame.rows) {
-    frame.put(span.left, span.row, text, on_panel(color))
+  for Label { text, color, span } in arranged(wanted, overlay.spans(), overlay.rows) {
+    overlay.put(span.left, span.row, text, on_panel(color))
   }
 }
 
@@ -31,20 +30,6 @@ fn label_for(notice: Notice, camera: Camera) -> Label {
   (x, y) = camera.pixel_at(notice.place)
   left = x - text.size / 2
   Label { span: Span { row: y / 2, left, end: left + text.size }, text, color }
-}
-
-fn written_spans(frame: Frame) -> List<Span> {
-  var spans = List<Span>()
-  for row, runs in frame.runs() {
-    var left = 0
-    for run in runs {
-      end = left + run.text.char_count()
-      if run.style != Style {} { spans.push(Span { row, left, end }) }
-      left = end
-    }
-  }
-
-  spans
 }
 
 // Moves labels up or down until they're clear of `words` and of each other. One is left out if it's

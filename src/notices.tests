@@ -1,6 +1,7 @@
 // These tests read the fish's notices off the whole screen, as voyages are sailed.
 import random
 import system { FakeDisk, FakeLog }
+import extra/tui { Style }
 import ./app { App }
 import ./fish { Fish }
 import ./players

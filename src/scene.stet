@@ -23,13 +23,13 @@ const ledge_tint = 0xffd870
 // A berg is carved within a circle that fits its grid.
 const ice_radius = F64(side / 2)
 
+// The camera follows the fox, wherever it's drawn.
 pub fn camera_for(picture: Picture, voyage: Voyage, effects: Effects) -> Camera {
   fox = fox_figure(voyage, effects, camera.zoom_for(picture))
   Camera.new(picture, fox.paws + vec2(0.0, sprites.fox_height))
 }
 
-pub fn paint(edit picture: Picture, voyage: Voyage, effects: Effects) {
-  camera = camera_for(picture, voyage, effects)
+pub fn paint(edit picture: Picture, camera: Camera, voyage: Voyage, effects: Effects) {
   backdrop.paint(edit picture, camera, effects.seconds())
   finale.paint_shore(edit picture, camera, voyage, effects.seconds())
   for floe in effects.floes {

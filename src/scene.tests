@@ -4,16 +4,12 @@ import ./balance { Direction }
 import ./fish
 import ./players
 import ./sailing { sail_for, sail_until, tipped }
-import ./screens { blank_sea, pixels_where }
+import ./screens { painted_sea, pixels_where }
 
 const columns = 80
 const rows = 22
 
-fn painted(voyage: Voyage) -> Picture {
-  var picture = blank_sea()
-  paint(edit picture, voyage, Effects.new(voyage))
-  picture
-}
+fn painted(voyage: Voyage) -> Picture { painted_sea(voyage, Effects.new(voyage)) }
 
 // The middle of a pixel, in the world.
 fn place_of(pixel: (Int, Int)) -> Point { vec2(F64(pixel.0) - 39.5, 21.5 - F64(pixel.1)) }
@@ -124,8 +120,7 @@ test "a fish is drawn where it's frozen, until it's caught" {
 test "both arrows of a warning fit on a screen of any usual shape" {
   var voyage = tipped(each(Direction.all))
   voyage.tick()
-  var picture = blank_sea(each((44, 24), (60, 52), (200, 24)))
-  paint(edit picture, voyage, Effects.new(voyage))
+  picture = painted_sea(voyage, Effects.new(voyage), each((44, 24), (60, 52), (200, 24)))
 
   // Each arrow has 25 pixels.
   expect pixels_where(picture, color => color == arrow_ink).size == 50

@@ -3,8 +3,11 @@ import colors { ColorSupport }
 import extra/term_ui as ui
 import extra/tui { Frame, Style }
 import ./app { App }
+import ./effects { Effects }
 import ./picture { Color, Picture }
+import ./scene
 import ./view
+import ./voyage { Voyage }
 
 // The colors that the words are meant to have.
 pub const amber = tui.Color.rgb(0xff, 0xc9, 0x4a)
@@ -79,6 +82,13 @@ pub fn color_of(frame: Frame, text: Str) -> tui.Color {
 // A picture of the size that the sea has on this screen, with nothing painted yet.
 pub fn blank_sea(size: (Int, Int) = (80, 24)) -> Picture {
   Picture.to_fill(Frame.new((size.0, size.1 - 2)))
+}
+
+// The same, with the voyage painted on it and no words.
+pub fn painted_sea(voyage: Voyage, effects: Effects, size: (Int, Int) = (80, 24)) -> Picture {
+  var picture = blank_sea(size)
+  scene.paint(edit picture, scene.camera_for(picture, voyage, effects), voyage, effects)
+  picture
 }
 
 // Each is a column and a row, in the order that they'd be read.

@@ -10,6 +10,7 @@ import ./hud
 import ./nap
 import ./notices
 import ./output { Flow }
+import ./overlay { Overlay }
 import ./picture { Picture }
 import ./scene
 import ./voyage { ticks_per_second }
@@ -125,27 +126,14 @@ fn key_help(app: App) -> List<(Str, Str)> {
 
 fn draw_sea(edit frame: Frame, app: App, palette: ColorSupport) {
   var picture = Picture.to_fill(frame)
-  scene.paint(edit picture, app.voyage, app.effects)
+  camera = scene.camera_for(picture, app.voyage, app.effects)
+  scene.paint(edit picture, camera, app.voyage, app.effects)
   if palette is :ansi256 { picture.recolor_open(backdrop.in_256_colors) }
   picture.draw(edit frame, has_colors(palette))
-  draw_words(edit frame, picture, app)
-  if app.effects.notices.is_empty() { return }
 
-  var words = Frame.new((frame.columns, frame.rows))
-  draw_words(edit words, picture, app)
-  camera = scene.camera_for(picture, app.voyage, app.effects)
-  notices.draw(edit frame, camera, app.effects.notices, words)
-}
-
-// All that's written over the sea, but for the fish's notices.
-fn draw_words(edit frame: Frame, picture: Picture, app: App) {
-  if app.mode is not :title {
-    hud.draw_guidance(edit frame, picture, app.voyage, app.effects)
-  }
-
-  if app.mode is :sailing | :paused and app.expedition is some(expedition) {
-    hud.draw_expedition(edit frame, expedition, app.voyage)
-  }
-
-  cards.draw(edit frame, app)
+  var overlay = Overlay.to_fill(frame)
+  hud.draw(edit overlay, camera, app)
+  cards.draw(edit overlay, app)
+  notices.draw(edit overlay, camera, app.effects.notices)
+  overlay.draw(edit frame, picture)
 }

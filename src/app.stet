@@ -118,17 +118,16 @@ pub fn App.obey(edit self, command: Command) {
     (:sailing, :nap) => @take_nap()
     (:sailing, :pause) => @mode = :paused
     (:title, :proceed | :play(:jump)) | (:paused, :proceed | :pause) => @mode = :sailing
-    (:over, :proceed) => @set_sail(@voyage.seed +% 1)
-    (:over | :paused, :retry) if @expedition is none => @set_sail(@voyage.seed)
-    (:title | :over, :embark) => @sail_next_leg(Expedition.new(@voyage.seed))
-    (:between_legs, :proceed) => if @expedition is some(expedition) { @sail_next_leg(expedition) }
+    (:over, :proceed) => @start(:single_berg(@voyage.seed +% 1))
+    (:over | :paused, :retry) if @expedition is none => @start(:single_berg(@voyage.seed))
+    (:title | :over, :embark) => @start(:next_leg(Expedition.new(@voyage.seed)))
+    (:between_legs, :proceed) => if @expedition is some(expedition) {
+      @start(:next_leg(expedition))
+    }
     (:expedition_over, :retry) => if @expedition is some(expedition) {
-      @sail_next_leg(Expedition.new(expedition.first_berg))
+      @start(:next_leg(Expedition.new(expedition.first_berg)))
     }
-    (:expedition_over, :proceed) => self = App {
-      ..App.new(@voyage.seed +% 1),
-      best_score: @best_score,
-    }
+    (:expedition_over, :proceed) => @start(:title_card(@voyage.seed +% 1))
     (:title | :over | :expedition_over, :toggle_logbook) => {
       @open_logbook = if logbook_file.read() is some(book) { :listing(book) } else { :unreadable }
     }
@@ -136,19 +135,18 @@ pub fn App.obey(edit self, command: Command) {
   }
 }
 
-fn App.set_sail(edit self, seed: u32) {
-  self = App { ..App.new(seed), mode: :sailing, best_score: @best_score }
-}
+// A berg can wait behind the title card, or set sail alone or as an expedition's next leg.
+type Start = title_card(u32) | single_berg(u32) | next_leg(Expedition)
 
-fn App.sail_next_leg(edit self, expedition: Expedition) {
-  voyage = expedition.next_voyage()
-  self = App {
-    mode: :sailing,
-    effects: Effects.new(voyage),
-    voyage,
-    expedition,
-    best_score: @best_score,
+// Every voyage after the first starts here, and only the best score carries over to it.
+fn App.start(edit self, start: Start) {
+  (mode, voyage, expedition): (Mode, Voyage, Expedition?) = match start {
+    :title_card(seed) => (:title, Voyage.new(seed), none)
+    :single_berg(seed) => (:sailing, Voyage.new(seed), none)
+    :next_leg(expedition) => (:sailing, expedition.next_voyage(), expedition)
   }
+
+  self = App { mode, effects: Effects.new(voyage), voyage, expedition, best_score: @best_score }
 }
 
 spec fn has_one_more_leg(before: Expedition, after: Expedition) -> Bool {
@@ -191,14 +189,25 @@ pub fn App.tick(edit self) {
   if @mode is :sailing and @voyage.ending is some(ending) {
     points = fish.score(@voyage.fishes)
     @best_score = max(@best_score, points)
-    @mode = :over
     if edit @expedition is some(expedition) {
       expedition.finish_leg(Leg { ending, points })
-      @mode = :between_legs
-      if logbook.entry_for(expedition) is some(entry) {
-        (@mode, @filing) = (:expedition_over, logbook_file.record(entry))
-      }
+      @filing = save_if_over(expedition)
     }
+
+    @mode = end_card_for(@expedition)
+  }
+}
+
+fn save_if_over(expedition: Expedition) -> Filing? {
+  logbook_file.record(try logbook.entry_for(expedition))
+}
+
+// The card that follows a voyage, once it has been counted.
+fn end_card_for(expedition: Expedition?) -> Mode {
+  match expedition {
+    none => :over
+    some(trip) if trip.outcome is none => :between_legs
+    some(_) => :expedition_over
   }
 }
 

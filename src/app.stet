@@ -59,19 +59,6 @@ pub fn App.new(seed: u32) -> App {
   App { effects: Effects.new(voyage), voyage }
 }
 
-// These two let a claim name what a move or a tick makes of a voyage.
-fn after_move(voyage: Voyage, move: Move) -> Voyage {
-  var next = voyage
-  next.play(move)
-  next
-}
-
-fn after_tick(voyage: Voyage) -> Voyage {
-  var next = voyage
-  next.tick()
-  next
-}
-
 pub fn App.obey(edit self, command: Command) {
   // No key but a nap's saves anything, and an open logbook heeds only the one that closes it.
   claim never uses files except [files.read, App.take_nap]
@@ -85,7 +72,7 @@ pub fn App.obey(edit self, command: Command) {
 
   // Only a move or a nap touches a voyage that's under way, and only a nap uses up its time.
   claim old @open_logbook is not none or match (old @mode, command) {
-    (:sailing, :play(move)) => identical(@voyage, after_move(old @voyage, move))
+    (:sailing, :play(move)) => identical(@voyage, (old @voyage).after_move(move))
     (:sailing, :nap) => has_waited(old @voyage, @voyage, nap.length(old @voyage))
     (:paused, :retry) if old @expedition is not none => identical(self, old self)
     (:over | :between_legs, :proceed)
@@ -166,8 +153,8 @@ spec fn counts_an_ended_leg(before: App, after: App) -> Bool {
 
 pub fn App.tick(edit self) {
   claim identical(
-    @voyage,
-    if old @mode is :sailing { after_tick(old @voyage) } else { old @voyage },
+    some(@voyage),
+    if old @mode is :sailing { (old @voyage).after_tick() } else { some(old @voyage) },
   )
   claim @best_score == old @best_score
     or (@voyage.ending is not none and @best_score == fish.haul(@voyage.fishes))

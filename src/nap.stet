@@ -3,16 +3,9 @@ import ./voyage { Voyage, ticks_per_second }
 
 const max_ticks = 10 * ticks_per_second
 
-// To a proof, this is none if the tick doesn't return.
-pub fn ticked(voyage: Voyage) -> Voyage? {
-  var next = voyage
-  next.tick()
-  next
-}
-
 // What these ticks make of a voyage if no key is pressed.
 pub spec fn after_waiting(voyage: Voyage, ticks: Int) -> Voyage? {
-  if ticks <= 0 { voyage } else { ticked(try after_waiting(voyage, ticks - 1)) }
+  if ticks <= 0 { voyage } else { (try after_waiting(voyage, ticks - 1)).after_tick() }
 }
 
 spec fn is_warning(voyage: Voyage) -> Bool { voyage.berg.roll.phase is :warning(_, _) }
@@ -49,7 +42,7 @@ pub fn length(voyage: Voyage) -> Size {
       and (woken.ending is not none
         or woken.fox.is_in_sea
         or is_warning(woken)
-        or (ticked(woken) is some(next) and is_warning(next)))
+        or (woken.after_tick() is some(next) and is_warning(next)))
   }
 
   if voyage.ending is not none or voyage.fox.stance is not :standing { return 0 }
@@ -61,7 +54,7 @@ pub fn length(voyage: Voyage) -> Size {
     invariant every tick in 0..done { can_sleep_through(voyage, tick) }
     invariant after_waiting(voyage, slept) is some(woken)
       and (slept == 0 or not is_warning(woken))
-      and (slept == done or (ticked(woken) is some(next) and is_warning(next)))
+      and (slept == done or (woken.after_tick() is some(next) and is_warning(next)))
 
     was_warning = ahead.berg.roll.phase is :warning(_, _)
     ahead.tick()

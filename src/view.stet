@@ -7,7 +7,6 @@ import ./backdrop
 import ./bars
 import ./cards
 import ./hud
-import ./nap
 import ./notices
 import ./output { Flow }
 import ./overlay { Overlay }
@@ -59,7 +58,7 @@ fn keep_time(edit app: App, flow: Flow) {
 
   // Whatever the terminal does, a beat leaves the voyage as it was, or as a tick would.
   claim identical(app.voyage, old app.voyage)
-    or identical(nap.ticked(old app.voyage), some(app.voyage))
+    or identical((old app.voyage).after_tick(), some(app.voyage))
 
   if not ui.every("tick", 1s / ticks_per_second) { return }
   match flow {

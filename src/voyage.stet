@@ -264,3 +264,17 @@ fn ending_for(distance: Size, fox_x: F64, chill: Size, cells: Size) -> Ending? {
     none
   }
 }
+
+// These two let a claim name what a move or a tick makes of a voyage.
+pub fn Voyage.after_move(self, move: Move) -> Voyage {
+  var next = self
+  next.play(move)
+  next
+}
+
+// To a proof, this is none if the tick doesn't return.
+pub fn Voyage.after_tick(self) -> Voyage? {
+  var next = self
+  next.tick()
+  next
+}

@@ -4,7 +4,7 @@ import ./fish { Fish }
 import ./picture { Color }
 import ./sprites
 import ./theme { amber, bright, faint, on_panel, red }
-import ./voyage { Voyage, max_chill }
+import ./voyage { Voyage }
 
 fn run(text: Str, color: Color) -> Run { Run { text, style: on_panel(color) } }
 
@@ -21,7 +21,7 @@ pub fn status(voyage: Voyage, columns: Size, has_colors: Bool = true) -> List<Ru
   ]
   runs.extend(voyage.fishes.map(each => fish_mark(each, has_colors)))
 
-  warmth = 1.0 - F64(voyage.chill) / F64(max_chill)
+  warmth = voyage.fox_warmth()
   runs.push(run("  Warmth ", faint))
   runs.extend(meter(warmth, 10, if warmth < 0.5 { red } else { amber }))
 

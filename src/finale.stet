@@ -22,6 +22,16 @@ const hop_ticks = 16
 const beach_slope = 3.0
 const boat_draft = 1.5
 
+// The boat slows down over the length of its approach, and stops with its middle this far from the
+// fox. The fox's seat is toward its bow, and above its keel.
+const boat_approach = 50.0
+const boat_stopping_distance = 14.0
+const seat_from_middle = 3.0
+const seat_height = 2.0
+
+// The tick that ends a voyage counts in `ticks_after_end`, so the boat is never drawn at 0.
+const boat_first_seen = 1
+
 fn ground_at(voyage: Voyage, inland: F64) -> Point {
   vec2(voyage.coast_x() + inland, min(inland * beach_slope, 2.5 + min(inland * 0.12, 8.0)))
 }
@@ -69,13 +79,14 @@ fn boat_limit(voyage: Voyage, zoom: F64) -> F64 {
 }
 
 fn boat_distance_from_fox(ticks_after_end: Size) -> F64 {
-  14.0 + 50.0 * (1.0 - share(ticks_after_end, boat_ticks)).powi(2)
+  boat_stopping_distance + boat_approach * (1.0 - share(ticks_after_end, boat_ticks)).powi(2)
 }
 
 // The boat comes from the open sea behind the fox, or from the left if the land is in its way.
 fn boat_side(voyage: Voyage, zoom: F64) -> Direction {
   x = voyage.fox.paws.x
-  if x < 0.0 or x + boat_distance_from_fox(1) > boat_limit(voyage, zoom) { :left } else { :right }
+  is_land_in_way = x + boat_distance_from_fox(boat_first_seen) > boat_limit(voyage, zoom)
+  if x < 0.0 or is_land_in_way { :left } else { :right }
 }
 
 // It stops beside the fox. On a small screen it's so long that it may have to stop short.
@@ -104,7 +115,7 @@ pub fn escaping_fox(voyage: Voyage, effects: Effects, zoom: F64) -> Figure? {
   (wait, landing) = match try voyage.ending {
     :shore => (0, ground_at(voyage, 6.0))
     :too_cold | :too_little_ice => {
-      seat = vec2(-3.0 * F64(boat_side(voyage, zoom).sign), 2.0)
+      seat = vec2(-seat_from_middle * F64(boat_side(voyage, zoom).sign), seat_height)
       (boat_ticks, boat_place(voyage, effects, zoom) + seat)
     }
   }

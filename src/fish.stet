@@ -66,7 +66,8 @@ pub spec fn is_due_fate(
   }
 }
 
-// `knocked_loose` is the ice that the fox has just kicked off, whose fish it snaps up as they fall.
+// `knocked_loose` is the ice that the fox has just kicked or stomped. It snaps up any fish in that
+// ice that are above the water, however far off they are.
 pub fn Fish.settled(self, berg: Berg, paws: Point, knocked_loose: [Cell]) -> Fish {
   claim is_fair_fate(self, result, berg)
   claim is_due_fate(self, result, berg, paws, knocked_loose)

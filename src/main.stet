@@ -8,7 +8,7 @@ import screen_io { ScreenIo }
 import terminal
 import extra/term_ui as ui
 import ./app { App }
-import ./output { Progress, Watch, WatchedScreen }
+import ./output { FlowMeter, MeteredScreen, WaitTimer }
 import ./view
 
 // Stay on the Iceberg: kick ledges off a melting berg, and roll its frozen fish out of the water.
@@ -26,12 +26,12 @@ fn run_on_screen(edit app: App) -> ui.Ending {
   (ending, received) = terminal.full_screen(time_to_stop, screen => with ScreenIo = screen.io() {
     offered = ScreenIo.palette()
     palette: ColorSupport? = if view.has_colors(offered) { none } else { :no_color }
-    with Progress = Watch.new(), ScreenIo = WatchedScreen {} {
+    with FlowMeter = WaitTimer.new(), ScreenIo = MeteredScreen {} {
       ui.run(
         edit app,
         ui.Options { uses_mouse: false, uses_alt: false, palette },
         (edit draft, edit provider) => with ui.View = edit provider {
-          view.show(edit draft, offered, Progress.flow(Clock.monotonic()))
+          view.show(edit draft, offered, FlowMeter.flow(Clock.monotonic()))
         },
       )
     }

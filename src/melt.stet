@@ -3,7 +3,7 @@ import random { Rng }
 import ./berg { Berg }
 import ./ice { Cell }
 
-// The chance that a flat face melts in one round, in water of warmth 1.
+// The chance that a flat face melts in one round, when `water_heat` is 1.
 const base_chance = 0.014
 
 // The keel melts this much as fast as the flanks, which face the current. So the berg grows narrow
@@ -19,7 +19,7 @@ pub spec fn is_exposed(berg: Berg, cell: Cell) -> Bool {
 
 // Chooses the cells that melt in one round. `current` is from -1 to 1, and says how much more the
 // right side melts than the left.
-pub fn choose(berg: Berg, warmth: F64, current: F64, edit rng: Rng) -> List<Cell> {
+pub fn choose(berg: Berg, water_heat: F64, current: F64, edit rng: Rng) -> List<Cell> {
   claim every cell in result { is_exposed(berg, cell) }
 
   var melted = List<Cell>()
@@ -31,7 +31,7 @@ pub fn choose(berg: Berg, warmth: F64, current: F64, edit rng: Rng) -> List<Cell
     exposure = (keel_share + outward.powi(4)) * (1.0 + current * outward.sign())
 
     // Corners and spikes go first, which keeps the outline smooth.
-    if rng.chance(base_chance * F64(faces.pow(2)) * warmth * exposure) { melted.push(cell) }
+    if rng.chance(base_chance * F64(faces.pow(2)) * water_heat * exposure) { melted.push(cell) }
   }
 
   melted

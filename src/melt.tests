@@ -19,11 +19,11 @@ test "the current melts one side" (seed: u32) {
 
 // How often the raft's left face, right face and keel lose a cell in many rounds, away from its
 // corners. Each is four cells long.
-fn losses(warmth: F64, current: F64) -> (Int, Int, Int) {
+fn losses(water_heat: F64, current: F64) -> (Int, Int, Int) {
   var rng = random.new(1), left = 0, right = 0, keel = 0
   berg = Berg.new(block(24, 10))
   for _ in 0..500 {
-    for cell in choose(berg, warmth, current, edit rng) {
+    for cell in choose(berg, water_heat, current, edit rng) {
       place = berg.pose.place_of(cell)
       if place.x.abs() < 2.0 { keel += 1 }
       if place.y > -4.0 {

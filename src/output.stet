@@ -12,32 +12,33 @@ const time_to_freeze = 500ms
 // would look frozen. Trying again this often finds the room that it has made so far.
 const retry_interval = 20ms
 
-pub shared port Progress = Watch { set_waiting_since, flow }
+// The screen tells this when it began to wait, and the view asks it for the flow.
+pub shared port FlowMeter = WaitTimer { set_waiting_since, flow }
 
-pub type Watch {
+pub type WaitTimer {
   // When the frame that's being sent began, or the terminal last took some of it.
   waiting_since: MonotonicTime? = none,
 }
 
-pub fn Watch.new() -> Watch { Watch {} }
+pub fn WaitTimer.new() -> WaitTimer { WaitTimer {} }
 
-fn Watch.set_waiting_since(edit self, time: MonotonicTime?) { @waiting_since = time }
+fn WaitTimer.set_waiting_since(edit self, time: MonotonicTime?) { @waiting_since = time }
 
-fn Watch.flow(self, now: MonotonicTime) -> Flow {
+fn WaitTimer.flow(self, now: MonotonicTime) -> Flow {
   since = @waiting_since else return :caught_up
   if now - since < time_to_freeze { :behind } else { :frozen }
 }
 
-// The same as the screen outside it, but it keeps Progress up to date.
-pub data WatchedScreen {}
+// The same as the screen outside it, but it keeps FlowMeter up to date.
+pub data MeteredScreen {}
 
-pub WatchedScreen is ScreenIo {
+pub MeteredScreen is ScreenIo {
   forward size, palette, is_full_screen, hold, release, write, read, wait_for_resize, suspend
 
   fn draw(self, text: Str) -> ScreenIo.draw {
-    Progress.set_waiting_since(Clock.monotonic())
+    FlowMeter.set_waiting_since(Clock.monotonic())
     outcome = send(text.bytes)
-    Progress.set_waiting_since(none)
+    FlowMeter.set_waiting_since(none)
     outcome
   }
 }
@@ -48,7 +49,7 @@ fn send(frame: [u8]) -> ScreenIo.draw {
     match tasks.limit_waits(retry_interval, () => Stdout.write_unbuffered(frame[sent..], 0)) {
       :torn(size) => {
         sent += size
-        Progress.set_waiting_since(Clock.monotonic())
+        FlowMeter.set_waiting_since(Clock.monotonic())
       }
       :timed_out | :canceled => {}
 

@@ -25,7 +25,7 @@ table ink(letter: u8) -> Color? {
   'k'  => 0x2a1410
   'h'  => color_of(:herring)
   's'  => color_of(:salmon)
-  'g'  => color_of(:golden_cod)
+  'c'  => color_of(:golden_cod)
   'a'  => 0xffc94a
   'r'  => 0xe04848
   't'  => 0x2a8a62
@@ -76,7 +76,7 @@ pub const fox_swimming = """
 pub table fish(kind: Kind) -> Str {
   :herring    => "h....\n.hhkh\nh.hh."
   :salmon     => "s.ss.\n.ssks\ns.ss."
-  :golden_cod => "g.gg.\n.ggkg\ng.gg."
+  :golden_cod => "c.cc.\n.cckc\nc.cc."
 }
 
 pub const arrow_up = """

@@ -21,7 +21,7 @@ const fair_wind_speed = 4
 
 // The fox can swim for six seconds in all, and takes five times as long to warm up again.
 const chill_per_swim_tick = 5
-pub const max_chill = 6 * ticks_per_second * chill_per_swim_tick
+const max_chill = 6 * ticks_per_second * chill_per_swim_tick
 
 // A berg with fewer cells than this can't carry the fox.
 pub const min_cells = 60
@@ -41,6 +41,7 @@ pub type Voyage {
   pub readonly fishes: List<Fish>,
   pub readonly ticks: Size = 0,
   pub readonly distance: Size = 0,
+  // How much of its warmth the fox has lost to the sea, out of `max_chill`.
   pub readonly chill: Size = 0,
   pub readonly ending: Ending? = none,
   rng: Rng,
@@ -119,7 +120,7 @@ fn Voyage.melting(self) -> List<Cell> {
 
   if @ticks % ticks_per_melt != 0 { return [] }
   var rng = copy @rng
-  melt.choose(@berg, @warmth(), @current(), edit rng)
+  melt.choose(@berg, @water_heat(), @current(), edit rng)
 }
 
 // What melting takes in all. A piece that it cuts off crumbles away if it couldn't carry the fox
@@ -148,7 +149,8 @@ pub fn Voyage.new(seed: u32, head_start: HeadStart = 0) -> Voyage {
 
 pub fn Voyage.seconds(self) -> F64 { F64(@ticks) / F64(ticks_per_second) }
 
-// From 0 at the start to 1 at the shore.
+// The share of the whole way that's behind the berg, which is 1 at the shore. It starts above 0 if
+// the voyage has a head start, as an expedition's later legs do.
 pub fn Voyage.progress(self) -> F64 { F64(@distance) / F64(distance_to_shore) }
 
 // Where the land meets the sea. The berg stays in the middle of the world, so the land comes to it.
@@ -160,8 +162,11 @@ pub fn Voyage.coast_x(self) -> F64 { coast_at(@distance) }
 
 pub fn Voyage.has_fair_wind(self) -> Bool { fish.count(@fishes, :frozen) == 0 }
 
+// What the screen calls "Warmth", from 1 for a warm fox down to 0 for one that needs the boat.
+pub fn Voyage.fox_warmth(self) -> F64 { 1.0 - F64(@chill) / F64(max_chill) }
+
 // The water warms toward the shore.
-fn Voyage.warmth(self) -> F64 { 0.5 + 0.4 * @progress() }
+fn Voyage.water_heat(self) -> F64 { 0.5 + 0.4 * @progress() }
 
 // The current swings from one side to the other every 45 seconds or so.
 fn Voyage.current(self) -> F64 { 0.6 * (@seconds() / 15.0 + F64(@seed % 1000)).sin() }
@@ -234,7 +239,7 @@ pub fn Voyage.tick(edit self) {
 
   if @ending is not none { return }
   if @ticks % ticks_per_melt == 0 {
-    melted = melt.choose(@berg, @warmth(), @current(), edit @rng)
+    melted = melt.choose(@berg, @water_heat(), @current(), edit @rng)
     @berg.lose(with_crumbs(@berg.ice, melted), @fox.paws)
   }
 

@@ -438,7 +438,7 @@ test "a head start leaves the berg, its fish and its currents as they are, but t
 
   var later = copy plain
   for _ in 0..ahead.head_start { later.tick() }
-  expect ahead.warmth() == later.warmth() and ahead.warmth() > plain.warmth()
+  expect ahead.water_heat() == later.water_heat() and ahead.water_heat() > plain.water_heat()
   expect ahead.coast_x() == later.coast_x()
 }
 

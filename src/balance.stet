@@ -4,7 +4,7 @@ import math { tau }
 import ./ice { Cell, side }
 
 // How far the berg has turned to the left, in steps of two degrees.
-pub const steps_per_turn = 180
+const steps_per_turn = 180
 pub type Attitude = Int where 0 <= it < steps_per_turn
 
 // The side that goes down.

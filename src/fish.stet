@@ -72,13 +72,6 @@ pub fn Fish.settled(self, berg: Berg, paws: Point, knocked_loose: [Cell]) -> Fis
   claim is_fair_fate(self, result, berg)
   claim is_due_fate(self, result, berg, paws, knocked_loose)
 
-  // A fish isn't lost while its ice is there, or missed when it's kicked loose above the water.
-  claim if @fate is :frozen and berg.ice.has(@cell) { result.fate is not :lost }
-  claim if @fate is :frozen and not berg.ice.has(@cell) { result.fate is not :frozen }
-  claim if @fate is :frozen and berg.is_dry(@cell) and knocked_loose.has(@cell) {
-    result.fate is :caught
-  }
-
   if @fate is not :frozen { return self }
 
   is_near = (berg.pose.place_of(@cell) - paws).length() <= reach

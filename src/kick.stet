@@ -10,7 +10,7 @@ const kick_reach = 22.0
 const kick_slopes = [-90, -80, -70, -60, -52, -44, -36, -28, -20, -10, 0, 25, 50, 75]
 
 // A kick never takes more than this of the berg, so it can't strand the fox on a ledge.
-pub const max_kick_percent = 12
+const max_kick_percent = 12
 
 const max_toe_drop = 6
 const chip_radius = 2.5

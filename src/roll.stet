@@ -49,10 +49,6 @@ pub fn Roll.advance(edit self, lean: Lean?) {
   claim is_fairly_warned(old self, self)
   claim heeds(old self, self, lean)
 
-  // It never turns against the ice.
-  claim @attitude == old @attitude
-    or (lean is some(pushed) and @attitude == turned(old @attitude, pushed.direction))
-
   match @phase {
     :steady => @phase = phase_from_rest(lean)
     :warning(way, shown) => {

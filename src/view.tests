@@ -2,7 +2,7 @@
 import system { FakeDisk, FakeLog }
 import ./sailing { sail_out }
 import ./samples { env_with_home }
-import ./screens { let_pass, render }
+import ./screens { expect_all, let_pass, render, screen_of }
 
 with Env = env_with_home(), Log = FakeLog.new(), Fs, Disk, FileInfo, FileControl = FakeDisk.new()
 
@@ -67,6 +67,27 @@ test command_for {
   :char('l') => :toggle_logbook
   :char('L') => :toggle_logbook
   :char('z') => none
+}
+
+// The player takes a moment over each step, as a person would.
+test "README.md's example catches a first fish, and the screen says what it shows" {
+  var app = App.new(2), session = ui.Session.new((80, 24))
+  beats = each(5, 40)
+  expect let_pass(edit session, edit app, beats).contains("Press Enter to set sail")
+  session.send_keys("\r")
+  expect let_pass(edit session, edit app, beats).contains("Kick: rolls left ◄")
+  session.send_keys("x")
+  expect let_pass(edit session, edit app, 1)
+    .contains("►►► TILTING LEFT! Run right. It rolls in 3 ►►►")
+  expect let_pass(edit session, edit app, 50).contains("►►► ROLLING! Run right ►►►")
+  expect not let_pass(edit session, edit app, 30 + beats).contains("►►►")
+
+  for _ in 0..40 {
+    session.send_keys("d")
+    if let_pass(edit session, edit app, 1).contains("+1 herring") { break }
+  }
+
+  expect_all(screen_of(app).text(), ["+1 herring", "Score 1 "])
 }
 
 test "the screen tells the story of a voyage" {
